@@ -1,0 +1,82 @@
+// Which slots a field has, in what order, and which numbers each of them can hold.
+
+// The period is AM or PM. A blank slot shows its filler once for each character of its width.
+pub table Slot | filler: Str {
+  year         | "y"
+  month        | "m"
+  day          | "d"
+  hour         | "h"
+  minute       | "m"
+  second       | "s"
+  period       | "-"
+}
+
+// The numbers that the period holds.
+pub const am = 0
+pub const pm = 1
+
+pub type HourCycle = twelve_hour | twenty_four_hour
+pub type Year = Int where 1 <= it <= 9999
+
+pub data Options {
+  clock: HourCycle = :twenty_four_hour,
+  // What a blank year becomes when it's first spun. Most callers will pass the current year.
+  start_year: Year = 2000,
+}
+
+pub type LayoutError = no_slots | repeated(Slot) | stray_period
+
+LayoutError is Shown {
+  fn text(self) -> Text {
+    match self {
+      :no_slots => "a field needs at least one slot"
+      :repeated(slot) => "the {slot.name} slot is listed twice"
+      :stray_period => "a period slot needs an hour slot and a twelve-hour clock"
+    }
+  }
+}
+
+// The numbers that a slot can hold, with both ends included, and how many digits it shows.
+pub data Range { low: Int, high: Int, width: Int }
+  where 0 <= low <= 1 and low <= high <= 9999 and 1 <= width <= 4
+
+pub fn Range.has(self, number: Int) -> Bool { @low <= number <= @high }
+
+pub type Layout { pub readonly slots: List<Slot>, pub readonly options: Options }
+  claim @slots.size > 0
+  claim @slots.has(:period) == (@slots.has(:hour) and @options.clock == :twelve_hour)
+
+// A twelve-hour clock that wasn't given a period gets one, after the last slot of its time.
+pub fn Layout.new(slots: [Slot], options: Options) -> Layout fails LayoutError {
+  if slots.is_empty() { fail :no_slots }
+  for index, slot in slots {
+    if slots[..index].has(slot) { fail :repeated(slot) }
+  }
+
+  needs_period = slots.has(:hour) and options.clock == :twelve_hour
+  if slots.has(:period) and not needs_period { fail :stray_period }
+
+  var all = copy slots
+  if needs_period and not slots.has(:period) {
+    last = slots.find_last_where(slot => slot is :hour | :minute | :second)
+      else panic("there is an hour slot")
+    all.insert(last + 1, :period)
+  }
+
+  Layout { slots: all, options }
+}
+
+pub fn Layout.has(self, slot: Slot) -> Bool { @slots.has(slot) }
+
+// Returns all that a slot can ever hold. The month and the year may narrow the day's range.
+pub fn Layout.range(self, slot: Slot) -> Range {
+  match slot {
+    :year => Range { low: 1, high: 9999, width: 4 }
+    :month => Range { low: 1, high: 12, width: 2 }
+    :day => Range { low: 1, high: 31, width: 2 }
+    :hour if @options.clock == :twelve_hour => Range { low: 1, high: 12, width: 2 }
+    :hour => Range { low: 0, high: 23, width: 2 }
+    :minute | :second => Range { low: 0, high: 59, width: 2 }
+    :period => Range { low: am, high: pm, width: 2 }
+  }
+}
