@@ -1,0 +1,51 @@
+// The numbers in a field's slots, and the rules that tie one slot to another.
+
+import ./layout { Layout, Range, Slot, am, pm }
+import ./value { Value, last_day }
+
+// The day is kept as it was chosen, even while the month is too short for it. Only what's shown is
+// cut back, so there's nothing to restore when the month changes again.
+pub type Contents { pub readonly layout: Layout, numbers: [Int?; 7] }
+  claim every slot: Slot {
+    if @numbers[Int(slot)] is some(number) { @layout.has(slot) and @layout.range(slot).has(number) }
+  }
+
+pub fn Contents.blank(take layout: Layout) -> Contents { Contents { layout, numbers: [none; 7] } }
+
+// Returns the number that was last chosen for a slot, or none if the slot is blank.
+pub fn Contents.chosen(self, slot: Slot) -> Int? { @numbers[Int(slot)] }
+
+pub fn Contents.choose(edit self, slot: Slot, number: Int?) {
+  proved require if number is some(n) { @layout.has(slot) and @layout.range(slot).has(n) }
+
+  @numbers[Int(slot)] = number
+}
+
+// Returns the numbers that a slot can show while the other slots stay as they are.
+pub fn Contents.range(self, slot: Slot) -> Range {
+  whole = @layout.range(slot)
+  if slot != :day { return whole }
+  Range { ..whole, high: last_day(@chosen(:year), @chosen(:month)) }
+}
+
+pub fn Contents.shown(self, slot: Slot) -> Int? { min(try @chosen(slot), @range(slot).high) }
+
+// Returns none while any slot is blank.
+pub fn Contents.value(self) -> Value? {
+  if @layout.slots.any(slot => @chosen(slot) is none) { return none }
+
+  Value {
+    year: @shown(:year),
+    month: @shown(:month),
+    day: @shown(:day),
+    hour: @hour_of_day(),
+    minute: @shown(:minute),
+    second: @shown(:second),
+  }
+}
+
+fn Contents.hour_of_day(self) -> Int? {
+  hour = try @shown(:hour)
+  period = @shown(:period) else return hour
+  hour % 12 + if period == pm { 12 } else { 0 }
+}

@@ -1,0 +1,30 @@
+// What a complete field holds, apart from how it's laid out.
+
+import time { Date, TimeOfDay }
+import ./layout { Year }
+
+// A part is none if the field has no slot for it. The hour is from 0 to 23 on either clock.
+pub data Value {
+  year: Year? = none,
+  month: time.Month? = none,
+  day: time.Day? = none,
+  hour: time.Hour? = none,
+  minute: time.MinuteOrSecond? = none,
+  second: time.MinuteOrSecond? = none,
+}
+
+// Returns the last day that a month can have, given what's known of the month and the year.
+pub fn last_day(year: Int?, month: Int?) -> time.Day {
+  require if month is some(known) { 1 <= known <= 12 }
+
+  leap_year = 2000
+  time.days_in_month(year else leap_year, month else 1)
+}
+
+// Returns none unless the value has a year, a month and a day.
+pub fn Value.date(self) -> Date? { Date.of(try @year, try @month, try @day) }
+
+// Returns none unless the value has an hour. A minute or a second that it lacks is 0.
+pub fn Value.time(self) -> TimeOfDay? {
+  TimeOfDay { hour: try @hour, minute: @minute else 0, second: @second else 0, ms: 0 }
+}
