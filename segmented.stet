@@ -1,14 +1,86 @@
 // Edits a date, a time or a duration as a row of small slots, which are typed into or spun.
+//
+// A Field draws nothing and reads no keyboard. Send it keys, draw its `segments`, and read its
+// `value`.
 
 pub module
 
 must not panic
 
-import ./core/layout
-
-pub type Year = layout.Year
+import ./core/contents { Contents }
+import ./core/layout { Layout }
+import ./core/names
+import ./core/value
 
 pub type Slot = layout.Slot
 pub type HourCycle = layout.HourCycle
+pub type Year = layout.Year
 pub type Options = layout.Options
 pub type LayoutError = layout.LayoutError
+pub type Value = value.Value
+
+pub type Key = left | right | up | down
+
+// One slot, as it should be drawn.
+pub data Segment {
+  slot: Slot,
+  text: Text,
+  // The number that the text stands for, or none if the slot is blank. AM is 0 and PM is 1.
+  number: Int?,
+  is_active: Bool,
+}
+
+pub type Field { contents: Contents, position: Size }
+  claim @position < @contents.layout.slots.size
+
+// Makes a blank field, whose first slot is active.
+pub fn Field.new(slots: [Slot], options: Options = Options {}) -> Field fails LayoutError {
+  Field { contents: Contents.blank(Layout.new(slots, options)), position: 0 }
+}
+
+pub fn Field.active(self) -> Slot { @contents.layout.slots[@position] }
+
+// Returns none while any slot is blank.
+pub fn Field.value(self) -> Value? { @contents.value() }
+
+pub fn Field.segments(self) -> List<Segment> {
+  @contents.layout.slots.map(slot => Segment {
+    slot,
+    text: @text_of(slot),
+    number: @contents.shown(slot),
+    is_active: slot == @active(),
+  })
+}
+
+fn Field.text_of(self, slot: Slot) -> Text {
+  width = @contents.layout.range(slot).width
+  number = @contents.shown(slot) else return slot.filler.repeat(width)
+  if slot == :period { names.period_name(number) } else { number.zero_pad(width) }
+}
+
+// Returns false if the field has no use for the key, so that the caller can pass it on. That
+// includes an arrow that points out of either end.
+pub fn Field.press(edit self, key: Key) -> Bool {
+  match key {
+    :left => return @move_to(@position - 1)
+    :right => return @move_to(@position + 1)
+    :up => @spin(1)
+    :down => @spin(-1)
+  }
+
+  true
+}
+
+// Makes a slot the active one, as a click does. Returns false if the field has no such slot.
+pub fn Field.focus(edit self, slot: Slot) -> Bool {
+  @move_to(@contents.layout.slots.find(slot) else return false)
+}
+
+fn Field.move_to(edit self, position: Int) -> Bool {
+  if not 0 <= position < @contents.layout.slots.size { return false }
+  @position = position
+  true
+}
+
+// Spins the active slot by several steps at once, as a wheel or Page Up does. Up is positive.
+pub fn Field.spin(edit self, steps: Int) { @contents.spin(@active(), steps) }

@@ -30,6 +30,24 @@ pub fn Contents.range(self, slot: Slot) -> Range {
 
 pub fn Contents.shown(self, slot: Slot) -> Int? { min(try @chosen(slot), @range(slot).high) }
 
+// Moves a slot up or down from what it shows, wrapping around without carrying into another slot.
+pub fn Contents.spin(edit self, slot: Slot, steps: Int) {
+  proved require @layout.has(slot)
+
+  if steps == 0 { return }
+  range = @range(slot)
+  size = range.high - range.low + 1
+
+  // A blank slot spends its first step on getting a number.
+  (start, steps_left) = match @shown(slot) {
+    some(number) => (number, steps)
+    none if slot == :year => (@layout.options.start_year, steps - steps.sign())
+    none => (if steps > 0 { range.low } else { range.high }, steps - steps.sign())
+  }
+
+  @choose(slot, range.low + (start - range.low + steps_left.floor_mod(size)) % size)
+}
+
 // Returns none while any slot is blank.
 pub fn Contents.value(self) -> Value? {
   if @layout.slots.any(slot => @chosen(slot) is none) { return none }
