@@ -7,7 +7,9 @@ pub module
 
 must not panic
 
+import unicode
 import ./core/contents { Contents }
+import ./core/digits { Digit, Digits, no_digits }
 import ./core/layout { Layout }
 import ./core/names
 import ./core/value
@@ -19,7 +21,7 @@ pub type Options = layout.Options
 pub type LayoutError = layout.LayoutError
 pub type Value = value.Value
 
-pub type Key = left | right | up | down
+pub type Key = char(Char) | left | right | up | down
 
 // One slot, as it should be drawn.
 pub data Segment {
@@ -30,7 +32,9 @@ pub data Segment {
   is_active: Bool,
 }
 
-pub type Field { contents: Contents, position: Size }
+// What's typed counts as the active slot's number at once, so the value never waits for focus to
+// leave. The digits are only kept to be shown, and to be added to.
+pub type Field { contents: Contents, position: Size, typed: Digits = no_digits }
   claim @position < @contents.layout.slots.size
 
 // Makes a blank field, whose first slot is active.
@@ -53,6 +57,7 @@ pub fn Field.segments(self) -> List<Segment> {
 }
 
 fn Field.text_of(self, slot: Slot) -> Text {
+  if slot == @active() and @typed.count > 0 { return @typed.text() }
   width = @contents.layout.range(slot).width
   number = @contents.shown(slot) else return slot.filler.repeat(width)
   if slot == :period { names.period_name(number) } else { number.zero_pad(width) }
@@ -62,6 +67,7 @@ fn Field.text_of(self, slot: Slot) -> Text {
 // includes an arrow that points out of either end.
 pub fn Field.press(edit self, key: Key) -> Bool {
   match key {
+    :char(char) => return @type_char(char)
     :left => return @move_to(@position - 1)
     :right => return @move_to(@position + 1)
     :up => @spin(1)
@@ -71,6 +77,42 @@ pub fn Field.press(edit self, key: Key) -> Bool {
   true
 }
 
+// Presses a key for each character of a text. Returns false if the field had no use for one of
+// them.
+pub fn Field.type_text(edit self, text: Str) -> Bool {
+  var used_all = true
+  for char in text.chars {
+    if not @type_char(char) { used_all = false }
+  }
+
+  used_all
+}
+
+fn Field.type_char(edit self, char: Char) -> Bool {
+  @type_digit(unicode.digit_value(char) else return false)
+}
+
+fn Field.type_digit(edit self, digit: Digit) -> Bool {
+  slot = @active()
+  if slot == :period { return false }
+
+  range = @contents.typing_range(slot)
+  @typed = @typed.then(digit, range)
+  @contents.choose(slot, @contents.number_for(slot, @typed))
+  if not @typed.can_grow(range) { @advance() }
+  true
+}
+
+// In the last slot, focus stays where it is and the next digit starts that slot again.
+fn Field.advance(edit self) {
+  @finish_typing()
+  _ = @move_to(@position + 1)
+}
+
+// Call this when the field loses focus. A slot's number is then shown in full, and one that was
+// only partly typed, such as a month of 0, is shown as blank.
+pub fn Field.finish_typing(edit self) { @typed = no_digits }
+
 // Makes a slot the active one, as a click does. Returns false if the field has no such slot.
 pub fn Field.focus(edit self, slot: Slot) -> Bool {
   @move_to(@contents.layout.slots.find(slot) else return false)
@@ -78,9 +120,13 @@ pub fn Field.focus(edit self, slot: Slot) -> Bool {
 
 fn Field.move_to(edit self, position: Int) -> Bool {
   if not 0 <= position < @contents.layout.slots.size { return false }
+  @finish_typing()
   @position = position
   true
 }
 
 // Spins the active slot by several steps at once, as a wheel or Page Up does. Up is positive.
-pub fn Field.spin(edit self, steps: Int) { @contents.spin(@active(), steps) }
+pub fn Field.spin(edit self, steps: Int) {
+  @finish_typing()
+  @contents.spin(@active(), steps)
+}

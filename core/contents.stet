@@ -1,5 +1,6 @@
 // The numbers in a field's slots, and the rules that tie one slot to another.
 
+import ./digits { Digits }
 import ./layout { Layout, Range, Slot, am, pm }
 import ./value { Value, last_day }
 
@@ -26,6 +27,28 @@ pub fn Contents.range(self, slot: Slot) -> Range {
   whole = @layout.range(slot)
   if slot != :day { return whole }
   Range { ..whole, high: last_day(@chosen(:year), @chosen(:month)) }
+}
+
+// Returns the numbers that can be typed into a slot. A month or a year that comes after the day is
+// about to be typed over, so it doesn't limit the day.
+pub fn Contents.typing_range(self, slot: Slot) -> Range {
+  whole = @layout.range(slot)
+  if slot != :day { return whole }
+  year = if @layout.precedes(:year, :day) { @chosen(:year) } else { none }
+  month = if @layout.precedes(:month, :day) { @chosen(:month) } else { none }
+  Range { ..whole, high: last_day(year, month) }
+}
+
+// Returns the number that these digits stand for in a slot, if they're one yet. A year needs all
+// four, since someone who stops at 27 doesn't mean the year 27.
+pub fn Contents.number_for(self, slot: Slot, digits: Digits) -> Int? {
+  range = @layout.range(slot)
+  fewest = if slot == :year { range.width } else { 1 }
+  if fewest <= digits.count <= range.width and range.has(digits.number) {
+    digits.number
+  } else {
+    none
+  }
 }
 
 pub fn Contents.shown(self, slot: Slot) -> Int? { min(try @chosen(slot), @range(slot).high) }

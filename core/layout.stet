@@ -68,6 +68,11 @@ pub fn Layout.new(slots: [Slot], options: Options) -> Layout fails LayoutError {
 
 pub fn Layout.has(self, slot: Slot) -> Bool { @slots.has(slot) }
 
+// Whether the field has both slots, with the first somewhere to the left of the second.
+pub fn Layout.precedes(self, first: Slot, second: Slot) -> Bool {
+  @slots.find(first) is some(left) and @slots.find(second) is some(right) and left < right
+}
+
 // Returns all that a slot can ever hold. The month and the year may narrow the day's range.
 pub fn Layout.range(self, slot: Slot) -> Range {
   match slot {

@@ -1,10 +1,17 @@
-import segmented { Field, Key, Options }
+import segmented { Field, Key, Options, Slot }
 
 pub const twelve_hour = Options { clock: :twelve_hour }
 
 // Draws a field on one line, with brackets around its active slot.
 pub fn drawn(field: Field) -> Text {
   field.segments().map(part => if part.is_active { "[{part.text}]" } else { part.text }).join(" ")
+}
+
+// Returns a new field, after a text has been typed into it.
+pub fn typed(slots: [Slot], text: Str, options: Options = Options {}) -> Field {
+  var field = Field.new(slots, options)
+  _ = field.type_text(text)
+  field
 }
 
 // Presses keys that the field has to accept.

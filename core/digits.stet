@@ -1,0 +1,30 @@
+// The digits that have been typed into a slot so far, and whether another could follow them.
+
+import ./layout { Range }
+
+pub type Digit = Int where 0 <= it <= 9
+
+// The count includes zeros in front, so 07 is the number 7 with a count of 2.
+pub data Digits { number: Int, count: Int } where 0 <= number <= 9999 and 0 <= count <= 4
+
+pub const no_digits = Digits { number: 0, count: 0 }
+
+// Whether the slot has a number that starts with these digits and then this one.
+pub fn Digits.accepts(self, digit: Digit, range: Range) -> Bool {
+  longer = @number * 10 + digit
+  if @count + 1 < range.width { return longer <= range.high }
+  @count + 1 == range.width and range.has(longer)
+}
+
+// Whether any digit could follow. If 0 is too large then so is every other.
+pub fn Digits.can_grow(self, range: Range) -> Bool {
+  @count < range.width and @number * 10 <= range.high
+}
+
+// Adds a digit. One that doesn't fit starts the slot again.
+pub fn Digits.then(self, digit: Digit, range: Range) -> Digits {
+  if not @accepts(digit, range) { return Digits { number: digit, count: 1 } }
+  Digits { number: @number * 10 + digit, count: @count + 1 }
+}
+
+pub fn Digits.text(self) -> Text { @number.zero_pad(@count) }

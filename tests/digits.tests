@@ -1,0 +1,100 @@
+import segmented { Slot, Value }
+import time { Date }
+import ./helpers { drawn, press, twelve_hour, typed }
+
+fn month_first(text: Str) -> Text { drawn(typed([:month, :day, :year], text)) }
+
+test month_first {
+  "0"       => "[0] dd yyyy"
+  "00"      => "[0] dd yyyy"
+  "1"       => "[1] dd yyyy"
+  "2"       => "02 [dd] yyyy"
+  "12"      => "12 [dd] yyyy"
+  "13"      => "03 [dd] yyyy"
+  "013"     => "01 [3] yyyy"
+  "014"     => "01 04 [yyyy]"
+  "23"      => "02 03 [yyyy]"
+  "229"     => "02 29 [yyyy]"
+  "431"     => "04 [1] yyyy"
+  "229202"  => "02 29 [202]"
+  "2292027" => "02 28 [2027]"
+  "2292028" => "02 29 [2028]"
+  "440000"  => "04 04 [0]"
+  "4420271" => "04 04 [1]"
+  "１２٢٥"  => "12 25 [yyyy]"
+}
+
+fn on_24_hours(text: Str) -> Text { drawn(typed([:hour, :minute, :second], text)) }
+
+test on_24_hours {
+  "2"      => "[2] mm ss"
+  "3"      => "03 [mm] ss"
+  "24"     => "04 [mm] ss"
+  "005"    => "00 [5] ss"
+  "006"    => "00 06 [ss]"
+  "235959" => "23 59 [59]"
+}
+
+fn on_12_hours(text: Str) -> Text { drawn(typed([:hour, :minute], text, twelve_hour)) }
+
+test on_12_hours {
+  "1"    => "[1] mm --"
+  "2"    => "02 [mm] --"
+  "00"   => "[0] mm --"
+  "1230" => "12 30 [--]"
+  "9301" => "09 30 [--]"
+}
+
+test "a year that comes first limits the day too" {
+  expect drawn(typed([:year, :month, :day], "2027229")) == "2027 02 [09]"
+  expect drawn(typed([:year, :month, :day], "2028229")) == "2028 02 [29]"
+}
+
+test "March 31 can be typed, day first, over a date in February" {
+  var field = typed([:day, :month, :year], "01022027")
+  expect field.focus(:day) and field.type_text("3103")
+  expect field.value()?.date() == Date.of(2027, 3, 31)
+}
+
+test "a digit that's waiting for another already counts" {
+  var field = typed([:month, :day], "121")
+  expect field.value() == Value { month: 12, day: 1 }
+  field.finish_typing()
+  expect drawn(field) == "12 [01]"
+}
+
+test "a year is blank until it has four digits" {
+  var field = typed([:year, :month], "20275")
+  expect field.focus(:year) and field.type_text("28")
+  expect field.value() is none
+  press(edit field, [:right])
+  expect drawn(field) == "yyyy [05]"
+}
+
+test "a spin starts from the digits so far, and ends them" {
+  var field = typed([:day, :month], "1")
+  press(edit field, [:up, :char('1')])
+  expect drawn(field) == "[1] mm"
+}
+
+test "a character that's no use changes nothing" {
+  var field = typed([:day, :month], "1")
+  expect not field.type_text("?²")
+  expect drawn(field) == "[1] mm"
+}
+
+test "every date can be typed, in any order, over another date" {
+  slots = each([Slot.month, :day, :year], [:day, :month, :year], [:year, :month, :day])
+  var field = typed(slots, "")
+  first = Date { year: 2027, month: 1, day: 1 }
+  for date in first.through(Date { year: 2028, month: 12, day: 31 }) {
+    expect field.focus(slots[0])
+    for slot in slots {
+      expect field.active() == slot
+      part = if slot == :year { date.year } else if slot == :month { date.month } else { date.day }
+      expect field.type_text(part.zero_pad(2))
+    }
+
+    expect field.value()?.date() == date
+  }
+}
