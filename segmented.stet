@@ -12,6 +12,7 @@ import ./core/contents { Contents }
 import ./core/digits { Digit, Digits, no_digits }
 import ./core/layout { Layout }
 import ./core/names
+import ./core/separators { is_separator }
 import ./core/value
 
 pub type Slot = layout.Slot
@@ -21,7 +22,7 @@ pub type Options = layout.Options
 pub type LayoutError = layout.LayoutError
 pub type Value = value.Value
 
-pub type Key = char(Char) | left | right | up | down
+pub type Key = char(Char) | left | right | up | down | backspace | delete
 
 // One slot, as it should be drawn.
 pub data Segment {
@@ -72,6 +73,8 @@ pub fn Field.press(edit self, key: Key) -> Bool {
     :right => return @move_to(@position + 1)
     :up => @spin(1)
     :down => @spin(-1)
+    :backspace => return @backspace()
+    :delete => @clear_slot()
   }
 
   true
@@ -89,7 +92,8 @@ pub fn Field.type_text(edit self, text: Str) -> Bool {
 }
 
 fn Field.type_char(edit self, char: Char) -> Bool {
-  @type_digit(unicode.digit_value(char) else return false)
+  if unicode.digit_value(char) is some(digit) { return @type_digit(digit) }
+  is_separator(char) and @type_separator()
 }
 
 fn Field.type_digit(edit self, digit: Digit) -> Bool {
@@ -97,10 +101,46 @@ fn Field.type_digit(edit self, digit: Digit) -> Bool {
   if slot == :period { return false }
 
   range = @contents.typing_range(slot)
-  @typed = @typed.then(digit, range)
-  @contents.choose(slot, @contents.number_for(slot, @typed))
+  @set_digits(@typed.then(digit, range))
   if not @typed.can_grow(range) { @advance() }
   true
+}
+
+fn Field.set_digits(edit self, digits: Digits) {
+  @contents.choose(@active(), @contents.number_for(@active(), digits))
+  @typed = digits
+}
+
+// A separator ends a number that could have gone on. It does nothing once focus has advanced by
+// itself, so 1/6 and 01/06 come to the same thing.
+fn Field.type_separator(edit self) -> Bool {
+  if @typed.count == 0 { return true }
+  if @contents.shown(@active()) is none { return false }
+  @advance()
+  true
+}
+
+// Removes the last digit that the active slot shows, or leaves a blank slot for the one before it.
+fn Field.backspace(edit self) -> Bool {
+  slot = @active()
+  if @typed.count > 0 {
+    @set_digits(@typed.without_last())
+    return true
+  }
+
+  number = @contents.shown(slot) else return @move_to(@position - 1)
+  if slot == :period {
+    @clear_slot()
+  } else {
+    @set_digits(Digits { number, count: @contents.layout.range(slot).width }.without_last())
+  }
+
+  true
+}
+
+fn Field.clear_slot(edit self) {
+  @finish_typing()
+  @contents.choose(@active(), none)
 }
 
 // In the last slot, focus stays where it is and the next digit starts that slot again.

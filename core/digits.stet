@@ -27,4 +27,10 @@ pub fn Digits.then(self, digit: Digit, range: Range) -> Digits {
   Digits { number: @number * 10 + digit, count: @count + 1 }
 }
 
+pub fn Digits.without_last(self) -> Digits {
+  require @count > 0
+
+  Digits { number: @number / 10, count: @count - 1 }
+}
+
 pub fn Digits.text(self) -> Text { @number.zero_pad(@count) }
