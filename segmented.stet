@@ -11,7 +11,7 @@ import unicode
 import ./core/contents { Contents }
 import ./core/digits { Digit, Digits, no_digits }
 import ./core/layout { Layout }
-import ./core/names
+import ./core/names { Spelling, period_name }
 import ./core/separators { is_separator }
 import ./core/value
 
@@ -33,10 +33,14 @@ pub data Segment {
   is_active: Bool,
 }
 
+// A settled spelling belongs to the slot that focus has just left, or to the last one.
+type Typing = nothing | digits(Digits) | letters(Spelling)
+
 // What's typed counts as the active slot's number at once, so the value never waits for focus to
-// leave. The digits are only kept to be shown, and to be added to.
-pub type Field { contents: Contents, position: Size, typed: Digits = no_digits }
+// leave. The keys are only kept to be shown, and to be added to.
+pub type Field { contents: Contents, position: Size, typing: Typing = :nothing }
   claim @position < @contents.layout.slots.size
+  claim if @typing is :letters(spelling) { @contents.layout.has(spelling.slot) }
 
 // Makes a blank field, whose first slot is active.
 pub fn Field.new(slots: [Slot], options: Options = Options {}) -> Field fails LayoutError {
@@ -48,6 +52,10 @@ pub fn Field.active(self) -> Slot { @contents.layout.slots[@position] }
 // Returns none while any slot is blank.
 pub fn Field.value(self) -> Value? { @contents.value() }
 
+fn Field.digits(self) -> Digits {
+  if @typing is :digits(digits) { digits } else { no_digits }
+}
+
 pub fn Field.segments(self) -> List<Segment> {
   @contents.layout.slots.map(slot => Segment {
     slot,
@@ -58,10 +66,10 @@ pub fn Field.segments(self) -> List<Segment> {
 }
 
 fn Field.text_of(self, slot: Slot) -> Text {
-  if slot == @active() and @typed.count > 0 { return @typed.text() }
+  if slot == @active() and @digits().count > 0 { return @digits().text() }
   width = @contents.layout.range(slot).width
   number = @contents.shown(slot) else return slot.filler.repeat(width)
-  if slot == :period { names.period_name(number) } else { number.zero_pad(width) }
+  if slot == :period { period_name(number) } else { number.zero_pad(width) }
 }
 
 // Returns false if the field has no use for the key, so that the caller can pass it on. That
@@ -93,7 +101,7 @@ pub fn Field.type_text(edit self, text: Str) -> Bool {
 
 fn Field.type_char(edit self, char: Char) -> Bool {
   if unicode.digit_value(char) is some(digit) { return @type_digit(digit) }
-  is_separator(char) and @type_separator()
+  if is_separator(char) { @type_separator() } else { @type_letter(char) }
 }
 
 fn Field.type_digit(edit self, digit: Digit) -> Bool {
@@ -101,20 +109,47 @@ fn Field.type_digit(edit self, digit: Digit) -> Bool {
   if slot == :period { return false }
 
   range = @contents.typing_range(slot)
-  @set_digits(@typed.then(digit, range))
-  if not @typed.can_grow(range) { @advance() }
+  digits = @digits().then(digit, range)
+  @set_digits(digits)
+  if not digits.can_grow(range) { @advance() }
   true
 }
 
 fn Field.set_digits(edit self, digits: Digits) {
   @contents.choose(@active(), @contents.number_for(@active(), digits))
-  @typed = digits
+  @typing = :digits(digits)
 }
 
-// A separator ends a number that could have gone on. It does nothing once focus has advanced by
-// itself, so 1/6 and 01/06 come to the same thing.
+// Letters choose a month or a period by its name, and advance once only one name is left.
+fn Field.type_letter(edit self, letter: Char) -> Bool {
+  if @typing is :letters(spelling) and spelling.then(letter) is some(longer) {
+    // The rest of a name mustn't reach the next slot, where the m of "pm" could mean March.
+    if spelling.is_settled() { @typing = :letters(longer) } else { @set_letters(longer) }
+    return true
+  }
+
+  @set_letters(Spelling { slot: @active(), letters: "" }.then(letter) else return false)
+  true
+}
+
+fn Field.set_letters(edit self, take spelling: Spelling) {
+  proved require @contents.layout.has(spelling.slot)
+
+  @contents.choose(spelling.slot, spelling.matches().first())
+  if spelling.is_settled() { @advance() }
+  @typing = :letters(spelling)
+}
+
+// A separator ends a number or a name that could have gone on. It does nothing once focus has
+// advanced by itself, so 1/6 and 01/06 come to the same thing.
 fn Field.type_separator(edit self) -> Bool {
-  if @typed.count == 0 { return true }
+  is_waiting = match @typing {
+    :nothing => false
+    :digits(digits) => digits.count > 0
+    :letters(spelling) => not spelling.is_settled()
+  }
+
+  if not is_waiting { return true }
   if @contents.shown(@active()) is none { return false }
   @advance()
   true
@@ -123,8 +158,8 @@ fn Field.type_separator(edit self) -> Bool {
 // Removes the last digit that the active slot shows, or leaves a blank slot for the one before it.
 fn Field.backspace(edit self) -> Bool {
   slot = @active()
-  if @typed.count > 0 {
-    @set_digits(@typed.without_last())
+  if @digits().count > 0 {
+    @set_digits(@digits().without_last())
     return true
   }
 
@@ -151,7 +186,7 @@ fn Field.advance(edit self) {
 
 // Call this when the field loses focus. A slot's number is then shown in full, and one that was
 // only partly typed, such as a month of 0, is shown as blank.
-pub fn Field.finish_typing(edit self) { @typed = no_digits }
+pub fn Field.finish_typing(edit self) { @typing = :nothing }
 
 // Makes a slot the active one, as a click does. Returns false if the field has no such slot.
 pub fn Field.focus(edit self, slot: Slot) -> Bool {
