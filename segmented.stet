@@ -20,6 +20,7 @@ pub type HourCycle = layout.HourCycle
 pub type Year = layout.Year
 pub type Options = layout.Options
 pub type LayoutError = layout.LayoutError
+pub type InputError = contents.InputError
 pub type Value = value.Value
 
 pub type Key = char(Char) | left | right | up | down | backspace | delete
@@ -51,6 +52,23 @@ pub fn Field.active(self) -> Slot { @contents.layout.slots[@position] }
 
 // Returns none while any slot is blank.
 pub fn Field.value(self) -> Value? { @contents.value() }
+
+// Shows a value, leaving out the parts that the field has no slot for. Giving a field the value
+// that it already has changes nothing, so a caller can echo each value back while someone is
+// typing.
+pub fn Field.set(edit self, value: Value) fails InputError {
+  claim if fails { identical(self, old self) }
+
+  filled = Contents.holding(@contents.layout, value)
+  if filled.value() == @value() { return }
+  @finish_typing()
+  @contents = filled
+}
+
+// Blanks every slot, and makes the first one active.
+pub fn Field.clear(edit self) {
+  self = Field { contents: Contents.blank(@contents.layout), position: 0 }
+}
 
 fn Field.digits(self) -> Digits {
   if @typing is :digits(digits) { digits } else { no_digits }

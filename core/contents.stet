@@ -4,6 +4,19 @@ import ./digits { Digits }
 import ./layout { Layout, Range, Slot, am, pm }
 import ./value { Value, last_day }
 
+// Why a value that was given all at once didn't go in.
+pub type InputError = missing(Slot) | no_slot(Slot) | out_of_range(Slot)
+
+InputError is Shown {
+  fn text(self) -> Text {
+    match self {
+      :missing(slot) => "there is nothing for the {slot.name} slot"
+      :no_slot(slot) => "the field has no {slot.name} slot"
+      :out_of_range(slot) => "the {slot.name} slot can't hold that number"
+    }
+  }
+}
+
 // The day is kept as it was chosen, even while the month is too short for it. Only what's shown is
 // cut back, so there's nothing to restore when the month changes again.
 pub type Contents { pub readonly layout: Layout, numbers: [Int?; 7] }
@@ -13,6 +26,29 @@ pub type Contents { pub readonly layout: Layout, numbers: [Int?; 7] }
 
 pub fn Contents.blank(take layout: Layout) -> Contents { Contents { layout, numbers: [none; 7] } }
 
+// Fills every slot from a value, leaving out the parts that there's no slot for.
+pub fn Contents.holding(layout: Layout, value: Value) -> Contents fails InputError {
+  var contents = Contents.blank(layout)
+  for slot in layout.slots {
+    contents.fill(slot, part_for(layout, slot, value) else fail :missing(slot))
+  }
+
+  contents
+}
+
+fn part_for(layout: Layout, slot: Slot, value: Value) -> Int? {
+  match slot {
+    :year => value.year
+    :month => value.month
+    :day => value.day
+    :hour if layout.has(:period) => ((try value.hour) + 11) % 12 + 1
+    :hour => value.hour
+    :minute => value.minute
+    :second => value.second
+    :period => if (try value.hour) < 12 { am } else { pm }
+  }
+}
+
 // Returns the number that was last chosen for a slot, or none if the slot is blank.
 pub fn Contents.chosen(self, slot: Slot) -> Int? { @numbers[Int(slot)] }
 
@@ -20,6 +56,13 @@ pub fn Contents.choose(edit self, slot: Slot, number: Int?) {
   proved require if number is some(n) { @layout.has(slot) and @layout.range(slot).has(n) }
 
   @numbers[Int(slot)] = number
+}
+
+// Chooses a number that came from outside, once it's been checked.
+pub fn Contents.fill(edit self, slot: Slot, number: Int) fails InputError {
+  if not @layout.has(slot) { fail :no_slot(slot) }
+  if not @layout.range(slot).has(number) { fail :out_of_range(slot) }
+  @choose(slot, number)
 }
 
 // Returns the numbers that a slot can show while the other slots stay as they are.

@@ -1,17 +1,16 @@
 // What a complete field holds, apart from how it's laid out.
 
 import time { Date, TimeOfDay }
-import ./layout { Year }
 
 // A part is none if the field has no slot for it. The hour is from 0 to 23 on either clock.
 pub data Value {
-  year: Year? = none,
+  year: time.Year? = none,
   month: time.Month? = none,
   day: time.Day? = none,
   hour: time.Hour? = none,
   minute: time.MinuteOrSecond? = none,
   second: time.MinuteOrSecond? = none,
-}
+} where if day is some(known) { known <= last_day(year, month) } else { true }
 
 // Returns the last day that a month can have, given what's known of the month and the year.
 pub fn last_day(year: Int?, month: Int?) -> time.Day {
@@ -19,6 +18,19 @@ pub fn last_day(year: Int?, month: Int?) -> time.Day {
 
   leap_year = 2000
   time.days_in_month(year else leap_year, month else 1)
+}
+
+pub fn Value.of_date(date: Date) -> Value {
+  Value { year: date.year, month: date.month, day: date.day }
+}
+
+// Milliseconds are dropped, since no slot holds them.
+pub fn Value.of_time(at: TimeOfDay) -> Value {
+  Value { hour: at.hour, minute: at.minute, second: at.second }
+}
+
+pub fn Value.of_date_time(date: Date, at: TimeOfDay) -> Value {
+  Value { ..Value.of_time(at), year: date.year, month: date.month, day: date.day }
 }
 
 // Returns none unless the value has a year, a month and a day.
