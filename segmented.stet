@@ -18,6 +18,7 @@ import ./core/value
 pub type Slot = layout.Slot
 pub type HourCycle = layout.HourCycle
 pub type Year = layout.Year
+pub type Width = layout.Width
 pub type Options = layout.Options
 pub type LayoutError = layout.LayoutError
 pub type InputError = contents.InputError

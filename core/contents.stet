@@ -19,12 +19,12 @@ InputError is Shown {
 
 // The day is kept as it was chosen, even while the month is too short for it. Only what's shown is
 // cut back, so there's nothing to restore when the month changes again.
-pub type Contents { pub readonly layout: Layout, numbers: [Int?; 7] }
+pub type Contents { pub readonly layout: Layout, numbers: [Int?; 11] }
   claim every slot: Slot {
     if @numbers[Int(slot)] is some(number) { @layout.has(slot) and @layout.range(slot).has(number) }
   }
 
-pub fn Contents.blank(take layout: Layout) -> Contents { Contents { layout, numbers: [none; 7] } }
+pub fn Contents.blank(take layout: Layout) -> Contents { Contents { layout, numbers: [none; 11] } }
 
 // Fills every slot from a value, leaving out the parts that there's no slot for.
 pub fn Contents.holding(layout: Layout, value: Value) -> Contents fails InputError {
@@ -46,8 +46,25 @@ fn part_for(layout: Layout, slot: Slot, value: Value) -> Int? {
     :minute => value.minute
     :second => value.second
     :period => if (try value.hour) < 12 { am } else { pm }
+    // The largest unit takes all that's left, so a duration that's negative or too long puts it out
+    // of range.
+    :days => whole_seconds(try value.duration).floor_div(86_400)
+    :hours => {
+      hours = whole_seconds(try value.duration).floor_div(3600)
+      if layout.has(:days) { hours.floor_mod(24) } else { hours }
+    }
+    :minutes => {
+      minutes = whole_seconds(try value.duration).floor_div(60)
+      if layout.has(:hours) { minutes.floor_mod(60) } else { minutes }
+    }
+    :seconds => {
+      seconds = whole_seconds(try value.duration)
+      if layout.has(:minutes) { seconds.floor_mod(60) } else { seconds }
+    }
   }
 }
+
+fn whole_seconds(duration: Duration) -> Int { duration.micros().floor_div(1_000_000) }
 
 // Returns the number that was last chosen for a slot, or none if the slot is blank.
 pub fn Contents.chosen(self, slot: Slot) -> Int? { @numbers[Int(slot)] }
@@ -125,6 +142,7 @@ pub fn Contents.value(self) -> Value? {
     hour: @hour_of_day(),
     minute: @shown(:minute),
     second: @shown(:second),
+    duration: if @layout.is_duration() { @duration() } else { none },
   }
 }
 
@@ -132,4 +150,11 @@ fn Contents.hour_of_day(self) -> Int? {
   hour = try @shown(:hour)
   period = @shown(:period) else return hour
   hour % 12 + if period == pm { 12 } else { 0 }
+}
+
+// A unit that the field doesn't have counts as 0.
+fn Contents.duration(self) -> Duration {
+  hours = (@shown(:days) else 0) * 24 + (@shown(:hours) else 0)
+  minutes = hours * 60 + (@shown(:minutes) else 0)
+  Duration.from_seconds(minutes * 60 + (@shown(:seconds) else 0))
 }

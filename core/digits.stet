@@ -5,7 +5,7 @@ import ./layout { Range }
 pub type Digit = Int where 0 <= it <= 9
 
 // The count includes zeros in front, so 07 is the number 7 with a count of 2.
-pub data Digits { number: Int, count: Int } where 0 <= number <= 9999 and 0 <= count <= 4
+pub data Digits { number: Int, count: Int } where 0 <= number <= 9_999_999 and 0 <= count <= 7
 
 pub const no_digits = Digits { number: 0, count: 0 }
 

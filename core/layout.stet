@@ -1,6 +1,7 @@
 // Which slots a field has, in what order, and which numbers each of them can hold.
 
-// The period is AM or PM. A blank slot shows its filler once for each character of its width.
+// The period is AM or PM, and the plural slots are those of a duration. A blank slot shows its
+// filler once for each character of its width.
 pub table Slot | filler: Str {
   year         | "y"
   month        | "m"
@@ -9,7 +10,13 @@ pub table Slot | filler: Str {
   minute       | "m"
   second       | "s"
   period       | "-"
+  days         | "d"
+  hours        | "h"
+  minutes      | "m"
+  seconds      | "s"
 }
+
+pub fn Slot.is_duration(self) -> Bool { self is :days | :hours | :minutes | :seconds }
 
 // The numbers that the period holds.
 pub const am = 0
@@ -18,13 +25,18 @@ pub const pm = 1
 pub type HourCycle = twelve_hour | twenty_four_hour
 pub type Year = Int where 1 <= it <= 9999
 
+// Eight digits of days would be more than a Duration can hold.
+pub type Width = Int where 1 <= it <= 7
+
 pub data Options {
   clock: HourCycle = :twenty_four_hour,
   // What a blank year becomes when it's first spun. Most callers will pass the current year.
   start_year: Year = 2000,
+  // How many digits a duration's largest unit has. It doesn't stop at 23 or 59, as the others do.
+  leading_digits: Width = 2,
 }
 
-pub type LayoutError = no_slots | repeated(Slot) | stray_period
+pub type LayoutError = no_slots | repeated(Slot) | stray_period | mixed | skipped(Slot)
 
 LayoutError is Shown {
   fn text(self) -> Text {
@@ -32,13 +44,15 @@ LayoutError is Shown {
       :no_slots => "a field needs at least one slot"
       :repeated(slot) => "the {slot.name} slot is listed twice"
       :stray_period => "a period slot needs an hour slot and a twelve-hour clock"
+      :mixed => "a duration can't share a field with a date or a time"
+      :skipped(slot) => "a duration can't skip its {slot.name} slot"
     }
   }
 }
 
 // The numbers that a slot can hold, with both ends included, and how many digits it shows.
-pub data Range { low: Int, high: Int, width: Int }
-  where 0 <= low <= 1 and low <= high <= 9999 and 1 <= width <= 4
+pub data Range { low: Int, high: Int, width: Width }
+  where 0 <= low <= 1 and low <= high <= 9_999_999
 
 pub fn Range.has(self, number: Int) -> Bool { @low <= number <= @high }
 
@@ -53,6 +67,9 @@ pub fn Layout.new(slots: [Slot], options: Options) -> Layout fails LayoutError {
     if slots[..index].has(slot) { fail :repeated(slot) }
   }
 
+  if slots.any(slot => slot.is_duration() != slots[0].is_duration()) { fail :mixed }
+  if skipped_unit(slots) is some(slot) { fail :skipped(slot) }
+
   needs_period = slots.has(:hour) and options.clock == :twelve_hour
   if slots.has(:period) and not needs_period { fail :stray_period }
 
@@ -65,6 +82,22 @@ pub fn Layout.new(slots: [Slot], options: Options) -> Layout fails LayoutError {
 
   Layout { slots: all, options }
 }
+
+// Returns a unit of a duration that's missing between two others. Without it, most of the durations
+// up to the field's longest couldn't be entered.
+fn skipped_unit(slots: [Slot]) -> Slot? {
+  if slots.has(:days) and not slots.has(:hours) and (slots.has(:minutes) or slots.has(:seconds)) {
+    return :hours
+  }
+
+  if slots.has(:hours) and not slots.has(:minutes) and slots.has(:seconds) {
+    :minutes
+  } else {
+    none
+  }
+}
+
+pub fn Layout.is_duration(self) -> Bool { @slots[0].is_duration() }
 
 pub fn Layout.has(self, slot: Slot) -> Bool { @slots.has(slot) }
 
@@ -83,5 +116,22 @@ pub fn Layout.range(self, slot: Slot) -> Range {
     :hour => Range { low: 0, high: 23, width: 2 }
     :minute | :second => Range { low: 0, high: 59, width: 2 }
     :period => Range { low: am, high: pm, width: 2 }
+    :hours if @has(:days) => Range { low: 0, high: 23, width: 2 }
+    :minutes if @has(:hours) => Range { low: 0, high: 59, width: 2 }
+    :seconds if @has(:minutes) => Range { low: 0, high: 59, width: 2 }
+    :days | :hours | :minutes | :seconds => {
+      width = @options.leading_digits
+      Range { low: 0, high: largest_number(width), width }
+    }
   }
+}
+
+table largest_number(width: Width) -> Int {
+  1    => 9
+  2    => 99
+  3    => 999
+  4    => 9999
+  5    => 99_999
+  6    => 999_999
+  else => 9_999_999
 }

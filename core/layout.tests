@@ -14,6 +14,9 @@ test "a layout that makes no sense is refused" {
   expect Layout.new([], Options {}) fails :no_slots
   expect Layout.new([:day, :month, :day], Options {}) fails :repeated(:day)
   expect Layout.new([:hour, :period], Options {}) fails :stray_period
+  expect Layout.new([:hours, :minute], Options {}) fails :mixed
+  expect Layout.new([:seconds, :days], Options {}) fails :skipped(:hours)
+  expect Layout.new([:hours, :seconds], Options {}) fails :skipped(:minutes)
   expect Layout.new([:minute, :period], twelve_hour) fails :stray_period
 }
 

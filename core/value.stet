@@ -10,6 +10,7 @@ pub data Value {
   hour: time.Hour? = none,
   minute: time.MinuteOrSecond? = none,
   second: time.MinuteOrSecond? = none,
+  duration: Duration? = none,
 } where if day is some(known) { known <= last_day(year, month) } else { true }
 
 // Returns the last day that a month can have, given what's known of the month and the year.
