@@ -12,6 +12,7 @@ import ./core/contents { Contents }
 import ./core/digits { Digit, Digits, no_digits }
 import ./core/layout { Layout }
 import ./core/names { Spelling, period_name }
+import ./core/paste { pasted }
 import ./core/separators { is_separator }
 import ./core/value
 
@@ -62,6 +63,15 @@ pub fn Field.set(edit self, value: Value) fails InputError {
 
   filled = Contents.holding(@contents.layout, value)
   if filled.value() == @value() { return }
+  @finish_typing()
+  @contents = filled
+}
+
+// Fills the slots that a text mentions, and leaves focus where it is.
+pub fn Field.paste(edit self, text: Str) fails InputError {
+  claim if fails { identical(self, old self) }
+
+  filled = pasted(@contents, @active(), text)
   @finish_typing()
   @contents = filled
 }

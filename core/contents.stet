@@ -4,12 +4,13 @@ import ./digits { Digits }
 import ./layout { Layout, Range, Slot, am, pm }
 import ./value { Value, last_day }
 
-// Why a value that was given all at once didn't go in.
-pub type InputError = missing(Slot) | no_slot(Slot) | out_of_range(Slot)
+// Why a value or a pasted text didn't go in.
+pub type InputError = unreadable | missing(Slot) | no_slot(Slot) | out_of_range(Slot)
 
 InputError is Shown {
   fn text(self) -> Text {
     match self {
+      :unreadable => "the text isn't in a form that this field reads"
       :missing(slot) => "there is nothing for the {slot.name} slot"
       :no_slot(slot) => "the field has no {slot.name} slot"
       :out_of_range(slot) => "the {slot.name} slot can't hold that number"
@@ -99,11 +100,10 @@ pub fn Contents.typing_range(self, slot: Slot) -> Range {
   Range { ..whole, high: last_day(year, month) }
 }
 
-// Returns the number that these digits stand for in a slot, if they're one yet. A year needs all
-// four, since someone who stops at 27 doesn't mean the year 27.
+// Returns the number that these digits stand for in a slot, if they're one yet.
 pub fn Contents.number_for(self, slot: Slot, digits: Digits) -> Int? {
   range = @layout.range(slot)
-  fewest = if slot == :year { range.width } else { 1 }
+  fewest = @layout.fewest_digits(slot)
   if fewest <= digits.count <= range.width and range.has(digits.number) {
     digits.number
   } else {

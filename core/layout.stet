@@ -126,6 +126,11 @@ pub fn Layout.range(self, slot: Slot) -> Range {
   }
 }
 
+// A year needs all of its digits, since someone who stops at 27 doesn't mean the year 27.
+pub fn Layout.fewest_digits(self, slot: Slot) -> Int {
+  if slot == :year { @range(slot).width } else { 1 }
+}
+
 table largest_number(width: Width) -> Int {
   1    => 9
   2    => 99

@@ -1,0 +1,51 @@
+// Splits a pasted text into its numbers and its words.
+
+import unicode
+import ./digits { Digit }
+import ./separators { is_separator }
+
+// A run of digits, with the characters that touch it. A space stands for either end of the text.
+pub data Numeral { digits: List<Digit>, before: Char, after: Char }
+
+pub data Scanned { numerals: List<Numeral> = [], words: List<Text> = [] }
+
+// Returns none if the text has a character that might change its meaning, such as a sign.
+pub fn scan(text: Str) -> Scanned? {
+  var scanned = Scanned {}, digits = List<Digit>(), word = ""
+  var before: Char = ' '
+  for char in "{text} ".chars {
+    // Text that's copied from a screen often has invisible marks for its direction.
+    if unicode.is_default_ignorable(char) { continue }
+
+    if unicode.digit_value(char) is some(digit) {
+      digits.push(digit)
+      end_word(edit scanned, edit word)
+      continue
+    }
+
+    after = if char.is_space() { ' ' } else { char }
+    if not digits.is_empty() {
+      scanned.numerals.push(Numeral { digits: replace(edit digits, []), before, after })
+    }
+
+    before = after
+    if unicode.is_letter(char) {
+      word.push_char(char)
+    } else if not is_separator(after) {
+      return none
+    } else if char == '-'
+        and scanned.numerals.is_empty()
+        and scanned.words.is_empty()
+        and word == "" {
+      return none
+    } else if char != '.' {  // A dot doesn't end a word, so that "a.m." is one.
+      end_word(edit scanned, edit word)
+    }
+  }
+
+  scanned
+}
+
+fn end_word(edit scanned: Scanned, edit word: Text) {
+  if word != "" { scanned.words.push(replace(edit word, "")) }
+}
