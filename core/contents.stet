@@ -1,11 +1,12 @@
 // The numbers in a field's slots, and the rules that tie one slot to another.
 
 import ./digits { Digits }
-import ./layout { Layout, Range, Slot, am, pm }
+import ./hours { hour_of_day, on_twelve_hours }
+import ./layout { Layout, Range, Slot }
 import ./value { Value, last_day }
 
 // Why a value or a pasted text didn't go in.
-pub type InputError = unreadable | missing(Slot) | no_slot(Slot) | out_of_range(Slot)
+pub type InputError = unreadable | missing(Slot) | no_slot(Slot) | out_of_range(Slot) | too_precise
 
 InputError is Shown {
   fn text(self) -> Text {
@@ -14,6 +15,7 @@ InputError is Shown {
       :missing(slot) => "there is nothing for the {slot.name} slot"
       :no_slot(slot) => "the field has no {slot.name} slot"
       :out_of_range(slot) => "the {slot.name} slot can't hold that number"
+      :too_precise => "the duration isn't a whole number of the field's smallest unit"
     }
   }
 }
@@ -42,11 +44,11 @@ fn part_for(layout: Layout, slot: Slot, value: Value) -> Int? {
     :year => value.year
     :month => value.month
     :day => value.day
-    :hour if layout.has(:period) => ((try value.hour) + 11) % 12 + 1
+    :hour if layout.has(:period) => on_twelve_hours(try value.hour).0
     :hour => value.hour
     :minute => value.minute
     :second => value.second
-    :period => if (try value.hour) < 12 { am } else { pm }
+    :period => on_twelve_hours(try value.hour).1
     // The largest unit takes all that's left, so a duration that's negative or too long puts it out
     // of range.
     :days => whole_seconds(try value.duration).floor_div(86_400)
@@ -139,17 +141,16 @@ pub fn Contents.value(self) -> Value? {
     year: @shown(:year),
     month: @shown(:month),
     day: @shown(:day),
-    hour: @hour_of_day(),
+    hour: @hour(),
     minute: @shown(:minute),
     second: @shown(:second),
     duration: if @layout.is_duration() { @duration() } else { none },
   }
 }
 
-fn Contents.hour_of_day(self) -> Int? {
+fn Contents.hour(self) -> Int? {
   hour = try @shown(:hour)
-  period = @shown(:period) else return hour
-  hour % 12 + if period == pm { 12 } else { 0 }
+  if @shown(:period) is some(period) { hour_of_day(hour, period) } else { hour }
 }
 
 // A unit that the field doesn't have counts as 0.

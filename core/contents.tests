@@ -1,5 +1,5 @@
 import time { Date, TimeOfDay }
-import ./layout { Options }
+import ./layout { Options, am, pm }
 
 fn filled(numbers: [(Slot, Int)], options: Options = Options {}) -> Contents {
   var contents = Contents.blank(Layout.new(numbers.map(((slot, _)) => slot), options))

@@ -1,10 +1,13 @@
 // Reads a pasted text into a field's slots.
 
+import time
 import ./contents { Contents, InputError }
 import ./digits { Digit, no_digits }
-import ./layout { Layout, Slot }
+import ./hours { hour_of_day, on_twelve_hours }
+import ./layout { Layout, Range, Slot }
 import ./names { Spelling }
-import ./scan { Numeral, scan }
+import ./scan { Numeral, Scanned, scan }
+import ./value { Value }
 
 // The number that a text gives for each slot that it mentions.
 type Parts = Map<Slot, Int>
@@ -12,7 +15,16 @@ type Parts = Map<Slot, Int>
 // Returns the contents as they are after the paste. Slots that it doesn't mention stay as they
 // were.
 pub fn pasted(contents: Contents, active: Slot, text: Str) -> Contents fails InputError {
-  parts = read_parts(contents.layout, active, text)
+  layout = contents.layout
+  scanned = scan(text) else fail :unreadable
+  if layout.is_duration() and not scanned.words.is_empty() { return read_units(layout, text) }
+
+  parts = if layout.is_duration() {
+    read_duration(layout, active, scanned.numerals)
+  } else {
+    read_date_and_time(layout, active, scanned)
+  }
+
   var filled = contents
   for slot, number in parts { filled.fill(slot, number) }
 
@@ -21,27 +33,85 @@ pub fn pasted(contents: Contents, active: Slot, text: Str) -> Contents fails Inp
   filled
 }
 
-fn read_parts(layout: Layout, active: Slot, text: Str) -> Parts fails InputError {
-  scanned = scan(text) else fail :unreadable
+// Reads a duration that names its units, such as 1h 30m or PT90M.
+fn read_units(layout: Layout, text: Str) -> Contents fails InputError {
+  duration = time.parse_duration(text.trim()) else fail :unreadable
+  filled = Contents.holding(layout, Value { duration })
+  if filled.value()?.duration != duration { fail :too_precise }
+  filled
+}
+
+// Reads a duration that's only numbers. It needs one for every slot, since 1:30 could be hours and
+// minutes or minutes and seconds. It can't have a dot or a comma, since 1.5 doesn't mean 1:05.
+fn read_duration(layout: Layout, active: Slot, numerals: [Numeral]) -> Parts fails InputError {
+  is_plain = numerals.all(numeral => numeral.before is ' ' | ':' and numeral.after is ' ' | ':')
+  is_lone = numerals is [only] and not is_in_clock(only)
+  if not is_plain or not (is_lone or numerals.size == layout.slots.size) { fail :unreadable }
+
+  var parts = Parts()
+  read_numerals(edit parts, layout, layout.slots, active, numerals)
+  parts
+}
+
+fn read_date_and_time(layout: Layout, active: Slot, scanned: Scanned) -> Parts fails InputError {
   is_iso = scanned.numerals.first() is some(first) and first.digits.size == 4 and first.after == '-'
 
   var parts = Parts()
   for word in scanned.words {
+    if is_iso and word.equals_no_case_ascii("T") { continue }
     (slot, number) = read_word(word) else fail :unreadable
     add(edit parts, slot, number)
   }
 
+  // Colons mark a time wherever it is in the text, so that 3:15 is never taken for March 15.
+  clock = scanned.numerals.filter(numeral => is_in_clock(numeral))
+  others = scanned.numerals.filter(numeral => not is_in_clock(numeral))
+  read_clock(edit parts, layout, clock)
+
+  // A fraction of a second or a zone's offset would be taken for part of the date.
+  if clock.last() is some(last) and last.after is '.' | ',' | '-' {
+    if others.any(numeral => numeral.before == last.after) { fail :unreadable }
+  }
+
   order: List<Slot> = if is_iso { [:year, :month, :day] } else { layout.slots }
-  open = order.filter(slot => slot != :period and not parts.has(slot))
-  read_numerals(edit parts, layout, open, active, scanned.numerals)
+  open = order.filter(slot => {
+    slot != :period and not parts.has(slot) and (clock.is_empty() or slot is :year | :month | :day)
+  })
+
+  // With AM or PM beside it, a lone number is an hour, whichever slot is active.
+  if parts.has(:period)
+      and scanned.numerals is [only]
+      and clock.is_empty()
+      and only.digits.size <= 2 {
+    add_digits(edit parts, layout, :hour, only.digits)
+  } else {
+    read_numerals(edit parts, layout, open, active, others)
+  }
+
   if parts.is_empty() { fail :unreadable }
+  complete_time(edit parts, layout)
+  fit_hour(edit parts, layout, is_iso)
   parts
 }
 
-// A month needs three letters, since a shorter word is as likely to be something else.
+// A month needs three letters, which tells it from every other month and from AM and PM.
 fn read_word(word: Str) -> (Slot, Int)? {
-  if word.size < 3 { return none }
-  (:month, try Spelling { slot: :month, letters: word }.matches().first())
+  slot: Slot = if word.size < 3 { :period } else { :month }
+  (slot, try Spelling { slot, letters: word }.matches().first())
+}
+
+fn is_in_clock(numeral: Numeral) -> Bool { numeral.before == ':' or numeral.after == ':' }
+
+// Reads hours and minutes, and perhaps seconds, that are joined by colons.
+fn read_clock(edit parts: Parts, layout: Layout, clock: [Numeral]) fails InputError {
+  slots: [Slot; 3] = [:hour, :minute, :second]
+  if clock.size > slots.size { fail :unreadable }
+  for index, numeral in clock {
+    is_joined =
+      (numeral.before == ':') == (index > 0) and (numeral.after == ':') == (index < clock.size - 1)
+    if not is_joined { fail :unreadable }
+    add_digits(edit parts, layout, slots[index], numeral.digits)
+  }
 }
 
 // Gives the numerals to the slots that are still open, in order.
@@ -79,7 +149,8 @@ fn read_unseparated(edit parts: Parts, layout: Layout, open: [Slot], digits: [Di
 fn add_digits(edit parts: Parts, layout: Layout, slot: Slot, digits: [Digit]) fails InputError {
   if digits.size < layout.fewest_digits(slot) { fail :out_of_range(slot) }
 
-  range = layout.range(slot)
+  // Either clock's hours can be pasted into a field with the other.
+  range = if slot == :hour { Range { low: 0, high: 23, width: 2 } } else { layout.range(slot) }
   var taken = no_digits
   for digit in digits {
     if not taken.accepts(digit, range) { fail :out_of_range(slot) }
@@ -92,4 +163,39 @@ fn add_digits(edit parts: Parts, layout: Layout, slot: Slot, digits: [Digit]) fa
 fn add(edit parts: Parts, slot: Slot, number: Int) fails InputError {
   if parts.has(slot) { fail :unreadable }
   parts[slot] = number
+}
+
+// A time such as 3 PM or 15:00 means 15:00:00. So the slots that it leaves out become 0, and it
+// loses nothing if the field has no slot for one of its zeros.
+fn complete_time(edit parts: Parts, layout: Layout) {
+  if not parts.has(:hour) or not (parts.has(:minute) or parts.has(:period)) { return }
+
+  for slot in [Slot.minute, :second] {
+    if layout.has(slot) {
+      if not parts.has(slot) { parts[slot] = 0 }
+    } else if parts.get(slot) == 0 {
+      _ = parts.swap_remove(slot)
+    }
+  }
+}
+
+// Puts the hour on the field's clock. If the text doesn't say which half of the day it means, the
+// period stays as it was.
+fn fit_hour(edit parts: Parts, layout: Layout, is_iso: Bool) fails InputError {
+  written = parts.get(:hour) else return
+  could_be_either = 1 <= written <= 12
+
+  var hour = written
+  if parts.swap_remove(:period) is some(period) {
+    hour = hour_of_day(written, period)
+    if not could_be_either and hour != written { fail :out_of_range(:hour) }
+  } else if could_be_either and not is_iso {
+    return
+  }
+
+  if layout.has(:period) {
+    (parts[:hour], parts[:period]) = on_twelve_hours(hour)
+  } else {
+    parts[:hour] = hour
+  }
 }

@@ -12,18 +12,20 @@ pub data Scanned { numerals: List<Numeral> = [], words: List<Text> = [] }
 // Returns none if the text has a character that might change its meaning, such as a sign.
 pub fn scan(text: Str) -> Scanned? {
   var scanned = Scanned {}, digits = List<Digit>(), word = ""
-  var before: Char = ' '
+  var before: Char = ' ', is_after_sign = false
   for char in "{text} ".chars {
     // Text that's copied from a screen often has invisible marks for its direction.
     if unicode.is_default_ignorable(char) { continue }
 
     if unicode.digit_value(char) is some(digit) {
+      if is_after_sign { return none }
       digits.push(digit)
       end_word(edit scanned, edit word)
       continue
     }
 
     after = if char.is_space() { ' ' } else { char }
+    is_after_sign = char == '-' and before == ' ' and digits.is_empty()
     if not digits.is_empty() {
       scanned.numerals.push(Numeral { digits: replace(edit digits, []), before, after })
     }
@@ -32,11 +34,6 @@ pub fn scan(text: Str) -> Scanned? {
     if unicode.is_letter(char) {
       word.push_char(char)
     } else if not is_separator(after) {
-      return none
-    } else if char == '-'
-        and scanned.numerals.is_empty()
-        and scanned.words.is_empty()
-        and word == "" {
       return none
     } else if char != '.' {  // A dot doesn't end a word, so that "a.m." is one.
       end_word(edit scanned, edit word)

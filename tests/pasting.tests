@@ -1,6 +1,6 @@
 import segmented { Field, Options, Slot }
-import time { Date }
-import ./helpers { drawn, press, typed }
+import time { Date, TimeOfDay }
+import ./helpers { drawn, press, twelve_hour, typed }
 
 // Returns a blank field as it's drawn after a paste, or else why the paste was refused.
 fn after_paste(slots: [Slot], text: Str, options: Options = Options {}) -> Text {
@@ -81,4 +81,93 @@ test "any date can be pasted as it's printed, or as it's shown" (date: Date) {
   field.clear()
   field.paste(shown)
   expect field.value()?.date() == date
+}
+
+fn on_12_hours(text: Str) -> Text { after_paste([:hour, :minute], text, twelve_hour) }
+
+test on_12_hours {
+  "3:45 PM"          => "[03] 45 PM"
+  "3:45\u{202f}a.m." => "[03] 45 AM"
+  "3.45p"            => "[03] 45 PM"
+  "0345pm"           => "[03] 45 PM"
+  "3pm"              => "[03] 00 PM"
+  "3:45"             => "[03] 45 --"
+  "15:45"            => "[03] 45 PM"
+  "15:45 PM"         => "[03] 45 PM"
+  "0:45"             => "[12] 45 AM"
+  "3:45:00 PM"       => "[03] 45 PM"
+  "pm"               => "[hh] mm PM"
+  "3:45:10 PM"       => "the field has no second slot"
+  "15:45 AM"         => "the hour slot can't hold that number"
+  "0:45 PM"          => "the hour slot can't hold that number"
+  "24:00"            => "the hour slot can't hold that number"
+  "3:60"             => "the minute slot can't hold that number"
+  "3:45 AM PM"       => unreadable
+  ":45"              => unreadable
+  "3:4 5:6"          => unreadable
+}
+
+fn date_and_time(text: Str) -> Text {
+  after_paste([:month, :day, :year, :hour, :minute, :second], text)
+}
+
+test date_and_time {
+  "1/6/2027 12:05:09 AM"   => "[01] 06 2027 00 05 09"
+  "12:05 PM, 6 Jan 2027"   => "[01] 06 2027 12 05 00"
+  "2027-01-06T09:30"       => "[01] 06 2027 09 30 00"
+  "01062027093000"         => "[01] 06 2027 09 30 00"
+  "1/6/2027"               => "[01] 06 2027 hh mm ss"
+  "3:15"                   => "[mm] dd yyyy 03 15 00"
+  "3 pm"                   => "[mm] dd yyyy 15 00 00"
+  "pm"                     => "the field has no period slot"
+  "09:30:00.5"             => unreadable
+  "09:30-05"               => unreadable
+  "Jan 6 09:30 -0500"      => unreadable
+  "09:30, 1.6.2027"        => "[01] 06 2027 09 30 00"
+  "2027-01-06T09:30Z"      => unreadable
+  "2027-01-06T09:30+01:00" => unreadable
+  "2027-01-06T09:30-05:00" => unreadable
+  "2027-01-06T09:30-05"    => unreadable
+  "2027-01-06T09:30:00.5"  => unreadable
+}
+
+test "a time isn't taken for a date" {
+  expect after_paste([:month, :day], "3:15") == "the field has no hour slot"
+}
+
+test "an ISO time is on the twenty-four-hour clock" {
+  slots = [Slot.year, :month, :day, :hour, :minute]
+  expect after_paste(slots, "2027-01-06 09:30", twelve_hour) == "[2027] 01 06 09 30 AM"
+  expect after_paste(slots, "2027-01-06 12:30", twelve_hour) == "[2027] 01 06 12 30 PM"
+}
+
+test "every hour can be pasted from either clock into either" {
+  hour = each(0..24)
+  var field = Field.new([:hour, :minute], each(Options {}, twelve_hour))
+  field.paste("{(hour + 11) % 12 + 1}:30 {if hour < 12 { "AM" } else { "PM" }}")
+  expect field.value()?.time() == TimeOfDay.of(hour, 30, 0)
+  field.paste("{hour}:45")
+  expect field.value()?.time() == TimeOfDay.of(hour, 45, 0)
+}
+
+fn duration(text: Str) -> Text { after_paste([:hours, :minutes, :seconds], text) }
+
+test duration {
+  "36:05:09"      => "[36] 05 09"
+  "360509"        => "[36] 05 09"
+  "36"            => "[36] mm ss"
+  "1h 30m"        => "[01] 30 00"
+  " 90 minutes\n" => "[01] 30 00"
+  "1.5h"          => "[01] 30 00"
+  "P2DT5S"        => "[48] 00 05"
+  "5d"            => "the hours slot can't hold that number"
+  "1:60:00"       => "the minutes slot can't hold that number"
+  "1.5s"          => "the duration isn't a whole number of the field's smallest unit"
+  "1:30"          => unreadable
+  ":30"           => unreadable
+  "1:30.5"        => unreadable
+  "-1:30:00"      => unreadable
+  "-1h"           => unreadable
+  "3:30:00 PM"    => unreadable
+  ""              => unreadable
 }
