@@ -36,14 +36,14 @@ pub data Segment {
   is_active: Bool,
 }
 
-// A settled spelling belongs to the slot that focus has just left, or to the last one.
-type Typing = nothing | digits(Digits) | letters(Spelling)
+// Digits and letters are the active slot's so far. `rest_of` holds a name that has just been
+// chosen, which someone may still be spelling out.
+type Typing = nothing | digits(Digits) | letters(Text) | rest_of(Spelling)
 
 // What's typed counts as the active slot's number at once, so the value never waits for focus to
 // leave. The keys are only kept to be shown, and to be added to.
 pub type Field { contents: Contents, position: Size, typing: Typing = :nothing }
   claim @position < @contents.layout.slots.size
-  claim if @typing is :letters(spelling) { @contents.layout.has(spelling.slot) }
 
 // Makes a blank field, whose first slot is active.
 pub fn Field.new(slots: [Slot], options: Options = Options {}) -> Field fails LayoutError {
@@ -130,7 +130,7 @@ pub fn Field.type_text(edit self, text: Str) -> Bool {
 
 fn Field.type_char(edit self, char: Char) -> Bool {
   if unicode.digit_value(char) is some(digit) { return @type_digit(digit) }
-  if is_separator(char) { @type_separator() } else { @type_letter(char) }
+  if is_separator(char) { @type_separator(char) } else { @type_letter(char) }
 }
 
 fn Field.type_digit(edit self, digit: Digit) -> Bool {
@@ -151,36 +151,40 @@ fn Field.set_digits(edit self, digits: Digits) {
 
 // Letters choose a month or a period by its name, and advance once only one name is left.
 fn Field.type_letter(edit self, letter: Char) -> Bool {
-  if @typing is :letters(spelling) and spelling.then(letter) is some(longer) {
-    // The rest of a name mustn't reach the next slot, where the m of "pm" could mean March.
-    if spelling.is_settled() { @typing = :letters(longer) } else { @set_letters(longer) }
+  // The rest of a name mustn't reach the next slot, where the m of "pm" could mean March.
+  if @typing is :rest_of(name) and name.then(letter) is some(longer) {
+    @typing = :rest_of(longer)
     return true
   }
 
-  @set_letters(Spelling { slot: @active(), letters: "" }.then(letter) else return false)
+  slot = @active()
+  so_far = if @typing is :letters(letters) { letters } else { "" }
+  spelling = Spelling { slot, letters: so_far }.then(letter)
+    else Spelling { slot, letters: "" }.then(letter)
+    else return false
+
+  matches = spelling.matches()
+  @contents.choose(slot, matches.first())
+  if matches.size > 1 {
+    @typing = :letters(spelling.letters)
+  } else {
+    @advance()
+    @typing = :rest_of(spelling)
+  }
+
   true
 }
 
-fn Field.set_letters(edit self, take spelling: Spelling) {
-  proved require @contents.layout.has(spelling.slot)
-
-  @contents.choose(spelling.slot, spelling.matches().first())
-  if spelling.is_settled() { @advance() }
-  @typing = :letters(spelling)
-}
-
-// A separator ends a number or a name that could have gone on. It does nothing once focus has
+// A separator ends a number or a name that could have gone on. It skips no slot once focus has
 // advanced by itself, so 1/6 and 01/06 come to the same thing.
-fn Field.type_separator(edit self) -> Bool {
-  is_waiting = match @typing {
-    :nothing => false
-    :digits(digits) => digits.count > 0
-    :letters(spelling) => not spelling.is_settled()
+fn Field.type_separator(edit self, separator: Char) -> Bool {
+  if @typing is :letters(_) or @digits().count > 0 {
+    if @contents.shown(@active()) is none { return false }
+    @advance()
+  } else if separator != '.' {  // A name goes on after a dot, as in "a.m."
+    @finish_typing()
   }
 
-  if not is_waiting { return true }
-  if @contents.shown(@active()) is none { return false }
-  @advance()
   true
 }
 

@@ -30,9 +30,6 @@ pub fn Spelling.matches(self) -> List<Int> {
   found
 }
 
-// Whether only one name is left, so that more letters can't change the number.
-pub fn Spelling.is_settled(self) -> Bool { @matches().size == 1 }
-
 // Adds a letter, or returns none if no name goes on that way.
 pub fn Spelling.then(self, letter: Char) -> Spelling? {
   longer = Spelling { slot: @slot, letters: "{@letters}{letter}" }

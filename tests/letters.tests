@@ -9,6 +9,7 @@ test time_first {
   "9:30 pm"    => "09 30 PM [mm]"
   "9:30 a.m."  => "09 30 AM [mm]"
   "9:30 pm ma" => "09 30 PM [03]"
+  "930a mar"   => "09 30 AM [03]"
   "930x"       => "09 30 [--] mm"
   "9p"         => "09 [mm] -- mm"
 }
