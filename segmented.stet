@@ -10,11 +10,11 @@ must not panic
 import unicode
 import ./core/contents { Contents }
 import ./core/digits { Digit, Digits, no_digits }
-import ./core/layout { Layout }
+import ./core/layout { Layout, am }
 import ./core/names { Spelling, period_name }
 import ./core/paste { pasted }
 import ./core/separators { is_separator }
-import ./core/value
+import ./core/value { day_exists }
 
 pub type Slot = layout.Slot
 pub type HourCycle = layout.HourCycle
@@ -53,7 +53,18 @@ pub fn Field.new(slots: [Slot], options: Options = Options {}) -> Field fails La
 pub fn Field.active(self) -> Slot { @contents.layout.slots[@position] }
 
 // Returns none while any slot is blank.
-pub fn Field.value(self) -> Value? { @contents.value() }
+pub fn Field.value(self) -> Value? {
+  claim (result is none) == any slot in @contents.layout.slots { @contents.shown(slot) is none }
+  claim if result is some(value) { @shows(value) }
+
+  // An impossible date is never reported. Value's own `where` sees to this, and the claim checks
+  // that against the calendar.
+  claim if result is some(value) and value.day is some(day) {
+    day_exists(value.year, value.month, day)
+  }
+
+  @contents.value()
+}
 
 // Shows a value, leaving out the parts that the field has no slot for. Giving a field the value
 // that it already has changes nothing, so a caller can echo each value back while someone is
@@ -104,6 +115,11 @@ fn Field.text_of(self, slot: Slot) -> Text {
 // Returns false if the field has no use for the key, so that the caller can pass it on. That
 // includes an arrow that points out of either end.
 pub fn Field.press(edit self, key: Key) -> Bool {
+  // No key changes another slot, so the chosen day outlasts any change of month or year.
+  claim every other: Slot {
+    other == (old self).active() or @contents.chosen(other) == (old @contents).chosen(other)
+  }
+
   match key {
     :char(char) => return @type_char(char)
     :left => return @move_to(@position - 1)
@@ -237,4 +253,31 @@ fn Field.move_to(edit self, position: Int) -> Bool {
 pub fn Field.spin(edit self, steps: Int) {
   @finish_typing()
   @contents.spin(@active(), steps)
+}
+
+// Whether a value says the same as the numbers in the slots.
+spec fn Field.shows(self, value: Value) -> Bool {
+  slots = @contents
+  hour = match (slots.shown(:hour), slots.shown(:period)) {
+    (some(12), some(period)) => some(if period == am { 0 } else { 12 })
+    (some(hour), some(period)) => some(if period == am { hour } else { hour + 12 })
+    (hour, _) => hour
+  }
+
+  seconds = 86_400 * (slots.shown(:days) else 0)
+    + 3600 * (slots.shown(:hours) else 0)
+    + 60 * (slots.shown(:minutes) else 0)
+    + (slots.shown(:seconds) else 0)
+
+  value.year == slots.shown(:year)
+    and value.month == slots.shown(:month)
+    and value.day == slots.shown(:day)
+    and value.hour == hour
+    and value.minute == slots.shown(:minute)
+    and value.second == slots.shown(:second)
+    and if slots.layout.is_duration() {
+      value.duration is some(duration) and duration.micros() == 1_000_000 * seconds
+    } else {
+      value.duration is none
+    }
 }

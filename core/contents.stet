@@ -3,7 +3,7 @@
 import ./digits { Digits }
 import ./hours { hour_of_day, on_twelve_hours }
 import ./layout { Layout, Range, Slot }
-import ./value { Value, last_day }
+import ./value { Value, day_exists, last_day }
 
 // Why a value or a pasted text didn't go in.
 pub type InputError = unreadable | missing(Slot) | no_slot(Slot) | out_of_range(Slot) | too_precise
@@ -113,7 +113,21 @@ pub fn Contents.number_for(self, slot: Slot, digits: Digits) -> Int? {
   }
 }
 
-pub fn Contents.shown(self, slot: Slot) -> Int? { min(try @chosen(slot), @range(slot).high) }
+pub fn Contents.shown(self, slot: Slot) -> Int? {
+  // A slot shows what was chosen, except that a day that doesn't exist gives way to the month's
+  // last.
+  claim if slot == :day and @chosen(:day) is some(day) and not @has_day(day) {
+    result is some(last) and @has_day(last) and not @has_day(last + 1)
+  } else {
+    result == @chosen(slot)
+  }
+
+  min(try @chosen(slot), @range(slot).high)
+}
+
+spec fn Contents.has_day(self, day: Int) -> Bool {
+  day_exists(@chosen(:year), @chosen(:month), day)
+}
 
 // Moves a slot up or down from what it shows, wrapping around without carrying into another slot.
 pub fn Contents.spin(edit self, slot: Slot, steps: Int) {

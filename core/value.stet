@@ -16,6 +16,7 @@ pub data Value {
 // Returns the last day that a month can have, given what's known of the month and the year.
 pub fn last_day(year: Int?, month: Int?) -> time.Day {
   require if month is some(known) { 1 <= known <= 12 }
+  claim every day in 1..=31 { (day <= result) == day_exists(year, month, day) }
 
   leap_year = 2000
   time.days_in_month(year else leap_year, month else 1)
@@ -40,4 +41,14 @@ pub fn Value.date(self) -> Date? { Date.of(try @year, try @month, try @day) }
 // Returns none unless the value has an hour. A minute or a second that it lacks is 0.
 pub fn Value.time(self) -> TimeOfDay? {
   TimeOfDay { hour: try @hour, minute: @minute else 0, second: @second else 0, ms: 0 }
+}
+
+// The Gregorian calendar, written out for the claims. A part that isn't known could be anything.
+pub spec fn day_exists(year: Int?, month: Int?, day: Int) -> Bool {
+  could_be_leap = if year is some(y) { y % 400 == 0 or (y % 4 == 0 and y % 100 != 0) } else { true }
+  match month {
+    some(2) => 1 <= day <= 28 or (day == 29 and could_be_leap)
+    some(4 | 6 | 9 | 11) => 1 <= day <= 30
+    else => 1 <= day <= 31
+  }
 }
