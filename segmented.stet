@@ -120,6 +120,11 @@ pub fn Field.press(edit self, key: Key) -> Bool {
     other == (old self).active() or @contents.chosen(other) == (old @contents).chosen(other)
   }
 
+  // A digit moves focus on by one slot exactly when no further digit could be valid.
+  claim if key is :char(char) and unicode.digit_value(char) is some(digit) {
+    @position == old @position + if (old self).is_finished_by(digit) { 1 } else { 0 }
+  }
+
   match key {
     :char(char) => return @type_char(char)
     :left => return @move_to(@position - 1)
@@ -253,6 +258,14 @@ fn Field.move_to(edit self, position: Int) -> Bool {
 pub fn Field.spin(edit self, steps: Int) {
   @finish_typing()
   @contents.spin(@active(), steps)
+}
+
+// Whether a digit leaves the active slot with no room for another, and there's a slot to go on to.
+spec fn Field.is_finished_by(self, digit: Digit) -> Bool {
+  range = @contents.typing_range(@active())
+  @active() != :period
+    and @position + 1 < @contents.layout.slots.size
+    and not @digits().then(digit, range).could_go_on(range)
 }
 
 // Whether a value says the same as the numbers in the slots.

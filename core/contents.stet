@@ -95,11 +95,26 @@ pub fn Contents.range(self, slot: Slot) -> Range {
 // Returns the numbers that can be typed into a slot. A month or a year that comes after the day is
 // about to be typed over, so it doesn't limit the day.
 pub fn Contents.typing_range(self, slot: Slot) -> Range {
+  claim every number: Int {
+    result.has(number)
+      == if slot == :day {
+        day_exists(@chosen_before_day(:year), @chosen_before_day(:month), number)
+      } else {
+        @layout.range(slot).has(number)
+      }
+  }
+
+  claim result.width == @layout.range(slot).width
+
   whole = @layout.range(slot)
   if slot != :day { return whole }
   year = if @layout.precedes(:year, :day) { @chosen(:year) } else { none }
   month = if @layout.precedes(:month, :day) { @chosen(:month) } else { none }
   Range { ..whole, high: last_day(year, month) }
+}
+
+spec fn Contents.chosen_before_day(self, slot: Slot) -> Int? {
+  if @layout.precedes(slot, :day) { @chosen(slot) } else { none }
 }
 
 // Returns the number that these digits stand for in a slot, if they're one yet.

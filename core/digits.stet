@@ -18,11 +18,29 @@ pub fn Digits.accepts(self, digit: Digit, range: Range) -> Bool {
 
 // Whether any digit could follow. If 0 is too large then so is every other.
 pub fn Digits.can_grow(self, range: Range) -> Bool {
+  claim result == @could_go_on(range)
+
+  // The number that shows it, when it's true.
+  prove if @count < range.width and @number * 10 <= range.high {
+    range.has(max(@number * 10, range.low))
+      and drop_digits(max(@number * 10, range.low), 1) == @number
+  }
+
   @count < range.width and @number * 10 <= range.high
 }
 
 // Adds a digit. One that doesn't fit starts the slot again.
 pub fn Digits.then(self, digit: Digit, range: Range) -> Digits {
+  spec longer = @number * 10 + digit
+
+  claim if @count < range.width and range.has(longer) {
+    result.number == longer and result.count == @count + 1
+  }
+
+  claim if longer > range.high or @count >= range.width {
+    result.number == digit and result.count == 1
+  }
+
   if not @accepts(digit, range) { return Digits { number: digit, count: 1 } }
   Digits { number: @number * 10 + digit, count: @count + 1 }
 }
@@ -34,3 +52,16 @@ pub fn Digits.without_last(self) -> Digits {
 }
 
 pub fn Digits.text(self) -> Text { @number.zero_pad(@count) }
+
+// Whether some number in the range can be written, within its width, as these digits and then more.
+pub spec fn Digits.could_go_on(self, range: Range) -> Bool {
+  any whole in range.low..=range.high {
+    any more in 1..=range.width - @count { drop_digits(whole, more) == @number }
+  }
+}
+
+spec fn drop_digits(number: Int, count: Int) -> Int {
+  claim if number >= 0 and count >= 1 { 0 <= 10 * result <= number }
+
+  if count <= 0 { number } else { drop_digits(number / 10, count - 1) }
+}
