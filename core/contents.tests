@@ -3,7 +3,7 @@ import ./layout { Options, am, pm }
 
 fn filled(numbers: [(Slot, Int)], options: Options = Options {}) -> Contents {
   var contents = Contents.blank(Layout.new(numbers.map(((slot, _)) => slot), options))
-  for (slot, number) in numbers { contents.choose(slot, number) }
+  for (slot, number) in numbers { contents.fill(slot, number) }
   contents
 }
 
