@@ -1,0 +1,89 @@
+// A form with three fields, to try in a terminal. It shows all that a caller has to do: turn events
+// into keys and pastes, draw the segments, and read the value.
+
+import screen_io { ScreenIo }
+import segmented { Field, Key, Options, Value }
+import terminal
+import time
+import extra/term_ui as ui
+import extra/tui
+
+// The separators are the caller's to draw. There's one between each two slots.
+type Row { label: Text, field: Field, separators: List<Text> }
+
+type Form { rows: List<Row>, current: Size = 0, problem: Text = "" }
+
+fn Form.new(this_year: Int) -> Form {
+  date = Field.new([:month, :day, :year], Options { start_year: this_year })
+  starts = Field.new([:hour, :minute], Options { clock: :twelve_hour })
+  Form {
+    rows: [
+      Row { label: "Date", field: date, separators: ["/", "/"] },
+      Row { label: "Starts", field: starts, separators: [":", " "] },
+      Row { label: "Lasts", field: Field.new([:hours, :minutes]), separators: [":"] },
+    ],
+  }
+}
+
+fn field_key(key: tui.Key) -> Key? {
+  match key {
+    :char(char) => :char(char)
+    :left => :left
+    :right => :right
+    :up => :up
+    :down => :down
+    :backspace => :backspace
+    :delete => :delete
+    else => none
+  }
+}
+
+// Returns false for an event that the form has no use for.
+fn Form.handle(edit self, event: tui.Event) -> Bool {
+  @problem = ""
+  edit field = @rows[@current].field
+  match event {
+    :key(:tab, :plain) => {
+      field.finish_typing()
+      @current = (@current + 1) % @rows.size
+    }
+    :key(key, :plain) => return field.press(field_key(key) else return false)
+    :paste(text) => field.paste(text) catch e { @problem = "Can't paste that: {e}." }
+    else => return false
+  }
+
+  true
+}
+
+fn describe(value: Value) -> Text {
+  if value.date() is some(date) { return "{date}" }
+  if value.time() is some(at) { return "{at}" }
+  time.format_duration(value.duration else panic("the third field is a duration"))
+}
+
+fn draw_row(row: Row, is_current: Bool) {
+  var runs: List<tui.Run> = [tui.Run { text: row.label.pad_end(8) }]
+  for index, segment in row.field.segments() {
+    if index > 0 { runs.push(tui.Run { text: row.separators[index - 1] }) }
+    style = tui.Style { reverse: is_current and segment.is_active, dim: segment.number is none }
+    runs.push(tui.Run { text: segment.text, style })
+  }
+
+  if row.field.value() is some(value) { runs.push(tui.Run { text: "  = {describe(value)}" }) }
+  ui.styled_text(runs)
+}
+
+fn show(edit form: Form) {
+  if ui.is_pressed(:escape) { ui.quit() }
+  ui.on_event(event => form.handle(event))
+  for index, row in form.rows { draw_row(row, index == form.current) }
+  ui.label(form.problem)
+  ui.text("Type or paste, move with ← →, and spin with ↑ ↓. Tab changes field, and Esc quits.")
+}
+
+fn main() {
+  var form = Form.new(time.date(Clock.now()).year)
+  _ = terminal.full_screen(2s, screen => with ScreenIo = screen.io() {
+    ui.run(edit form, (edit draft, edit view) => with ui.View = edit view { show(edit draft) })
+  })
+}
