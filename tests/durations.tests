@@ -1,4 +1,4 @@
-import segmented { Field, Options, Value }
+import segmented { Field, Options, Slot, Value }
 import ./helpers { drawn, press, typed }
 
 test "the largest unit goes past 59, and the others don't" {
@@ -44,4 +44,15 @@ test "a duration that's negative or too long is refused" {
   var field = Field.new([:hours, :minutes])
   expect field.set(Value { duration: each(-1us, -1h, 100h) }) fails :out_of_range(:hours)
   expect field.set(Value { hour: 1, minute: 30 }) fails :missing(:hours)
+}
+
+test "a unit on its own holds any number of its width, and no more" {
+  (slot, unit) = each<(Slot, Duration)>((:days, 24h), (:hours, 1h), (:minutes, 1m), (:seconds, 1s))
+  leading_digits = each(1..=7)
+  var field = Field.new([slot], Options { leading_digits })
+  too_long = unit * 10.pow(leading_digits)
+  expect field.set(Value { duration: too_long }) fails :out_of_range(_)
+  field.set(Value { duration: too_long - unit })
+  expect drawn(field) == "[{"9".repeat(leading_digits)}]"
+  expect field.value() == Value { duration: too_long - unit }
 }

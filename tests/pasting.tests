@@ -171,3 +171,9 @@ test duration {
   "3:30:00 PM"    => unreadable
   ""              => unreadable
 }
+
+test "a huge paste is refused" {
+  text = each("1", "1/", "1:", "a", "Jan ").repeat(200_000)
+  var field = Field.new(each([Slot.month, :day, :year], [:hours, :minutes, :seconds]))
+  expect field.paste(text) fails _
+}
