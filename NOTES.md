@@ -20,3 +20,24 @@
 5. A key changes only the slot that I'm in, apart from fitting the day to its month.
 6. A paste goes in whole, or changes nothing.
 7. Nothing that I type or paste crashes the program.
+
+## Other rules
+- A typed number counts at once, so a day of 1 is in the value while it waits for a second digit.
+- A year runs from 0001 to 9999 and needs all four digits, typed or pasted. No century is guessed.
+- Digits that aren't a number yet, such as a month of 0 or a year of 27, leave their slot blank,
+  whatever it held before. A separator after them is refused.
+- When the last slot is finished, focus stays there, and the next digit starts it again.
+- A letter that doesn't continue a name starts another, or is refused. Until one name is left, the
+  first that matches is chosen. The rest of a chosen name is absorbed, so the m of "pm" isn't March.
+- With no year, February has 29 days. With no month, the day goes to 31.
+- Spinning, typing or erasing in the day chooses a new day, and the remembered one is forgotten.
+- A blank slot other than the year spins up to its lowest number, and down to its highest.
+- Spinning the hour from 11 to 12 doesn't change AM or PM.
+- Setting the value that a field already has changes nothing, not even the remembered day.
+- A paste never moves focus. Several numbers fill the slots from the first, wherever focus is.
+- In a date or a time, pasted numbers that are joined by colons start with the hour.
+- A pasted time zeroes the smaller slots that it leaves out. One that could be AM or PM leaves the
+  period as it was, unless it follows an ISO date.
+- A paste is refused if part of it would be lost: a zone, a sign, a fraction of a second, a word
+  that isn't a month or a period, or a part that has no slot, apart from minutes or seconds of 0.
+- A pasted duration needs its units, a number for every slot, or one number for the active slot.
