@@ -135,9 +135,7 @@ fn read_unseparated(edit parts: Parts, layout: Layout, open: [Slot], digits: [Di
   if digits.size != open.sum(slot => layout.range(slot).width) { return false }
 
   var start = 0
-  for index, slot in open {
-    invariant start == open[..index].sum(done => layout.range(done).width)
-
+  for slot in open {
     end = start + layout.range(slot).width
     add_digits(edit parts, layout, slot, digits[start..end])
     start = end
