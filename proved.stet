@@ -2,6 +2,23 @@
 
 import ./segmented { Field }
 
+// There's a value exactly when every segment has a number, and it's made of those numbers.
+pub proof fn value_is_the_segments(field: Field) {
+  claim (field.value() is none) == field.segments().any(segment => segment.number is none)
+  claim if field.value() is some(value) {
+    every segment in field.segments() {
+      match segment.slot {
+        :year => value.year == segment.number
+        :month => value.month == segment.number
+        :day => value.day == segment.number
+        :minute => value.minute == segment.number
+        :second => value.second == segment.number
+        else => true  // Field.value's own claim says how these make an hour or a duration.
+      }
+    }
+  }
+}
+
 // Spinning the month or the year away and back, however far, restores the whole value.
 pub fn spin_away_and_back(edit field: Field, steps: i32) {
   require field.active() is :month | :year and field.value() is not none

@@ -44,6 +44,10 @@ type Typing = nothing | digits(Digits) | letters(Text) | rest_of(Spelling)
 // leave. The keys are only kept to be shown, and to be added to.
 pub type Field { contents: Contents, position: Size, typing: Typing = :nothing }
   claim @position < @contents.layout.slots.size
+  // Digits that are on show leave room for another, and are the ones that gave the slot its number.
+  claim if @typing is :digits(digits) {
+    stands_for(digits, @contents, @contents.layout.slots[@position])
+  }
 
 // Makes a blank field, whose first slot is active.
 pub fn Field.new(slots: [Slot], options: Options = Options {}) -> Field fails LayoutError {
@@ -97,6 +101,14 @@ fn Field.digits(self) -> Digits {
 }
 
 pub fn Field.segments(self) -> List<Segment> {
+  claim result.size == @contents.layout.slots.size
+  claim every index, segment in result {
+    segment.slot == @contents.layout.slots[index]
+      and segment.number == @contents.shown(segment.slot)
+      and segment.is_active == (segment.slot == @active())
+      and @is_text_for(segment.slot, segment.text)
+  }
+
   @contents.layout.slots.map(slot => Segment {
     slot,
     text: @text_of(slot),
@@ -106,6 +118,8 @@ pub fn Field.segments(self) -> List<Segment> {
 }
 
 fn Field.text_of(self, slot: Slot) -> Text {
+  claim @is_text_for(slot, result)
+
   if slot == @active() and @digits().count > 0 { return @digits().text() }
   width = @contents.layout.range(slot).width
   number = @contents.shown(slot) else return slot.filler.repeat(width)
@@ -132,7 +146,7 @@ pub fn Field.press(edit self, key: Key) -> Bool {
     :up => @spin(1)
     :down => @spin(-1)
     :backspace => return @backspace()
-    :delete => @clear_slot()
+    :delete => @choose(none)
   }
 
   true
@@ -160,14 +174,30 @@ fn Field.type_digit(edit self, digit: Digit) -> Bool {
 
   range = @contents.typing_range(slot)
   digits = @digits().then(digit, range)
-  @set_digits(digits)
-  if not digits.can_grow(range) { @advance() }
+  if digits.can_grow(range) {
+    @set_digits(digits)
+  } else {
+    @choose(@contents.number_for(slot, digits))
+    @advance()
+  }
+
   true
 }
 
+// Shows digits that are waiting for another.
 fn Field.set_digits(edit self, digits: Digits) {
-  @contents.choose(@active(), @contents.number_for(@active(), digits))
+  proved require @active() != :period and digits.count < @contents.layout.range(@active()).width
+
+  @choose(@contents.number_for(@active(), digits))
   @typing = :digits(digits)
+}
+
+// Gives the active slot a number, or blanks it, in place of whatever was being typed.
+fn Field.choose(edit self, number: Int?) {
+  proved require if number is some(n) { @contents.layout.range(@active()).has(n) }
+
+  @finish_typing()
+  @contents.choose(@active(), number)
 }
 
 // Letters choose a month or a period by its name, and advance once only one name is left.
@@ -185,7 +215,7 @@ fn Field.type_letter(edit self, letter: Char) -> Bool {
     else return false
 
   matches = spelling.matches()
-  @contents.choose(slot, matches.first())
+  @choose(matches.first())
   if matches.size > 1 {
     @typing = :letters(spelling.letters)
   } else {
@@ -219,17 +249,12 @@ fn Field.backspace(edit self) -> Bool {
 
   number = @contents.shown(slot) else return @move_to(@position - 1)
   if slot == :period {
-    @clear_slot()
+    @choose(none)
   } else {
     @set_digits(Digits { number, count: @contents.layout.range(slot).width }.without_last())
   }
 
   true
-}
-
-fn Field.clear_slot(edit self) {
-  @finish_typing()
-  @contents.choose(@active(), none)
 }
 
 // In the last slot, focus stays where it is and the next digit starts that slot again.
@@ -266,6 +291,26 @@ spec fn Field.is_finished_by(self, digit: Digit) -> Bool {
   @active() != :period
     and @position + 1 < @contents.layout.slots.size
     and not @digits().then(digit, range).could_go_on(range)
+}
+
+// Whether these digits could be waiting in a slot, given the number that it shows.
+spec fn stands_for(digits: Digits, contents: Contents, slot: Slot) -> Bool {
+  range = contents.layout.range(slot)
+  is_number = slot != :year and digits.count > 0 and range.has(digits.number)
+  slot != :period
+    and digits.count < range.width
+    and if is_number { contents.shown(slot) == digits.number } else { contents.shown(slot) is none }
+}
+
+// Whether a text reads as the number that a slot shows. A blank slot has its filler, or else digits
+// that aren't a number yet.
+spec fn Field.is_text_for(self, slot: Slot, text: Str) -> Bool {
+  match @contents.shown(slot) {
+    some(period) if slot == :period => text == if period == am { "AM" } else { "PM" }
+    some(number) => text.to_int() == number
+    none if slot == @active() and @digits().count > 0 => text.to_int() == @digits().number
+    none => text == slot.filler.repeat(@contents.layout.range(slot).width)
+  }
 }
 
 // Whether a value says the same as the numbers in the slots.

@@ -1,11 +1,12 @@
 // The digits that have been typed into a slot so far, and whether another could follow them.
 
-import ./layout { Range }
+import ./layout { Range, largest_number }
 
 pub type Digit = Int where 0 <= it <= 9
 
 // The count includes zeros in front, so 07 is the number 7 with a count of 2.
-pub data Digits { number: Int, count: Int } where 0 <= number <= 9_999_999 and 0 <= count <= 7
+pub data Digits { number: Int, count: Int }
+  where 0 <= count <= 7 and 0 <= number <= largest_number(count)
 
 pub const no_digits = Digits { number: 0, count: 0 }
 

@@ -52,7 +52,7 @@ LayoutError is Shown {
 
 // The numbers that a slot can hold, with both ends included, and how many digits it shows.
 pub data Range { low: Int, high: Int, width: Width }
-  where 0 <= low <= 1 and low <= high <= 9_999_999
+  where 0 <= low <= 1 and low <= high <= largest_number(width)
 
 pub fn Range.has(self, number: Int) -> Bool { @low <= number <= @high }
 
@@ -131,7 +131,8 @@ pub fn Layout.fewest_digits(self, slot: Slot) -> Int {
   if slot == :year { @range(slot).width } else { 1 }
 }
 
-table largest_number(width: Width) -> Int {
+pub table largest_number(digits: Int) -> Int {
+  0    => 0
   1    => 9
   2    => 99
   3    => 999

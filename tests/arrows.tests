@@ -1,6 +1,6 @@
 import segmented { Field, Options, Value }
 import time { Date }
-import ./helpers { drawn, press, twelve_hour }
+import ./helpers { drawn, press, twelve_hour, typed }
 
 test "a new field is blank, and its first slot is active" {
   field = Field.new([:month, :day, :year, :hour, :minute, :second], twelve_hour)
@@ -45,6 +45,12 @@ test "January 31 comes back after a spin to February" {
   expect field.value()?.date() == Date.of(2027, 2, 28)
   press(edit field, [:down])
   expect field.value()?.date() == Date.of(2027, 1, 31)
+}
+
+test "a day that was cut back has the number that it shows" {
+  field = typed([:day, :month, :year], "31022027")
+  expect drawn(field) == "28 02 [2027]"
+  expect field.segments().map(segment => segment.number) == [28, 2, 2027]
 }
 
 test "spinning a day that was cut back chooses a new one" {

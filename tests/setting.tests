@@ -47,6 +47,14 @@ test "echoing each value back loses neither the digits nor the day" {
   expect drawn(field) == "10 [31] 2027"
 }
 
+test "a new value takes the place of a digit that was waiting" {
+  var field = typed([:month, :day, :year], "121")
+  field.set(Value.of_date(new_years_eve))
+  expect drawn(field) == "12 [31] 2027"
+  press(edit field, [:char('2')])
+  expect drawn(field) == "12 [2] 2027"
+}
+
 test "clearing starts the field again" {
   var field = typed([:month, :day], "121")
   field.clear()
