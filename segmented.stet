@@ -49,6 +49,14 @@ pub type Field { contents: Contents, position: Size, typing: Typing = :nothing }
     stands_for(digits, @contents, @contents.layout.slots[@position])
   }
 
+  // These cover any call that's added later. The calls that are left out say for themselves where
+  // focus goes and which slots change.
+  claim every pub method { identical(@contents.layout, (old @contents).layout) }
+  claim every pub method except [press, type_text, focus, clear] { @position == old @position }
+  claim every pub method except [type_text, set, paste, clear] {
+    every other: Slot { other == (old self).active() or @keeps(other, old self) }
+  }
+
 // Makes a blank field, whose first slot is active.
 pub fn Field.new(slots: [Slot], options: Options = Options {}) -> Field fails LayoutError {
   Field { contents: Contents.blank(Layout.new(slots, options)), position: 0 }
@@ -93,6 +101,9 @@ pub fn Field.paste(edit self, text: Str) fails InputError {
 
 // Blanks every slot, and makes the first one active.
 pub fn Field.clear(edit self) {
+  claim @position == 0 and @typing is :nothing
+  claim every slot: Slot { @contents.chosen(slot) is none }
+
   self = Field { contents: Contents.blank(@contents.layout), position: 0 }
 }
 
@@ -129,14 +140,30 @@ fn Field.text_of(self, slot: Slot) -> Text {
 // Returns false if the field has no use for the key, so that the caller can pass it on. That
 // includes an arrow that points out of either end.
 pub fn Field.press(edit self, key: Key) -> Bool {
-  // No key changes another slot, so the chosen day outlasts any change of month or year.
-  claim every other: Slot {
-    other == (old self).active() or @contents.chosen(other) == (old @contents).chosen(other)
+  // A key that's no use changes nothing. Nor can passing through the day lose the one that's
+  // remembered, whether by an arrow, a separator or the rest of a month's name.
+  claim if not result { identical(self, old self) }
+  claim if key is :left | :right { identical(@contents, old @contents) }
+  claim if key is :char(char) and unicode.digit_value(char) is none { @keeps(:day, old self) }
+
+  // Where each key leaves focus. The next claim settles it for a digit.
+  claim match key {
+    :char(_) => old @position <= @position <= old @position + 1
+    :left => @position == max(old @position - 1, 0)
+    :right => @position == min(old @position + 1, @contents.layout.slots.size - 1)
+    :up | :down | :delete => @position == old @position
+    :backspace => @position
+      == if (old self).is_empty_slot() { max(old @position - 1, 0) } else { old @position }
   }
 
   // A digit moves focus on by one slot exactly when no further digit could be valid.
   claim if key is :char(char) and unicode.digit_value(char) is some(digit) {
     @position == old @position + if (old self).is_finished_by(digit) { 1 } else { 0 }
+  }
+
+  // Typing never moves focus on from a slot that's still blank.
+  claim if key is :char(_) and @position != old @position {
+    @contents.shown((old self).active()) is not none
   }
 
   match key {
@@ -155,9 +182,20 @@ pub fn Field.press(edit self, key: Key) -> Bool {
 // Presses a key for each character of a text. Returns false if the field had no use for one of
 // them.
 pub fn Field.type_text(edit self, text: Str) -> Bool {
+  // Only the slots that focus passes through can change.
+  claim @position >= old @position
+  claim every slot: Slot {
+    @is_between(slot, old @position, @position) or @keeps(slot, old self)
+  }
+
   var used_all = true
   for char in text.chars {
-    if not @type_char(char) { used_all = false }
+    invariant identical(@contents.layout, (old @contents).layout) and @position >= old @position
+    invariant every slot: Slot {
+      @is_between(slot, old @position, @position) or @keeps(slot, old self)
+    }
+
+    if not @press(:char(char)) { used_all = false }
   }
 
   used_all
@@ -265,10 +303,18 @@ fn Field.advance(edit self) {
 
 // Call this when the field loses focus. A slot's number is then shown in full, and one that was
 // only partly typed, such as a month of 0, is shown as blank.
-pub fn Field.finish_typing(edit self) { @typing = :nothing }
+pub fn Field.finish_typing(edit self) {
+  claim @typing is :nothing and identical(@contents, old @contents)
+
+  @typing = :nothing
+}
 
 // Makes a slot the active one, as a click does. Returns false if the field has no such slot.
 pub fn Field.focus(edit self, slot: Slot) -> Bool {
+  claim result == @contents.layout.has(slot)
+  claim if result { @active() == slot and @typing is :nothing } else { identical(self, old self) }
+  claim identical(@contents, old @contents)
+
   @move_to(@contents.layout.slots.find(slot) else return false)
 }
 
@@ -281,8 +327,24 @@ fn Field.move_to(edit self, position: Int) -> Bool {
 
 // Spins the active slot by several steps at once, as a wheel or Page Up does. Up is positive.
 pub fn Field.spin(edit self, steps: Int) {
+  claim if steps == 0 { identical(@contents, old @contents) }
+
   @finish_typing()
   @contents.spin(@active(), steps)
+}
+
+// Whether a slot still has the number that was chosen for it, even one that its month cuts back.
+spec fn Field.keeps(self, slot: Slot, before: Field) -> Bool {
+  @contents.chosen(slot) == before.contents.chosen(slot)
+}
+
+spec fn Field.is_between(self, slot: Slot, first: Int, last: Int) -> Bool {
+  any index, each in @contents.layout.slots { each == slot and first <= index <= last }
+}
+
+// Whether the active slot has neither a number nor digits on show.
+spec fn Field.is_empty_slot(self) -> Bool {
+  @contents.shown(@active()) is none and @digits().count == 0
 }
 
 // Whether a digit leaves the active slot with no room for another, and there's a slot to go on to.

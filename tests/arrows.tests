@@ -53,6 +53,16 @@ test "a day that was cut back has the number that it shows" {
   expect field.segments().map(segment => segment.number) == [28, 2, 2027]
 }
 
+test "the remembered day outlasts whatever doesn't edit the day" {
+  var field = typed([:day, :month, :year], "31022027")
+  expect field.focus(:day)
+  field.finish_typing()
+  field.spin(0)
+  expect not field.focus(:hour) and not field.press(:char('x')) and field.type_text("/")
+  press(edit field, [:right, :left, :right, :up])
+  expect drawn(field) == "31 [03] 2027"
+}
+
 test "spinning a day that was cut back chooses a new one" {
   var field = Field.new([:day, :month])
   press(edit field, [:down, :right, :up, :up, :left, :down, :right, :down])

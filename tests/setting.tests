@@ -1,4 +1,4 @@
-import segmented { Field, Key, Options, Value }
+import segmented { Field, Key, Options, Slot, Value }
 import time { Date, TimeOfDay }
 import ./helpers { drawn, press, twelve_hour, typed }
 
@@ -53,6 +53,16 @@ test "a new value takes the place of a digit that was waiting" {
   expect drawn(field) == "12 [31] 2027"
   press(edit field, [:char('2')])
   expect drawn(field) == "12 [2] 2027"
+}
+
+test "neither a value nor a long paste moves focus" {
+  var field = typed([:month, :day, :year], "")
+  slot = each(Slot.month, :day, :year)
+  expect field.focus(slot)
+  field.set(Value.of_date(new_years_eve))
+  expect field.active() == slot
+  field.paste("September 30, 2028" + " ".repeat(1000))
+  expect field.active() == slot
 }
 
 test "clearing starts the field again" {
