@@ -161,6 +161,16 @@ pub fn Field.press(edit self, key: Key) -> Bool {
     @position == old @position + if (old self).is_finished_by(digit) { 1 } else { 0 }
   }
 
+  // Backspace works from what's on show, which for a day may not be what's remembered.
+  claim if key is :backspace and (old self).active() != :period and not (old self).is_empty_slot() {
+    @digits().number == (old self).digits_on_show().number / 10
+      and @digits().count == (old self).digits_on_show().count - 1
+  }
+
+  claim if key is :delete or (key is :backspace and (old self).active() == :period) {
+    @contents.shown((old self).active()) is none and @digits().count == 0
+  }
+
   // Typing never moves focus on from a slot that's still blank.
   claim if key is :char(_) and @position != old @position {
     @contents.shown((old self).active()) is not none
@@ -340,6 +350,13 @@ spec fn Field.keeps(self, slot: Slot, before: Field) -> Bool {
 
 spec fn Field.is_between(self, slot: Slot, first: Int, last: Int) -> Bool {
   any index, each in @contents.layout.slots { each == slot and first <= index <= last }
+}
+
+// The digits that are waiting in the active slot, or else its number at its full width.
+spec fn Field.digits_on_show(self) -> Digits {
+  number = @contents.shown(@active()) else return @digits()
+  if @digits().count > 0 { return @digits() }
+  Digits { number, count: @contents.layout.range(@active()).width }
 }
 
 // Whether the active slot has neither a number nor digits on show.

@@ -34,6 +34,15 @@ test "a wrong digit can be taken back and typed again" {
   expect field.value()?.date() == Date.of(2028, 2, 29)
 }
 
+test "backspace in a day that was cut back works from what it shows" {
+  var field = typed([:day, :month, :year], "31022027")
+  expect field.focus(:day)
+  press(edit field, [:backspace])
+  expect drawn(field) == "[2] 02 2027"
+  press(edit field, [:right, :up])
+  expect drawn(field) == "02 [03] 2027"
+}
+
 test "backspace clears a period whole" {
   var field = typed([:hour], "9", twelve_hour)
   press(edit field, [:up, :backspace])
