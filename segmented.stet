@@ -82,7 +82,14 @@ pub fn Field.value(self) -> Value? {
 // that it already has changes nothing, so a caller can echo each value back while someone is
 // typing.
 pub fn Field.set(edit self, value: Value) fails InputError {
-  claim if fails { identical(self, old self) }
+  claim if fails or @value() == (old self).value() { identical(self, old self) }
+  claim if succeeds and @value() != (old self).value() { @typing is :nothing }
+  claim if succeeds { @value() is some(held) and @is_part_of(held, value) }
+
+  // A date or a time is only refused if it lacks a part, or if its year is 0.
+  claim if not @contents.layout.is_duration() {
+    succeeds == every slot in @contents.layout.slots { can_fill(value, slot) }
+  }
 
   filled = Contents.holding(@contents.layout, value)
   if filled.value() == @value() { return }
@@ -417,4 +424,42 @@ spec fn Field.shows(self, value: Value) -> Bool {
     } else {
       value.duration is none
     }
+}
+
+// Whether the field's value is the one that was given, less what there's no slot for.
+spec fn Field.is_part_of(self, held: Value, given: Value) -> Bool {
+  layout = @contents.layout
+  unit = if layout.has(:seconds) {
+    1s
+  } else if layout.has(:minutes) {
+    1m
+  } else if layout.has(:hours) {
+    1h
+  } else {
+    24h
+  }
+
+  (not layout.has(:year) or held.year == given.year)
+    and (not layout.has(:month) or held.month == given.month)
+    and (not layout.has(:day) or held.day == given.day)
+    and (not layout.has(:hour) or held.hour == given.hour)
+    and (not layout.has(:minute) or held.minute == given.minute)
+    and (not layout.has(:second) or held.second == given.second)
+    and if held.duration is some(kept) {
+      given.duration is some(whole) and 0 <= whole.micros() - kept.micros() < unit.micros()
+    } else {
+      true
+    }
+}
+
+spec fn can_fill(value: Value, slot: Slot) -> Bool {
+  match slot {
+    :year => value.year is some(year) and year != 0
+    :month => value.month is not none
+    :day => value.day is not none
+    :hour | :period => value.hour is not none
+    :minute => value.minute is not none
+    :second => value.second is not none
+    :days | :hours | :minutes | :seconds => value.duration is not none
+  }
 }

@@ -31,6 +31,15 @@ pub fn Contents.blank(take layout: Layout) -> Contents { Contents { layout, numb
 
 // Fills every slot from a value, leaving out the parts that there's no slot for.
 pub fn Contents.holding(layout: Layout, value: Value) -> Contents fails InputError {
+  claim if succeeds { identical(result.layout, layout) }
+  claim if succeeds {
+    every slot in layout.slots { result.chosen(slot) == part_for(layout, slot, value) }
+  }
+
+  claim succeeds == every slot in layout.slots {
+    part_for(layout, slot, value) is some(number) and layout.range(slot).has(number)
+  }
+
   var contents = Contents.blank(layout)
   for slot in layout.slots {
     contents.fill(slot, part_for(layout, slot, value) else fail :missing(slot))

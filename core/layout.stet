@@ -59,6 +59,8 @@ pub fn Range.has(self, number: Int) -> Bool { @low <= number <= @high }
 pub type Layout { pub readonly slots: List<Slot>, pub readonly options: Options }
   claim @slots.size > 0
   claim @slots.has(:period) == (@slots.has(:hour) and @options.clock == :twelve_hour)
+  claim every slot in @slots { slot.is_duration() == @slots[0].is_duration() }
+  claim skipped_unit(@slots) is none
 
 // A twelve-hour clock that wasn't given a period gets one, after the last slot of its time.
 pub fn Layout.new(slots: [Slot], options: Options) -> Layout fails LayoutError {
