@@ -33,14 +33,19 @@ pub fn Digits.can_grow(self, range: Range) -> Bool {
 // Adds a digit. One that doesn't fit starts the slot again.
 pub fn Digits.then(self, digit: Digit, range: Range) -> Digits {
   spec longer = @number * 10 + digit
-
-  claim if @count < range.width and range.has(longer) {
-    result.number == longer and result.count == @count + 1
+  spec is_number = @count < range.width and range.has(longer)
+  spec is_start = any whole in range.low..=range.high {
+    any more in 1..range.width - @count { drop_digits(whole, more) == longer }
   }
 
-  claim if longer > range.high or @count >= range.width {
+  claim if is_number or is_start {
+    result.number == longer and result.count == @count + 1
+  } else {
     result.number == digit and result.count == 1
   }
+
+  // The number that shows it, when zeros are all that there is so far.
+  prove if longer == 0 { range.has(range.low) and drop_digits(range.low, 1) == longer }
 
   if not @accepts(digit, range) { return Digits { number: digit, count: 1 } }
   Digits { number: @number * 10 + digit, count: @count + 1 }

@@ -105,6 +105,10 @@ pub fn Layout.has(self, slot: Slot) -> Bool { @slots.has(slot) }
 
 // Whether the field has both slots, with the first somewhere to the left of the second.
 pub fn Layout.precedes(self, first: Slot, second: Slot) -> Bool {
+  claim result == any left in 0..@slots.size {
+    @slots[left] == first and not @slots[..=left].has(second) and @has(second)
+  }
+
   @slots.find(first) is some(left) and @slots.find(second) is some(right) and left < right
 }
 

@@ -36,10 +36,25 @@ pub fn Value.of_date_time(date: Date, at: TimeOfDay) -> Value {
 }
 
 // Returns none unless the value has a year, a month and a day.
-pub fn Value.date(self) -> Date? { Date.of(try @year, try @month, try @day) }
+pub fn Value.date(self) -> Date? {
+  claim (result is none) == (@year is none or @month is none or @day is none)
+  claim if result is some(date) {
+    date.year == @year and date.month == @month and date.day == @day
+  }
+
+  Date.of(try @year, try @month, try @day)
+}
 
 // Returns none unless the value has an hour. A minute or a second that it lacks is 0.
 pub fn Value.time(self) -> TimeOfDay? {
+  claim (result is none) == (@hour is none)
+  claim if result is some(at) {
+    at.hour == @hour
+      and at.minute == (@minute else 0)
+      and at.second == (@second else 0)
+      and at.ms == 0
+  }
+
   TimeOfDay { hour: try @hour, minute: @minute else 0, second: @second else 0, ms: 0 }
 }
 
