@@ -12,7 +12,7 @@ import ./core/contents { Contents }
 import ./core/digits { Digit, Digits, no_digits }
 import ./core/layout { Layout, am }
 import ./core/names { Spelling, period_name }
-import ./core/paste { pasted }
+import ./core/paste { has_room, has_taken, pasted, read_parts }
 import ./core/separators { is_separator }
 import ./core/value { day_exists }
 
@@ -100,8 +100,20 @@ pub fn Field.set(edit self, value: Value) fails InputError {
 // Fills the slots that a text mentions, and leaves focus where it is.
 pub fn Field.paste(edit self, text: Str) fails InputError {
   claim if fails { identical(self, old self) }
+  claim if succeeds { @typing is :nothing }
 
-  filled = pasted(@contents, @active(), text)
+  // Whatever parts are read from the text, they all go in if there's room for them all.
+  claim if read_parts(@contents.layout, @active(), text) returns parts {
+    if has_room(old @contents, parts) {
+      succeeds and has_taken(@contents, old @contents, parts)
+    } else {
+      fails
+    }
+  } else {
+    fails
+  }
+
+  filled = pasted(@contents, read_parts(@contents.layout, @active(), text))
   @finish_typing()
   @contents = filled
 }

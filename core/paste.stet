@@ -7,38 +7,77 @@ import ./hours { hour_of_day, on_twelve_hours }
 import ./layout { Layout, Range, Slot }
 import ./names { Spelling }
 import ./scan { Numeral, Scanned, scan }
-import ./value { Value }
+import ./value { Value, day_exists }
 
 // The number that a text gives for each slot that it mentions.
-type Parts = Map<Slot, Int>
+pub type Parts = Map<Slot, Int>
 
 // Returns the contents as they are after the paste. Slots that it doesn't mention stay as they
 // were.
-pub fn pasted(contents: Contents, active: Slot, text: Str) -> Contents fails InputError {
-  layout = contents.layout
-  scanned = scan(text) else fail :unreadable
-  if layout.is_duration() and not scanned.words.is_empty() { return read_units(layout, text) }
-
-  parts = if layout.is_duration() {
-    read_duration(layout, active, scanned.numerals)
-  } else {
-    read_date_and_time(layout, active, scanned)
-  }
+pub fn pasted(contents: Contents, parts: Parts) -> Contents fails InputError {
+  claim if succeeds { has_taken(result, contents, parts) }
+  claim succeeds == has_room(contents, parts)
 
   var filled = contents
-  for slot, number in parts { filled.fill(slot, number) }
+  for slot, number in parts {
+    invariant identical(filled.layout, contents.layout)
+    invariant every each: Slot {
+      filled.chosen(each)
+        == if parts.has(each) and not _rest.has(each) {
+          parts.get(each)
+        } else {
+          contents.chosen(each)
+        }
+    }
+
+    filled.fill(slot, number)
+  }
 
   // Cutting the day back would turn a date that doesn't exist into one that nobody gave.
   if parts.has(:day) and filled.shown(:day) != parts.get(:day) { fail :out_of_range(:day) }
   filled
 }
 
+// Whether every part is on show in its own slot, and every other slot has what was chosen for it.
+pub spec fn has_taken(after: Contents, before: Contents, parts: Parts) -> Bool {
+  identical(after.layout, before.layout) and every slot: Slot {
+    if parts.get(slot) is some(number) {
+      after.chosen(slot) == number and after.shown(slot) == number
+    } else {
+      after.chosen(slot) == before.chosen(slot)
+    }
+  }
+}
+
+// Whether every part has a slot that can hold it, and a day among them would exist.
+pub spec fn has_room(contents: Contents, parts: Parts) -> Bool {
+  year = parts.get(:year) else contents.chosen(:year)
+  month = parts.get(:month) else contents.chosen(:month)
+  (every slot, number in parts {
+    contents.layout.has(slot) and contents.layout.range(slot).has(number)
+  }) and if parts.get(:day) is some(day) { day_exists(year, month, day) } else { true }
+}
+
+// Works out which slots a text mentions. It can't see what they hold now.
+pub fn read_parts(layout: Layout, active: Slot, text: Str) -> Parts fails InputError {
+  scanned = scan(text) else fail :unreadable
+  if not layout.is_duration() { return read_date_and_time(layout, active, scanned) }
+  if scanned.words.is_empty() { return read_duration(layout, active, scanned.numerals) }
+  read_units(layout, text)
+}
+
 // Reads a duration that names its units, such as 1h 30m or PT90M.
-fn read_units(layout: Layout, text: Str) -> Contents fails InputError {
+fn read_units(layout: Layout, text: Str) -> Parts fails InputError {
   duration = time.parse_duration(text.trim()) else fail :unreadable
   filled = Contents.holding(layout, Value { duration })
   if filled.value()?.duration != duration { fail :too_precise }
-  filled
+
+  var parts = Parts()
+  for slot in layout.slots {
+    if filled.chosen(slot) is some(number) { parts[slot] = number }
+  }
+
+  parts
 }
 
 // Reads a duration that's only numbers. It needs one for every slot, since 1:30 could be hours and
