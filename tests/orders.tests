@@ -1,0 +1,139 @@
+// Pastes into every order of the slots, and checks that each part lands in the slot that it names.
+// All the numbers differ, and most would fit any slot, so one that strays isn't refused by luck.
+
+import segmented { Field, Options, Slot, Value }
+import ./helpers { drawn, twelve_hour }
+
+const before = Value { year: 1999, month: 1, day: 2, hour: 4, minute: 5, second: 6 }
+const pasted = Value { year: 2027, month: 11, day: 7, hour: 15, minute: 10, second: 9 }
+
+const date_slots: List<Slot> = [:year, :month, :day]
+const time_slots: List<Slot> = [:hour, :minute, :second]
+
+fn part(value: Value, slot: Slot) -> Int? {
+  match slot {
+    :year => value.year
+    :month => value.month
+    :day => value.day
+    :hour => value.hour
+    :minute => value.minute
+    :second => value.second
+    else => none
+  }
+}
+
+// Lists every order of every choice of one or more slots.
+fn orders(slots: [Slot]) -> List<List<Slot>> {
+  var found: List<List<Slot>> = [[]]
+  for slot in slots {
+    found += found.flat_map(order => {
+      List.filled_by(order.size + 1, at => order[..at] + [slot] + order[at..])
+    })
+  }
+
+  found.filter(order => not order.is_empty())
+}
+
+type Clockface = twenty_four | period_by_default | period_first | period_before_hour | period_last
+
+fn field_of(order: [Slot], clock: Clockface) -> Field {
+  var slots = copy order
+  if order.find(:hour) is some(hour) {
+    match clock {
+      :twenty_four | :period_by_default => {}
+      :period_first => slots.insert(0, :period)
+      :period_before_hour => slots.insert(hour, :period)
+      :period_last => slots.push(:period)
+    }
+  }
+
+  var field = Field.new(slots, if clock == :twenty_four { Options {} } else { twelve_hour })
+  field.set(before)
+  field
+}
+
+// A text gives the named slots their parts of `pasted`. If the field lacks one, it's refused.
+fn check(field: Field, text: Str, named: [Slot]) {
+  slots = field.segments().map(segment => segment.slot).filter(slot => slot != :period)
+  expected = slots.map(slot => {
+    if named.has(slot) {
+      part(pasted, slot)
+    } else if named.has(:hour) and time_slots.has(slot) {
+      0
+    } else {
+      part(before, slot)
+    }
+  })
+
+  var after = field
+  after.paste(text) catch e {
+    expect (slots, text, "{e}", named.all(slot => slots.has(slot))) is (_, _, _, false)
+    expect drawn(after) == drawn(field)
+    return
+  }
+
+  value = after.value() else panic("a paste blanks no slot")
+  expect (text, slots, slots.map(slot => part(value, slot))) == (text, slots, expected)
+  expect named.all(slot => slots.has(slot)) and after.active() == field.active()
+}
+
+test "there are 1956 orders" { expect orders(date_slots + time_slots).size == 1956 }
+
+test "what a field shows can be pasted back" {
+  clock = each(Clockface.all)
+  for order in orders(date_slots + time_slots) {
+    field = field_of(order, clock)
+    var shown = copy field
+    shown.set(pasted)
+    check(field, shown.segments().map(segment => segment.text).join(" "), order)
+    if not shown.segments().any(segment => segment.slot == :period) {
+      check(field, shown.segments().map(segment => segment.text).join(""), order)
+    }
+  }
+}
+
+test "a lone number goes in the active slot" {
+  for order in orders(date_slots + time_slots) {
+    var field = field_of(order, :twenty_four)
+    for slot in order {
+      expect field.focus(slot)
+      var after = copy field
+      number = part(pasted, slot) else panic("there is a part for each slot")
+      after.paste("{number}")
+      expect after.segments().map(segment => segment.number)
+        == order.map(each => if each == slot { number } else { part(before, each) })
+    }
+  }
+}
+
+test "ISO's order and a time with colons mean the same in every field" {
+  clock = each(Clockface.all)
+  for order in orders(date_slots + time_slots) {
+    field = field_of(order, clock)
+    check(field, "2027-11", [:year, :month])
+    check(field, "2027-11-07", date_slots)
+    check(field, "2027-11-07T15:10:09", date_slots + time_slots)
+    check(field, "15:10", [:hour, :minute])
+    check(field, "3:10:09 PM", time_slots)
+    check(field, "3pm", [:hour])
+    check(field, "November", [:month])
+  }
+}
+
+test "a duration lands in its units, in every order" {
+  units = [(Slot.days, 2, "d"), (:hours, 3, "h"), (:minutes, 10, "m"), (:seconds, 9, "s")]
+  first = each(0..4)
+  chosen = units[first..=each(first..4)]
+  for order in orders(chosen.map(unit => unit.0)).filter(order => order.size == chosen.size) {
+    numbers = order.filter_map(slot => chosen.first_where(unit => unit.0 == slot)?.1)
+    for text in [
+      chosen.map(((_, number, name)) => "{number}{name}").join(" "),
+      numbers.map(number => "{number}").join(":"),
+      numbers.map(number => number.zero_pad(2)).join(""),
+    ] {
+      var field = Field.new(order)
+      field.paste(text)
+      expect field.segments().filter_map(segment => segment.number) == numbers
+    }
+  }
+}
