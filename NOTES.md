@@ -34,10 +34,14 @@
 - A blank slot other than the year spins up to its lowest number, and down to its highest.
 - Spinning the hour from 11 to 12 doesn't change AM or PM.
 - Setting the value that a field already has changes nothing, not even the remembered day.
-- A paste never moves focus. Several numbers fill the slots from the first, wherever focus is.
-- In a date or a time, pasted numbers that are joined by colons start with the hour.
+- A paste never moves focus. Several unmarked numbers fill the slots from the first, wherever focus
+  is.
+- In a date or a time, pasted numbers that are joined by colons start with the hour. So do those
+  just before AM or PM, as in "3pm" or "3.45 pm".
+- A month's name or a slash marks a pasted date, whose numbers then fill only the date's slots, in
+  the field's order. A text that puts a marked number in the wrong kind of slot is refused.
 - A pasted time zeroes the smaller slots that it leaves out. One that could be AM or PM leaves the
-  period as it was, unless it follows an ISO date.
+  period as it was, unless it comes with an ISO date.
 - A paste is refused if part of it would be lost: a zone, a sign, a fraction of a second, a word
   that isn't a month or a period, or a part that has no slot, apart from minutes or seconds of 0.
 - A pasted duration needs its units, a number for every slot, or one number for the active slot.

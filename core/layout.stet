@@ -16,6 +16,8 @@ pub table Slot | filler: Str {
   seconds      | "s"
 }
 
+pub fn Slot.is_date(self) -> Bool { self is :year | :month | :day }
+
 pub fn Slot.is_duration(self) -> Bool { self is :days | :hours | :minutes | :seconds }
 
 // The numbers that the period holds.

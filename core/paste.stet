@@ -1,11 +1,11 @@
 // Reads a pasted text into a field's slots.
 
 import time
+import ./clues { Span, can_fill_in_order, find_time, has_date, is_in_clock, open_slots, read_word }
 import ./contents { Contents, InputError }
 import ./digits { Digit, no_digits }
 import ./hours { hour_of_day, on_twelve_hours }
 import ./layout { Layout, Range, Slot }
-import ./names { Spelling }
 import ./scan { Numeral, Scanned, scan }
 import ./value { Value, day_exists }
 
@@ -93,62 +93,57 @@ fn read_duration(layout: Layout, active: Slot, numerals: [Numeral]) -> Parts fai
 }
 
 fn read_date_and_time(layout: Layout, active: Slot, scanned: Scanned) -> Parts fails InputError {
-  is_iso = scanned.numerals.first() is some(first) and first.digits.size == 4 and first.after == '-'
+  // A time is known wherever it is in the text, so that 3:15 is never taken for March 15.
+  span = find_time(layout, scanned) else Span { start: 0, end: 0 }
+  clock = scanned.numerals[span.start..span.end]
+  others = scanned.numerals[..span.start] + scanned.numerals[span.end..]
+  has_colons = clock.any(numeral => is_in_clock(numeral))
+  is_iso = others.first() is some(first) and first.digits.size == 4 and first.after == '-'
 
   var parts = Parts()
   for word in scanned.words {
-    if is_iso and word.equals_no_case_ascii("T") { continue }
+    if is_iso and word.letters.equals_no_case_ascii("T") { continue }
     (slot, number) = read_word(word) else fail :unreadable
     add(edit parts, slot, number)
   }
-
-  // Colons mark a time wherever it is in the text, so that 3:15 is never taken for March 15.
-  clock = scanned.numerals.filter(numeral => is_in_clock(numeral))
-  others = scanned.numerals.filter(numeral => not is_in_clock(numeral))
-  read_clock(edit parts, layout, clock)
 
   // A fraction of a second or a zone's offset would be taken for part of the date.
   if clock.last() is some(last) and last.after is '.' | ',' | '-' {
     if others.any(numeral => numeral.before == last.after) { fail :unreadable }
   }
 
-  order: List<Slot> = if is_iso { [:year, :month, :day] } else { layout.slots }
-  open = order.filter(slot => {
-    slot != :period and not parts.has(slot) and (clock.is_empty() or slot is :year | :month | :day)
-  })
-
-  // With AM or PM beside it, a lone number is an hour, whichever slot is active.
-  if parts.has(:period)
-      and scanned.numerals is [only]
-      and clock.is_empty()
-      and only.digits.size <= 2 {
-    add_digits(edit parts, layout, :hour, only.digits)
+  // A text that marks its date or its time keeps the two apart, whatever the field's order.
+  open = open_slots(layout, scanned)
+  iso_order = [Slot.year, :month, :day].filter(slot => not parts.has(slot))
+  date = if is_iso { iso_order } else { open.filter(slot => slot.is_date()) }
+  is_marked = not clock.is_empty() or has_date(scanned)
+  if has_colons or is_iso or (is_marked and others.size <= date.size) {
+    read_clock(edit parts, layout, clock, has_colons)
+    read_numerals(edit parts, layout, date, active, others)
+  } else if scanned.numerals.size <= 1 or can_fill_in_order(layout, scanned) {
+    read_numerals(edit parts, layout, open, active, scanned.numerals)
   } else {
-    read_numerals(edit parts, layout, open, active, others)
+    fail :unreadable
   }
 
-  if parts.is_empty() { fail :unreadable }
+  // Beside AM or PM, one of the numbers was meant as an hour.
+  lacks_hour = parts.has(:period) and not scanned.numerals.is_empty() and not parts.has(:hour)
+  if parts.is_empty() or lacks_hour { fail :unreadable }
   complete_time(edit parts, layout)
   fit_hour(edit parts, layout, is_iso)
   parts
 }
 
-// A month needs three letters, which tells it from every other month and from AM and PM.
-fn read_word(word: Str) -> (Slot, Int)? {
-  slot: Slot = if word.size < 3 { :period } else { :month }
-  (slot, try Spelling { slot, letters: word }.matches().first())
-}
-
-fn is_in_clock(numeral: Numeral) -> Bool { numeral.before == ':' or numeral.after == ':' }
-
-// Reads hours and minutes, and perhaps seconds, that are joined by colons.
-fn read_clock(edit parts: Parts, layout: Layout, clock: [Numeral]) fails InputError {
+// Reads an hour, and perhaps minutes and seconds. If colons join any of them, they have to join
+// all.
+fn read_clock(edit parts: Parts, layout: Layout, clock: [Numeral], has_colons: Bool)
+    fails InputError {
   slots: [Slot; 3] = [:hour, :minute, :second]
   if clock.size > slots.size { fail :unreadable }
   for index, numeral in clock {
     is_joined =
       (numeral.before == ':') == (index > 0) and (numeral.after == ':') == (index < clock.size - 1)
-    if not is_joined { fail :unreadable }
+    if has_colons and not is_joined { fail :unreadable }
     add_digits(edit parts, layout, slots[index], numeral.digits)
   }
 }

@@ -7,7 +7,10 @@ import ./separators { is_separator }
 // A run of digits, with the characters that touch it. A space stands for either end of the text.
 pub data Numeral { digits: List<Digit>, before: Char, after: Char }
 
-pub data Scanned { numerals: List<Numeral> = [], words: List<Text> = [] }
+// A run of letters. Its position is the count of the numerals that come before it.
+pub data Word { letters: Text, position: Size }
+
+pub data Scanned { numerals: List<Numeral> = [], words: List<Word> = [] }
 
 // Returns none if the text has a character that might change its meaning, such as a sign.
 pub fn scan(text: Str) -> Scanned? {
@@ -44,5 +47,6 @@ pub fn scan(text: Str) -> Scanned? {
 }
 
 fn end_word(edit scanned: Scanned, edit word: Text) {
-  if word != "" { scanned.words.push(replace(edit word, "")) }
+  if word == "" { return }
+  scanned.words.push(Word { letters: replace(edit word, ""), position: scanned.numerals.size })
 }

@@ -65,15 +65,17 @@ fn check(field: Field, text: Str, named: [Slot]) {
     }
   })
 
+  // The label says which case failed.
+  label = "{text} in {slots}"
   var after = field
   after.paste(text) catch e {
-    expect (slots, text, "{e}", named.all(slot => slots.has(slot))) is (_, _, _, false)
+    if named.all(slot => slots.has(slot)) { panic("{label} was refused: {e}") }
     expect drawn(after) == drawn(field)
     return
   }
 
-  value = after.value() else panic("a paste blanks no slot")
-  expect (text, slots, slots.map(slot => part(value, slot))) == (text, slots, expected)
+  value = after.value() else panic("{label} left a slot blank")
+  if slots.map(slot => part(value, slot)) != expected { panic("{label} gave {drawn(after)}") }
   expect named.all(slot => slots.has(slot)) and after.active() == field.active()
 }
 
@@ -117,6 +119,39 @@ test "ISO's order and a time with colons mean the same in every field" {
     check(field, "3:10:09 PM", time_slots)
     check(field, "3pm", [:hour])
     check(field, "November", [:month])
+    if order.has(:hour) and order.has(:minute) { check(field, "3.10pm", [:hour, :minute]) }
+  }
+}
+
+// Writes the date's slots in the field's order, in each of the ways that mark it as a date.
+fn dates(order: [Slot]) -> List<Text> {
+  numbers = order.map(slot => "{part(pasted, slot) else panic("each has a part")}")
+  named = numbers.map(number => if number == "11" { "Nov" } else { number })
+  [numbers.join("/"), named.join(" "), named.join(". ")]
+}
+
+const times: List<(Text, List<Slot>)> = [
+  ("15:10", [:hour, :minute]),
+  ("3:10:09 pm", [:hour, :minute, :second]),
+  ("3pm", [:hour]),
+  ("3.10 p.m.", [:hour, :minute]),
+]
+
+test "a date's numbers stay out of the time, and a time's out of the date" {
+  clock = each(Clockface.all)
+  for order in orders(date_slots + time_slots) {
+    if not order.has(:month) or not order.has(:day) { continue }
+    field = field_of(order, clock)
+    date_order = order.filter(slot => date_slots.has(slot))
+    for date in dates(date_order) + ["2027-11-07"] {
+      in_date = if date.contains("-") { date_slots } else { date_order }
+      check(field, date, in_date)
+      for (time, in_time) in times {
+        if not in_time.all(slot => order.has(slot)) { continue }
+        check(field, "{date} {time}", in_date + in_time)
+        check(field, "{time} {date}", in_date + in_time)
+      }
+    }
   }
 }
 

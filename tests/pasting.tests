@@ -131,8 +131,48 @@ test date_and_time {
   "2027-01-06T09:30:00.5"  => unreadable
 }
 
-test "a time isn't taken for a date" {
+test "a time isn't taken for a date, nor a date for a time" {
   expect after_paste([:month, :day], "3:15") == "the field has no hour slot"
+  expect after_paste([:hour, :minute], "3/15") == unreadable
+}
+
+fn time_first(text: Str) -> Text {
+  after_paste([:hour, :minute, :month, :day], text, twelve_hour)
+}
+
+test time_first {
+  "Jan 6"       => "[hh] mm -- 01 06"
+  "1/6"         => "[hh] mm -- 01 06"
+  "Jan 6 3pm"   => "[03] 00 PM 01 06"
+  "1.6 3pm"     => "[03] 00 PM 01 06"
+  "3pm 1 6"     => "[03] 00 PM 01 06"
+  "1 6"         => "[01] 06 -- mm dd"
+  "3 10 pm"     => "[03] 10 PM mm dd"
+  "pm 3 10"     => "[03] 10 PM mm dd"
+  "3 10 Jan 6"  => "[03] 10 -- 01 06"
+  "3 10 pm 1/6" => "[03] 10 PM 01 06"
+  "Jan 6 3 10"  => unreadable
+  "1/6 3 10"    => unreadable
+  "1 6 3 10 pm" => unreadable
+}
+
+fn date_first(text: Str) -> Text {
+  after_paste([:month, :day, :year, :hour, :minute], text, twelve_hour)
+}
+
+test date_first {
+  "3.10 pm"          => "[mm] dd yyyy 03 10 PM"
+  "3pm Jan 6"        => "[01] 06 yyyy 03 00 PM"
+  "6.Jan.3pm"        => "[01] 06 yyyy 03 00 PM"
+  "1/6/2027 3.10"    => "[01] 06 2027 03 10 --"
+  "1/6/2027 3 10 pm" => "[01] 06 2027 03 10 PM"
+  "6-Jan-2027 3.10"  => "[01] 06 2027 03 10 --"
+  "1 6 2027 3pm"     => "[01] 06 2027 03 00 PM"
+  "010620270310pm"   => "[01] 06 2027 03 10 PM"
+  "3 10 pm"          => unreadable
+  "1/6 pm"           => unreadable
+  "Jan 6 0310pm"     => unreadable
+  "3 10 pm 1 6"      => unreadable
 }
 
 test "an ISO time is on the twenty-four-hour clock" {

@@ -1,0 +1,109 @@
+// What a pasted text says about which of its numbers are a date's, and which are a time's.
+
+import ./layout { Layout, Slot }
+import ./names { Spelling }
+import ./scan { Numeral, Scanned, Word }
+
+// A month needs three letters, which tells it from every other month and from AM and PM.
+pub fn read_word(word: Word) -> (Slot, Int)? {
+  slot: Slot = if word.letters.size < 3 { :period } else { :month }
+  (slot, try Spelling { slot, letters: word.letters }.matches().first())
+}
+
+fn names(word: Word, slot: Slot) -> Bool { read_word(word)?.0 == slot }
+
+pub fn is_in_clock(numeral: Numeral) -> Bool { numeral.before == ':' or numeral.after == ':' }
+
+fn has_slash(numeral: Numeral) -> Bool { numeral.before == '/' or numeral.after == '/' }
+
+// Whether a month's name or a slash shows that the text has a date.
+pub fn has_date(scanned: Scanned) -> Bool {
+  scanned.words.any(word => names(word, :month))
+    or scanned.numerals.any(numeral => has_slash(numeral))
+}
+
+// The numerals from `start` up to `end`, which are an hour and then perhaps minutes and seconds.
+pub data Span { start: Size, end: Size } where start <= end
+
+// Finds a text's time, if colons or AM or PM mark one.
+pub fn find_time(layout: Layout, scanned: Scanned) -> Span? {
+  claim if result is some(span) { span.end <= scanned.numerals.size }
+
+  start = scanned.numerals.find_where(numeral => is_in_clock(numeral))
+    else return before_period(layout, scanned)
+  last = try scanned.numerals[start..].find_last_where(numeral => is_in_clock(numeral))
+  Span { start, end: start + last + 1 }
+}
+
+// Finds a time that has no colons, such as 3pm or 3.45 pm.
+fn before_period(layout: Layout, scanned: Scanned) -> Span? {
+  claim if result is some(span) { span.end <= scanned.numerals.size }
+
+  numerals = scanned.numerals
+  index = try scanned.words.find_where(word => names(word, :period))
+  if numerals is [only] {
+    return if only.digits.size <= 2 { Span { start: 0, end: 1 } } else { none }
+  }
+
+  end = scanned.words[index].position
+  first = if scanned.words[..index].last() is some(earlier) { earlier.position } else { 0 }
+  if not first < end <= numerals.size { return none }
+  var start = end - 1
+  while start > first and numerals[start - 1].after == '.' and numerals[start].before == '.' {
+    start -= 1
+  }
+
+  if numerals[start].before is '/' | '-' { return none }
+  if numerals[start..end].any(numeral => numeral.digits.size > 2) { return none }
+
+  // A field may show its day, then PM and then its hour, as in "06 PM 03".
+  stands_alone = end == start + 1 and numerals[start].after == ' '
+  is_as_shown = layout.precedes(:period, :hour) and words_are_in_place(layout, scanned)
+  if stands_alone and is_as_shown { return none }
+
+  // The 3 of "3 10 pm" isn't a month, but the 6 of "Jan 6 10 pm" isn't an hour.
+  is_joined_date = numerals[..start].any(numeral => numeral.after is '.' | '-')
+  if start > 0 and not is_joined_date and not has_date(scanned) { return none }
+  Span { start, end }
+}
+
+// The slots that are left for a text's numbers, in the field's order.
+pub fn open_slots(layout: Layout, scanned: Scanned) -> List<Slot> {
+  layout.slots.filter(slot => slot != :period and not scanned.words.any(word => names(word, slot)))
+}
+
+// Whether a text's numbers can fill the open slots from the first, without a slash or a word that
+// says otherwise.
+pub fn can_fill_in_order(layout: Layout, scanned: Scanned) -> Bool {
+  open = open_slots(layout, scanned)
+  filled = open.first_items(scanned.numerals.size)
+  for index, numeral in scanned.numerals {
+    if has_slash(numeral) and filled.get(index)?.is_date() != true { return false }
+  }
+
+  words_are_in_place(layout, scanned)
+    or scanned.words.all(word => is_with_its_numbers(word, filled))
+}
+
+// Whether each word stands just where the field has its slot.
+fn words_are_in_place(layout: Layout, scanned: Scanned) -> Bool {
+  has_period = scanned.words.any(word => names(word, :period))
+  written = layout.slots.filter(slot => slot != :period or has_period)
+  for index, word in scanned.words {
+    if not (written.get(word.position + index) is some(slot) and names(word, slot)) { return false }
+  }
+
+  true
+}
+
+// A month's name belongs next to a part of the date, and AM or PM at one end of the time.
+fn is_with_its_numbers(word: Word, filled: [Slot]) -> Bool {
+  is_after_date = filled.get(word.position - 1)?.is_date()
+  is_before_date = filled.get(word.position)?.is_date()
+  if names(word, :month) { return is_after_date == true or is_before_date == true }
+  if word.position == 0 {
+    is_before_date == false
+  } else {
+    is_after_date == false and is_before_date != false
+  }
+}
