@@ -67,6 +67,14 @@ fn before_period(layout: Layout, scanned: Scanned) -> Span? {
   Span { start, end }
 }
 
+// Whether the numeral after a time has a minus sign, as the zone in 9:30pm-05 does. The dash in
+// "9:30 Jan-06" belongs to the date.
+pub fn has_offset(scanned: Scanned, time: Span) -> Bool {
+  time.start < time.end
+    and scanned.numerals.get(time.end)?.before == '-'
+    and not scanned.words.any(word => word.position == time.end and names(word, :month))
+}
+
 // The slots that are left for a text's numbers, in the field's order.
 pub fn open_slots(layout: Layout, scanned: Scanned) -> List<Slot> {
   layout.slots.filter(slot => slot != :period and not scanned.words.any(word => names(word, slot)))

@@ -1,7 +1,9 @@
 // Reads a pasted text into a field's slots.
 
 import time
-import ./clues { Span, can_fill_in_order, find_time, has_date, is_in_clock, open_slots, read_word }
+import ./clues {
+  Span, can_fill_in_order, find_time, has_date, has_offset, is_in_clock, open_slots, read_word,
+}
 import ./contents { Contents, InputError }
 import ./digits { Digit, no_digits }
 import ./hours { hour_of_day, on_twelve_hours }
@@ -70,7 +72,7 @@ pub fn read_parts(layout: Layout, active: Slot, text: Str) -> Parts fails InputE
 fn read_units(layout: Layout, text: Str) -> Parts fails InputError {
   duration = time.parse_duration(text.trim()) else fail :unreadable
   filled = Contents.holding(layout, Value { duration })
-  if filled.value()?.duration != duration { fail :too_precise }
+  if filled.value()?.duration != duration or was_rounded(text, duration) { fail :too_precise }
 
   var parts = Parts()
   for slot in layout.slots {
@@ -78,6 +80,13 @@ fn read_units(layout: Layout, text: Str) -> Parts fails InputError {
   }
 
   parts
+}
+
+// A duration is read to the microsecond and rounded down, so one that lost some nanoseconds comes
+// out longer with a minus sign. A text that has a sign can't have spaces.
+fn was_rounded(text: Str, duration: Duration) -> Bool {
+  negated = time.parse_duration("-" + text.words().list().join("")) else return false
+  negated.micros() != -duration.micros()
 }
 
 // Reads a duration that's only numbers. It needs one for every slot, since 1:30 could be hours and
@@ -108,6 +117,7 @@ fn read_date_and_time(layout: Layout, active: Slot, scanned: Scanned) -> Parts f
   }
 
   // A fraction of a second or a zone's offset would be taken for part of the date.
+  if has_offset(scanned, span) { fail :unreadable }
   if clock.last() is some(last) and last.after is '.' | ',' | '-' {
     if others.any(numeral => numeral.before == last.after) { fail :unreadable }
   }

@@ -28,7 +28,7 @@ pub fn scan(text: Str) -> Scanned? {
     }
 
     after = if char.is_space() { ' ' } else { char }
-    is_after_sign = char == '-' and before == ' ' and digits.is_empty()
+    is_after_sign = char == '-' and before is ' ' | '/' | ',' | ':' and digits.is_empty()
     if not digits.is_empty() {
       scanned.numerals.push(Numeral { digits: replace(edit digits, []), before, after })
     }

@@ -36,6 +36,7 @@ test month_first {
   "ju 6"                                 => unreadable
   "tomorrow"                             => unreadable
   "-1"                                   => unreadable
+  "1/-6/2027"                            => unreadable
   "+1"                                   => unreadable
   " / "                                  => unreadable
   ""                                     => unreadable
@@ -123,6 +124,10 @@ test date_and_time {
   "09:30:00.5"             => unreadable
   "09:30-05"               => unreadable
   "Jan 6 09:30 -0500"      => unreadable
+  "09:30pm-05"             => unreadable
+  "Jan 9pm-05"             => unreadable
+  "09:30,-05"              => unreadable
+  "09:30 Jan-06"           => "[01] 06 yyyy 09 30 00"
   "09:30, 1.6.2027"        => "[01] 06 2027 09 30 00"
   "2027-01-06T09:30Z"      => unreadable
   "2027-01-06T09:30+01:00" => unreadable
@@ -193,23 +198,27 @@ test "every hour can be pasted from either clock into either" {
 fn duration(text: Str) -> Text { after_paste([:hours, :minutes, :seconds], text) }
 
 test duration {
-  "36:05:09"      => "[36] 05 09"
-  "360509"        => "[36] 05 09"
-  "36"            => "[36] mm ss"
-  "1h 30m"        => "[01] 30 00"
-  " 90 minutes\n" => "[01] 30 00"
-  "1.5h"          => "[01] 30 00"
-  "P2DT5S"        => "[48] 00 05"
-  "5d"            => "the hours slot can't hold that number"
-  "1:60:00"       => "the minutes slot can't hold that number"
-  "1.5s"          => "the duration isn't a whole number of the field's smallest unit"
-  "1:30"          => unreadable
-  ":30"           => unreadable
-  "1:30.5"        => unreadable
-  "-1:30:00"      => unreadable
-  "-1h"           => unreadable
-  "3:30:00 PM"    => unreadable
-  ""              => unreadable
+  "36:05:09"            => "[36] 05 09"
+  "360509"              => "[36] 05 09"
+  "36"                  => "[36] mm ss"
+  "1h 30m"              => "[01] 30 00"
+  " 90 minutes\n"       => "[01] 30 00"
+  "1.5h"                => "[01] 30 00"
+  "P2DT5S"              => "[48] 00 05"
+  "5d"                  => "the hours slot can't hold that number"
+  "1:60:00"             => "the minutes slot can't hold that number"
+  "1.5s"                => "the duration isn't a whole number of the field's smallest unit"
+  "PT1.0000005S"        => "the duration isn't a whole number of the field's smallest unit"
+  "1h 500ns"            => "the duration isn't a whole number of the field's smallest unit"
+  "1.0000000s"          => "[00] 00 01"
+  "1 day 2 hours 3 min" => "[26] 03 00"
+  "1:30"                => unreadable
+  ":30"                 => unreadable
+  "1:30.5"              => unreadable
+  "-1:30:00"            => unreadable
+  "-1h"                 => unreadable
+  "3:30:00 PM"          => unreadable
+  ""                    => unreadable
 }
 
 test "a huge paste is refused" {
