@@ -10,6 +10,10 @@
   paste of such a date is refused instead, since nobody watches a paste go in.
 - **What if a digit doesn't fit,** as the 3 in a month typed as 13? It starts the slot again, which
   gives March. It never spills into the next slot.
+- **Which slots do pasted numbers name, in a field with both a date and a time?** Colons, AM or PM,
+  a month's name and slashes settle it, so "Jan 6" never sets the hour. Numbers with none of those
+  follow the field's order, so "1.6" is 01:06 in a field that starts with its time. A duration's
+  numbers always do, even with colons, so "1:30" is 1 minute and 30 hours if minutes come first.
 
 ## Rules that must always hold
 1. Focus moves on by itself when no further digit could be valid, and never sooner.
@@ -39,7 +43,8 @@
 - In a date or a time, pasted numbers that are joined by colons start with the hour. So do those
   just before AM or PM, as in "3pm" or "3.45 pm".
 - A month's name or a slash marks a pasted date, whose numbers then fill only the date's slots, in
-  the field's order. A text that puts a marked number in the wrong kind of slot is refused.
+  the field's order. A text that puts a marked number in the wrong kind of slot is refused, and
+  so is one that has numbers and AM or PM but no hour.
 - A pasted time zeroes the smaller slots that it leaves out. One that could be AM or PM leaves the
   period as it was, unless it comes with an ISO date.
 - A paste is refused if part of it would be lost: a zone, a sign, a fraction of a second, a word

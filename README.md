@@ -65,22 +65,43 @@ a unit between two others. `Field.new` also takes `Options`:
 
 A paste can be in the field's own order (`1/6/2027`, `01062027`, `Jan 6, 2027`), in ISO's
 (`2027-01-06T09:30`), a time on either clock (`3:45 PM`, `15:45`), a duration (`1:30:00`, `1h 30m`),
-or one number for the active slot. NOTES.md has the finer points.
+a date and a time in either order (`3pm Jan 6`), or one number for the active slot. NOTES.md has the
+finer points.
 
 ## What's proved
-- When a digit is pressed, focus moves to the next slot, if there is one, exactly when no number
-  that the slot can take starts with its digits and has more. Only a month or a year that comes
-  before the day limits the day.
-- A date that doesn't exist is never reported.
-- Pressing a key never changes the number that was chosen for another slot. A day that its month
-  doesn't have gives way to the month's last, and spinning the month or the year of a complete field
-  away and back restores its value.
-- There's a value exactly when no slot is blank, and its parts match the slots' numbers.
-- A paste or a `set` that fails changes nothing.
-- No call panics. But writing an impossible `Value` yourself does, as in `Value { month: 2, day: 30 }`,
-  so make one from outside data with `time.Date.of` and `Value.of_date`.
+The numbers are those of the rules in NOTES.md.
 
-The rest is only tested: the slots' order, ranges and texts, which digits a slot keeps, where a spin
-lands, letters, separators, erasing, `type_text`, a value's `date()` and `time()`, and what a paste or
-a `set` puts in the slots. Every key apart from the letters is also compared with a slow model, in
-tests/model.tests.
+1. When a digit is pressed, focus moves to the next slot, if there is one, exactly when no number
+   that the slot can take starts with its digits and has more. Only a month or a year that comes
+   before the day limits the day. No character moves focus by more than one slot, or out of a blank
+   one. Apart from characters, only left, right, backspace in an empty slot, `focus` and `clear` move
+   it, so a paste, a `set` or a spin never does.
+2. A date that doesn't exist is never reported.
+3. A day that its month doesn't have is shown as the month's last, and comes back when there's room.
+   The chosen day is only replaced by a digit, a spin or an erasure in the day's own slot, a paste
+   that's read as having a day, a `set` of a different value, or `clear`. Spinning the month or the
+   year of a complete field away and back restores its value.
+4. `segments()` has each slot in order, and a segment's text reads as its `number` if it has one,
+   even while a digit is waiting. There's a value exactly when every segment has a number, and its
+   parts, its `date()` and its `time()` are made of those numbers. Backspace takes the last digit off
+   what's shown.
+5. A key or a spin never changes the number that was chosen for another slot, and a key that's
+   refused changes nothing. `type_text` changes only the slots that focus passes through.
+6. Once a paste has been read into parts, either they all go in and the other slots keep what was
+   chosen, or it fails and nothing changes. They go in exactly when each fits a slot and any day
+   among them exists. A `set` reads back as it was given, less what there's no slot for, or fails
+   and changes nothing. It takes any date or time that has the field's parts, unless the year is 0.
+7. No call panics. But writing an impossible `Value` or `Options` yourself does, as in
+   `Value { month: 2, day: 30 }`, so make a value from outside data with `time.Date.of` and
+   `Value.of_date`.
+
+## What's only tested
+- **Reading a paste,** which is how a text becomes parts, and whether it's refused as unreadable.
+  tests/orders.tests pastes the common forms into all 1,956 choices and orders of the date and time
+  slots, on both clocks, and into every order of a duration's.
+- **The slots themselves:** that they're in the order that you gave, and each one's range and width.
+  The proofs take those as given, apart from the length of each month.
+- **The rest of typing:** which number a digit or a letter gives a slot, whether a letter or a
+  separator moves focus, which keys are refused, where a spin lands, and that `type_text` is the same
+  as its keys. tests/model.tests compares these with a slow model, with the other calls mixed in.
+- Which durations `set` refuses, and the `Value.of_` functions.
