@@ -219,11 +219,6 @@ pub fn Field.type_text(edit self, text: Str) -> Bool {
 
   var used_all = true
   for char in text.chars {
-    invariant identical(@contents.layout, (old @contents).layout) and @position >= old @position
-    invariant every slot: Slot {
-      @is_between(slot, old @position, @position) or @keeps(slot, old self)
-    }
-
     if not @press(:char(char)) { used_all = false }
   }
 

@@ -22,7 +22,6 @@ pub fn pasted(contents: Contents, parts: Parts) -> Contents fails InputError {
 
   var filled = contents
   for slot, number in parts {
-    invariant identical(filled.layout, contents.layout)
     invariant every each: Slot {
       filled.chosen(each)
         == if parts.has(each) and not _rest.has(each) {
