@@ -69,7 +69,8 @@ a date and a time in either order (`3pm Jan 6`), or one number for the active sl
 finer points.
 
 ## What's proved
-The numbers are those of the rules in NOTES.md.
+The numbers are those of the rules in NOTES.md. What's said of keys and characters is proved of
+`press`.
 
 1. When a digit is pressed, focus moves to the next slot, if there is one, exactly when no number
    that the slot can take starts with its digits and has more. Only a month or a year that comes
