@@ -226,3 +226,10 @@ test "a huge paste is refused" {
   var field = Field.new(each([Slot.month, :day, :year], [:hours, :minutes, :seconds]))
   expect field.paste(text) fails _
 }
+
+test "a minus sign isn't dropped" {
+  expect duration("- 1:30:00") == unreadable
+  expect after_paste([:hours, :minutes], "1 - 2") == unreadable
+  expect after_paste([:day, :month], "--01-06") == unreadable
+  expect month_first("1.-6.2027") == unreadable
+}
