@@ -233,3 +233,16 @@ test "a minus sign isn't dropped" {
   expect after_paste([:day, :month], "--01-06") == unreadable
   expect month_first("1.-6.2027") == unreadable
 }
+
+test "a sign is refused after any separator" {
+  separator = each("/", "-", ".", ":", ",", " ", "\u{a0}", "\t")
+  expect month_first(each("{separator}-1/6", "1{separator}-6")) == unreadable
+}
+
+test "only colons and spaces can come before a duration's numbers, however they're spaced" {
+  var numbers: List<Text> = ["1", "30", "10"]
+  at = each(0..3)
+  numbers[at] = each("-", ".", ",", "/") + each("", " ", "\u{a0} ") + numbers[at]
+  expect duration(numbers.join(each(" ", ":", " : "))) == unreadable
+  expect duration(each("-", ".", ",", "/", ":") + " 5") == unreadable
+}
