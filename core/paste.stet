@@ -91,8 +91,8 @@ fn was_rounded(text: Str, duration: Duration) -> Bool {
 // Reads a duration that's only numbers. It needs one for every slot, since 1:30 could be hours and
 // minutes or minutes and seconds. It can't have a dot or a comma, since 1.5 doesn't mean 1:05.
 fn read_duration(layout: Layout, active: Slot, numerals: [Numeral]) -> Parts fails InputError {
-  is_plain = numerals.all(numeral => numeral.before is ' ' | ':' and numeral.after is ' ' | ':')
-  is_lone = numerals is [only] and not is_in_clock(only)
+  is_plain = numerals.all(numeral => numeral.mark is ' ' | ':' and numeral.after is ' ' | ':')
+  is_lone = numerals is [only] and only.mark == ' ' and only.after == ' '
   if not is_plain or not (is_lone or numerals.size == layout.slots.size) { fail :unreadable }
 
   var parts = Parts()

@@ -5,7 +5,9 @@ import ./digits { Digit }
 import ./separators { is_separator }
 
 // A run of digits, with the characters that touch it. A space stands for either end of the text.
-pub data Numeral { digits: List<Digit>, before: Char, after: Char }
+// Its mark is the last punctuation since the number or word before it, even across spaces, or else
+// a space.
+pub data Numeral { digits: List<Digit>, before: Char, after: Char, mark: Char }
 
 // A run of letters. Its position is the count of the numerals that come before it.
 pub data Word { letters: Text, position: Size }
@@ -15,7 +17,7 @@ pub data Scanned { numerals: List<Numeral> = [], words: List<Word> = [] }
 // Returns none if the text has a character that might change its meaning, such as a sign.
 pub fn scan(text: Str) -> Scanned? {
   var scanned = Scanned {}, digits = List<Digit>(), word = ""
-  var before: Char = ' ', is_after_sign = false
+  var before: Char = ' ', mark: Char = ' ', is_after_sign = false
   for char in "{text} ".chars {
     // Text that's copied from a screen often has invisible marks for its direction.
     if unicode.is_default_ignorable(char) { continue }
@@ -28,19 +30,24 @@ pub fn scan(text: Str) -> Scanned? {
     }
 
     after = if char.is_space() { ' ' } else { char }
-    is_after_sign = char == '-' and before is ' ' | '/' | ',' | ':' and digits.is_empty()
+    is_after_sign = char == '-' and digits.is_empty() and word == ""
     if not digits.is_empty() {
-      scanned.numerals.push(Numeral { digits: replace(edit digits, []), before, after })
+      scanned.numerals.push(Numeral { digits: replace(edit digits, []), before, after, mark })
+      mark = ' '
     }
 
     before = after
     if unicode.is_letter(char) {
       word.push_char(char)
-    } else if not is_separator(after) {
-      return none
-    } else if char != '.' {  // A dot doesn't end a word, so that "a.m." is one.
-      end_word(edit scanned, edit word)
+      mark = ' '
+      continue
     }
+
+    if not is_separator(after) { return none }
+    if after != ' ' { mark = after }
+
+    // A dot doesn't end a word, so that "a.m." is one.
+    if char != '.' { end_word(edit scanned, edit word) }
   }
 
   scanned
