@@ -246,3 +246,8 @@ test "only colons and spaces can come before a duration's numbers, however they'
   expect duration(numbers.join(each(" ", ":", " : "))) == unreadable
   expect duration(each("-", ".", ",", "/", ":") + " 5") == unreadable
 }
+
+test "spaces don't hide a colon or a slash" {
+  expect date_and_time("3 : 15") == "[mm] dd yyyy 03 15 00"
+  expect time_first("1 / 6") == "[hh] mm -- 01 06"
+}
