@@ -172,3 +172,40 @@ test "a duration lands in its units, in every order" {
     }
   }
 }
+
+test "a spaced colon marks a time, and a spaced slash a date" {
+  clock = each(Clockface.all)
+  for order in orders(date_slots + time_slots) {
+    field = field_of(order, clock)
+    check(field, "15 : 10", [:hour, :minute])
+    check(field, "3 : 10 : 09 PM", time_slots)
+    in_date = order.filter(slot => date_slots.has(slot))
+    if in_date.size > 1 {
+      date = dates(in_date)[0].replace("/", " / ")
+      check(field, date, in_date)
+    }
+  }
+}
+
+test "a spaced date and a spaced time are refused if they're in the other order from the field's" {
+  date = each([Slot.month, :day], [:day, :month])
+  time = [Slot.hour, :minute]
+  (order, text) = each((date[..] + time, "3 : 10 11 / 7"), (time[..] + date, "11 / 7 3 : 10"))
+  var field = field_of(order, each(Clockface.all))
+  expect field.paste(text) fails :unreadable
+}
+
+test "any spaced mark can stand between a date and its time" {
+  mark = each(" : ", " / ", " - ", ", ")
+  for order in orders(date_slots + time_slots) {
+    if not (time_slots + [Slot.month, :day]).all(slot => order.has(slot)) { continue }
+    field = field_of(order, :twenty_four)
+    in_date = order.filter(slot => date_slots.has(slot))
+    for date in dates(in_date) {
+      for (time, in_time) in times {
+        check(field, date + mark + time, in_date + in_time)
+        check(field, time + mark + date, in_date + in_time)
+      }
+    }
+  }
+}
