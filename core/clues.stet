@@ -16,10 +16,41 @@ pub fn is_in_clock(numeral: Numeral) -> Bool { numeral.before == ':' or numeral.
 
 fn has_slash(numeral: Numeral) -> Bool { numeral.before == '/' or numeral.after == '/' }
 
+fn has_word(scanned: Scanned, slot: Slot) -> Bool { scanned.words.any(word => names(word, slot)) }
+
 // Whether a month's name or a slash shows that the text has a date.
 pub fn has_date(scanned: Scanned) -> Bool {
-  scanned.words.any(word => names(word, :month))
-    or scanned.numerals.any(numeral => has_slash(numeral))
+  has_word(scanned, :month) or scanned.numerals.any(numeral => has_slash(numeral))
+}
+
+// Makes a text that's only "3 : 15" or "1 / 6" read as it does without its spaces. In any other
+// text, such a mark may part a date from its time, as in "1/6 : 9:30", so it's left as it is.
+pub fn close_up(take scanned: Scanned) -> Scanned {
+  mark = spaced_mark(scanned.numerals) else return scanned
+  is_time = mark == ':' and scanned.words.all(word => {
+    names(word, :period) and (word.position == 0 or word.position == scanned.numerals.size)
+  })
+
+  is_date = mark == '/' and scanned.words.is_empty()
+  if not is_time and not is_date { return scanned }
+
+  for index in 1..scanned.numerals.size {
+    scanned.numerals[index - 1].after = mark
+    scanned.numerals[index].before = mark
+  }
+
+  scanned
+}
+
+// Returns the mark that stands between each two numerals, if it always has spaces around it.
+fn spaced_mark(numerals: [Numeral]) -> Char? {
+  mark = try numerals.get(1)?.mark
+  for index in 1..numerals.size {
+    is_spaced = numerals[index - 1].after == ' ' and numerals[index].before == ' '
+    if not is_spaced or numerals[index].mark != mark { return none }
+  }
+
+  mark
 }
 
 // The numerals from `start` up to `end`, which are an hour and then perhaps minutes and seconds.
@@ -86,7 +117,12 @@ pub fn can_fill_in_order(layout: Layout, scanned: Scanned) -> Bool {
   open = open_slots(layout, scanned)
   filled = open.first_items(scanned.numerals.size)
   for index, numeral in scanned.numerals {
-    if has_slash(numeral) and filled.get(index)?.is_date() != true { return false }
+    is_date = filled.get(index)?.is_date()
+    if has_slash(numeral) and is_date != true { return false }
+
+    // Even with spaces around it, a colon can't be inside a date, nor a slash inside a time.
+    is_inside = filled.get(index - 1)?.is_date() == is_date
+    if is_inside and numeral.mark == (if is_date == true { ':' } else { '/' }) { return false }
   }
 
   words_are_in_place(layout, scanned)

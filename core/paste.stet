@@ -2,7 +2,8 @@
 
 import time
 import ./clues {
-  Span, can_fill_in_order, find_time, has_date, has_offset, is_in_clock, open_slots, read_word,
+  Span, can_fill_in_order, close_up, find_time, has_date, has_offset, is_in_clock, open_slots,
+  read_word,
 }
 import ./contents { Contents, InputError }
 import ./digits { Digit, no_digits }
@@ -62,7 +63,7 @@ pub spec fn has_room(contents: Contents, parts: Parts) -> Bool {
 // Works out which slots a text mentions. It can't see what they hold now.
 pub fn read_parts(layout: Layout, active: Slot, text: Str) -> Parts fails InputError {
   scanned = scan(text) else fail :unreadable
-  if not layout.is_duration() { return read_date_and_time(layout, active, scanned) }
+  if not layout.is_duration() { return read_date_and_time(layout, active, close_up(scanned)) }
   if scanned.words.is_empty() { return read_duration(layout, active, scanned.numerals) }
   read_units(layout, text)
 }
