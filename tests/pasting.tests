@@ -251,3 +251,9 @@ test "spaces don't hide a colon or a slash" {
   expect date_and_time("3 : 15") == "[mm] dd yyyy 03 15 00"
   expect time_first("1 / 6") == "[hh] mm -- 01 06"
 }
+
+test "a date's day or year isn't taken for an hour" {
+  expect after_paste([:day, :month, :hour, :minute], "6-Jan-21") == unreadable
+  expect after_paste([:month, :hour, :minute], each("Jan 6", "Jan 2027")) == unreadable
+  expect date_and_time(each("6 Jan pm", "3.10 2027-11-07")) == unreadable
+}
