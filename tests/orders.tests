@@ -209,3 +209,54 @@ test "any spaced mark can stand between a date and its time" {
     }
   }
 }
+
+fn check_refused(field: Field, text: Str) {
+  var after = field
+  after.paste(text) catch _ {
+    expect drawn(after) == drawn(field)
+    return
+  }
+
+  panic("{text} in {field.segments().map(segment => segment.slot)} gave {drawn(after)}")
+}
+
+test "a date that has more parts than the field's is refused" {
+  clock = each(Clockface.all)
+  for order in orders(date_slots + time_slots) {
+    field = field_of(order, clock)
+    room = order.count(slot => date_slots.has(slot))
+    for (size, date) in [
+      (1, "11/"),
+      (2, "Nov 7"),
+      (2, "7 Nov"),
+      (2, "Nov 2012"),
+      (2, "11/7"),
+      (3, "7-Nov-12"),
+      (3, "7Nov12"),
+      (3, "7 Nov 12"),
+      (3, "Nov 7, 12"),
+      (3, "11/7/12"),
+      (3, "11/7-12"),
+    ] {
+      if size <= room { continue }
+      for text in [date[..], "{date} 3pm", "{date} 15:10"] { check_refused(field, text) }
+    }
+  }
+}
+
+test "an ISO date is refused after a time that isn't marked" {
+  time = each("3", "3.10", "3 10 9")
+  for order in orders(date_slots + time_slots) {
+    check_refused(field_of(order, :twenty_four), "{time} 2027-11-07")
+  }
+}
+
+test "a date with AM or PM and no hour is refused" {
+  clock = each(Clockface.all)
+  for order in orders(date_slots + time_slots) {
+    field = field_of(order, clock)
+    for text in ["7 Nov pm", "pm Nov 7", "Nov/7 pm", "Nov-7 pm", "11/7 pm", "pm 11/7"] {
+      check_refused(field, text)
+    }
+  }
+}

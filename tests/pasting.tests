@@ -257,3 +257,14 @@ test "a date's day or year isn't taken for an hour" {
   expect after_paste([:month, :hour, :minute], each("Jan 6", "Jan 2027")) == unreadable
   expect date_and_time(each("6 Jan pm", "3.10 2027-11-07")) == unreadable
 }
+
+fn without_year(text: Str) -> Text { after_paste([:month, :day, :hour, :minute], text) }
+
+test without_year {
+  "Jan 6 15.30"   => "[01] 06 15 30"
+  "Jan 6 15 : 30" => "[01] 06 15 30"
+  "Jan 6 3 10 pm" => "[01] 06 15 10"
+  "Jan 6 10 pm"   => "[01] 06 22 00"
+  "Jan 3pm"       => "[01] dd 15 00"
+  "1/6 15 30"     => "[01] 06 15 30"
+}
