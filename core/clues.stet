@@ -18,6 +18,16 @@ fn has_slash(numeral: Numeral) -> Bool { numeral.before == '/' or numeral.after 
 
 fn has_word(scanned: Scanned, slot: Slot) -> Bool { scanned.words.any(word => names(word, slot)) }
 
+// Whether a numeral comes just before the word at this index, with no other word between.
+fn is_after_number(scanned: Scanned, index: Size) -> Bool {
+  scanned.words.get(index)?.position != (scanned.words.get(index - 1)?.position else 0)
+}
+
+fn is_before_number(scanned: Scanned, index: Size) -> Bool {
+  next = scanned.words.get(index + 1)?.position else scanned.numerals.size
+  scanned.words.get(index)?.position != next
+}
+
 // Whether a month's name or a slash shows that the text has a date.
 pub fn has_date(scanned: Scanned) -> Bool {
   has_word(scanned, :month) or scanned.numerals.any(numeral => has_slash(numeral))
@@ -73,7 +83,11 @@ fn before_period(layout: Layout, scanned: Scanned) -> Span? {
   numerals = scanned.numerals
   index = try scanned.words.find_where(word => names(word, :period))
   if numerals is [only] {
-    return if only.digits.size <= 2 { Span { start: 0, end: 1 } } else { none }
+    // The number may be the month's, as in "6 Jan pm" or "Jan-6 pm".
+    is_hour = only.digits.size <= 2
+      and (is_after_number(scanned, index) or is_before_number(scanned, index))
+      and only.before is not ('/' | '-')
+    return if is_hour { Span { start: 0, end: 1 } } else { none }
   }
 
   end = scanned.words[index].position
@@ -125,8 +139,59 @@ pub fn can_fill_in_order(layout: Layout, scanned: Scanned) -> Bool {
     if is_inside and numeral.mark == (if is_date == true { ':' } else { '/' }) { return false }
   }
 
-  words_are_in_place(layout, scanned)
+  if loses_date_part(scanned, filled) { return false }
+  scanned.numerals.size <= 1
+    or words_are_in_place(layout, scanned)
     or scanned.words.all(word => is_with_its_numbers(word, filled))
+}
+
+// Whether filling these slots would put what may be a date's day or year into the time, as with
+// the 6 of "Jan 6" or the 21 of "6-Jan-21".
+fn loses_date_part(scanned: Scanned, filled: [Slot]) -> Bool {
+  if has_later_iso_date(scanned.numerals) or strands_month(scanned, filled) { return true }
+  if not has_date(scanned) or filled.has(:year) { return false }
+
+  for index, slot in filled {
+    if index == 0 or slot.is_date() or not filled[index - 1].is_date() { continue }
+    if could_be_year(scanned, index) { return true }
+  }
+
+  false
+}
+
+// Finds an ISO date that unmarked numbers have hidden by coming first, as in "15.10 2027-11-07".
+fn has_later_iso_date(numerals: [Numeral]) -> Bool {
+  for index, numeral in numerals {
+    is_year = numeral.digits.size == 4 and numeral.before == ' ' and numeral.after == '-'
+    if is_year and numerals.get(index + 1)?.after == '-' { return true }
+  }
+
+  false
+}
+
+// Whether the time would get every number beside a month's name, or the lone one that leads up to
+// it, as in "6 Jan 21".
+fn strands_month(scanned: Scanned, filled: [Slot]) -> Bool {
+  index = scanned.words.find_where(word => names(word, :month)) else return false
+  position = scanned.words[index].position
+
+  var beside = List<Slot>()
+  if is_after_number(scanned, index) and filled.get(position - 1) is some(slot) {
+    if index == 0 and position == 1 { return not slot.is_date() }
+    beside.push(slot)
+  }
+
+  if is_before_number(scanned, index) and filled.get(position) is some(slot) { beside.push(slot) }
+  not beside.is_empty() and beside.all(slot => not slot.is_date())
+}
+
+// Whether the numeral that follows a date is written as its year would be. The 15 of "Jan 6 15.30"
+// isn't.
+fn could_be_year(scanned: Scanned, index: Size) -> Bool {
+  numeral = scanned.numerals.get(index) else return false
+  has_minutes = scanned.numerals.get(index + 1)?.mark is some('.' | ':')
+  numeral.before != ' '
+    or (has_word(scanned, :month) and numeral.digits.size > 1 and not has_minutes)
 }
 
 // Whether each word stands just where the field has its slot.

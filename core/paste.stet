@@ -130,7 +130,7 @@ fn read_date_and_time(layout: Layout, active: Slot, scanned: Scanned) -> Parts f
   if has_colons or is_iso or (is_marked and others.size <= date.size) {
     read_clock(edit parts, layout, clock, has_colons)
     read_numerals(edit parts, layout, date, active, others)
-  } else if scanned.numerals.size <= 1 or can_fill_in_order(layout, scanned) {
+  } else if can_fill_in_order(layout, scanned) {
     read_numerals(edit parts, layout, open, active, scanned.numerals)
   } else {
     fail :unreadable
