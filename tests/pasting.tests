@@ -268,3 +268,8 @@ test without_year {
   "Jan 3pm"       => "[01] dd 15 00"
   "1/6 15 30"     => "[01] 06 15 30"
 }
+
+test "the other end of a range isn't a minute or a month, and a zone isn't a year" {
+  expect on_12_hours("3-4pm") == unreadable
+  expect date_and_time(each("9:30 - 11am", "9am-5:30", "Jan 6 09:30 - 0500")) == unreadable
+}
