@@ -260,3 +260,35 @@ test "a date with AM or PM and no hour is refused" {
     }
   }
 }
+
+test "a range of times is refused" {
+  (start, end) = each(
+    ("3", "4pm"),
+    ("3", "4 pm"),
+    ("3", "4:10"),
+    ("3", "4:10 pm"),
+    ("3pm", "4"),
+    ("3pm", "4pm"),
+    ("3pm", "4:10"),
+    ("3:10", "4"),
+    ("3:10", "4pm"),
+    ("3:10", "4:10"),
+  )
+
+  clock = each(Clockface.twenty_four, :period_by_default)
+  for order in orders(date_slots + time_slots) {
+    field = field_of(order, clock)
+    for dash in ["-", " - ", "- ", " -"] {
+      check_refused(field, "{start}{dash}{end}")
+      check_refused(field, "11/7/2027 {start}{dash}{end}")
+    }
+  }
+}
+
+test "an hour with AM or PM is refused beside another time" {
+  clock = each(Clockface.all)
+  for order in orders(date_slots + time_slots) {
+    field = field_of(order, clock)
+    for text in ["3pm 4:10", "3pm, 4:10", "3:10 4pm", "3:10/4 pm"] { check_refused(field, text) }
+  }
+}
