@@ -120,6 +120,44 @@ pub fn has_offset(scanned: Scanned, time: Span) -> Bool {
     and not scanned.words.any(word => word.position == time.end and names(word, :month))
 }
 
+// Whether a lone number beside a time is a second time or a zone, as in "9-10:30", "9:30 11am" or
+// "09:30 - 0500", and so can't be a date.
+pub fn has_second_time(layout: Layout, scanned: Scanned, time: Span) -> Bool {
+  if time.start == time.end { return false }
+  numerals = scanned.numerals
+  month = scanned.words.first_where(word => names(word, :month))?.position
+
+  if time.start == 1 and not (month is some(at) and at <= time.start) {
+    if is_time_like(layout, scanned, 0, numerals.get(1)?.mark) { return true }
+  }
+
+  time.end == numerals.size - 1
+    and not (month is some(at) and at >= time.end)
+    and is_time_like(layout, scanned, time.end, numerals.last()?.mark)
+}
+
+// Whether a numeral has its own AM or PM, or the link between it and a time is that of a range.
+fn is_time_like(layout: Layout, scanned: Scanned, index: Size, link: Char?) -> Bool {
+  numeral = scanned.numerals.get(index) else return false
+  has_period = scanned.words.any(word => word.position == index + 1 and names(word, :period))
+  is_as_shown = numeral.after == ' ' and words_are_in_place(layout, scanned)
+  (numeral.digits.size <= 4 and link is some('-' | '/'))
+    or (numeral.digits.size <= 2 and has_period and not is_as_shown)
+}
+
+// Whether filling these slots would read a range, such as "3-4pm", as one time or as a day and a
+// time.
+fn splits_range(scanned: Scanned, filled: [Slot]) -> Bool {
+  if not has_word(scanned, :period) { return false }
+
+  for index, slot in filled {
+    if index == 0 or slot.is_date() or scanned.numerals.get(index)?.mark != '-' { continue }
+    if not filled[index - 1].is_date() or (index == 1 and not has_date(scanned)) { return true }
+  }
+
+  false
+}
+
 // The slots that are left for a text's numbers, in the field's order.
 pub fn open_slots(layout: Layout, scanned: Scanned) -> List<Slot> {
   layout.slots.filter(slot => slot != :period and not scanned.words.any(word => names(word, slot)))
@@ -139,7 +177,7 @@ pub fn can_fill_in_order(layout: Layout, scanned: Scanned) -> Bool {
     if is_inside and numeral.mark == (if is_date == true { ':' } else { '/' }) { return false }
   }
 
-  if loses_date_part(scanned, filled) { return false }
+  if loses_date_part(scanned, filled) or splits_range(scanned, filled) { return false }
   scanned.numerals.size <= 1
     or words_are_in_place(layout, scanned)
     or scanned.words.all(word => is_with_its_numbers(word, filled))

@@ -2,8 +2,8 @@
 
 import time
 import ./clues {
-  Span, can_fill_in_order, close_up, find_time, has_date, has_offset, is_in_clock, open_slots,
-  read_word,
+  Span, can_fill_in_order, close_up, find_time, has_date, has_offset, has_second_time, is_in_clock,
+  open_slots, read_word,
 }
 import ./contents { Contents, InputError }
 import ./digits { Digit, no_digits }
@@ -116,8 +116,8 @@ fn read_date_and_time(layout: Layout, active: Slot, scanned: Scanned) -> Parts f
     add(edit parts, slot, number)
   }
 
-  // A fraction of a second or a zone's offset would be taken for part of the date.
-  if has_offset(scanned, span) { fail :unreadable }
+  // A zone's offset, a second time or a fraction of a second would be taken for part of the date.
+  if has_offset(scanned, span) or has_second_time(layout, scanned, span) { fail :unreadable }
   if clock.last() is some(last) and last.after is '.' | ',' | '-' {
     if others.any(numeral => numeral.before == last.after) { fail :unreadable }
   }
