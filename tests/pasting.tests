@@ -273,3 +273,5 @@ test "the other end of a range isn't a minute or a month, and a zone isn't a yea
   expect on_12_hours("3-4pm") == unreadable
   expect date_and_time(each("9:30 - 11am", "9am-5:30", "Jan 6 09:30 - 0500")) == unreadable
 }
+
+test "the hour after a T isn't a day" { expect date_and_time("2027-01T09") == unreadable }
