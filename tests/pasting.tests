@@ -275,3 +275,18 @@ test "the other end of a range isn't a minute or a month, and a zone isn't a yea
 }
 
 test "the hour after a T isn't a day" { expect date_and_time("2027-01T09") == unreadable }
+
+test "a T is only read between an ISO date and its time" {
+  date = each("2027-01", "2027-01-06")
+  text = date + each("", " 09", " 09:30", " 09:30:10")
+  for at in 0..=text.size {
+    is_between = text.has(':') and date.size <= at <= date.size + 1
+    var field = Field.new([:month, :day, :year, :hour, :minute, :second])
+    with_t = "{text[..at]}T{text[at..]}"
+    if is_between {
+      expect date_and_time(with_t) == date_and_time(text)
+    } else {
+      expect field.paste(with_t) fails _
+    }
+  }
+}
