@@ -111,7 +111,8 @@ fn read_date_and_time(layout: Layout, active: Slot, scanned: Scanned) -> Parts f
 
   var parts = Parts()
   for word in scanned.words {
-    if is_iso and word.letters.equals_no_case_ascii("T") { continue }
+    starts_time = word.position == span.start and span.start > 0
+    if is_iso and starts_time and word.letters.equals_no_case_ascii("T") { continue }
     (slot, number) = read_word(word) else fail :unreadable
     add(edit parts, slot, number)
   }
