@@ -290,3 +290,7 @@ test "a T is only read between an ISO date and its time" {
     }
   }
 }
+
+test "a full stop after a time isn't a fraction" {
+  expect date_and_time("1.6.2027 09:30.") == "[01] 06 2027 09 30 00"
+}
