@@ -294,3 +294,10 @@ test "a T is only read between an ISO date and its time" {
 test "a full stop after a time isn't a fraction" {
   expect date_and_time("1.6.2027 09:30.") == "[01] 06 2027 09 30 00"
 }
+
+test "a stop or a comma after a time is a fraction only if a digit follows it" {
+  date = each("1/6/2027", "1.6.2027", "1-6-2027", "Jan 6,2027", "2027-01-06")
+  time = "09:30:10" + each(".", ",")
+  expect date_and_time(each("{date} {time}", "{time} {date}")) == "[01] 06 2027 09 30 10"
+  expect date_and_time(each("{date} {time}5", "{time}5 {date}")) == unreadable
+}
