@@ -120,7 +120,7 @@ fn read_date_and_time(layout: Layout, active: Slot, scanned: Scanned) -> Parts f
   // A zone's offset, a second time or a fraction of a second would be taken for part of the date.
   if has_offset(scanned, span) or has_second_time(layout, scanned, span) { fail :unreadable }
   if clock.last() is some(last) and last.after is '.' | ',' | '-' {
-    if others.any(numeral => numeral.before == last.after) { fail :unreadable }
+    if scanned.numerals.get(span.end)?.before == last.after { fail :unreadable }
   }
 
   // A text that marks its date or its time keeps the two apart, whatever the field's order.
