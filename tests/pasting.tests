@@ -301,3 +301,7 @@ test "a stop or a comma after a time is a fraction only if a digit follows it" {
   expect date_and_time(each("{date} {time}", "{time} {date}")) == "[01] 06 2027 09 30 10"
   expect date_and_time(each("{date} {time}5", "{time}5 {date}")) == unreadable
 }
+
+test "a duration's units can follow no-break spaces" {
+  expect duration("1\u{a0}h 30\u{a0}min") == "[01] 30 00"
+}
