@@ -305,3 +305,32 @@ test "a stop or a comma after a time is a fraction only if a digit follows it" {
 test "a duration's units can follow no-break spaces" {
   expect duration("1\u{a0}h 30\u{a0}min") == "[01] 30 00"
 }
+
+test "the kind of space, the digits' script and direction marks make no difference" {
+  space = each(" ", "\u{a0}", "\u{202f}", "\u{2009}")
+  digits = each("0123456789", "０１２３４５６７８９", "٠١٢٣٤٥٦٧٨٩").char_list()
+  direction = each("", "\u{200e}")
+  for text in [
+    "Jan 6, 2027 3:45 PM",
+    "2027-01-06T09:30",
+    "1 / 6",
+    "1:30:00",
+    "1 h 30 min",
+    "1.5h",
+    "PT90M",
+    "1h 500ns",
+    "-1h",
+  ] {
+    var dressed = ""
+    for char in text.chars {
+      dressed += direction
+      dressed += match char.to_digit(10) {
+        some(digit) => "{digits[digit]}"
+        none => if char == ' ' { "{space}" } else { "{char}" }
+      }
+    }
+
+    expect duration(dressed) == duration(text)
+    expect date_and_time(dressed) == date_and_time(text)
+  }
+}
