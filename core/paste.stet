@@ -9,7 +9,7 @@ import ./contents { Contents, InputError }
 import ./digits { Digit, no_digits }
 import ./hours { hour_of_day, on_twelve_hours }
 import ./layout { Layout, Range, Slot }
-import ./scan { Numeral, Scanned, scan }
+import ./scan { Numeral, Scanned, plain_text, scan }
 import ./value { Value, day_exists }
 
 // The number that a text gives for each slot that it mentions.
@@ -62,10 +62,11 @@ pub spec fn has_room(contents: Contents, parts: Parts) -> Bool {
 
 // Works out which slots a text mentions. It can't see what they hold now.
 pub fn read_parts(layout: Layout, active: Slot, text: Str) -> Parts fails InputError {
-  scanned = scan(text) else fail :unreadable
+  plain = plain_text(text)
+  scanned = scan(plain) else fail :unreadable
   if not layout.is_duration() { return read_date_and_time(layout, active, close_up(scanned)) }
   if scanned.words.is_empty() { return read_duration(layout, active, scanned.numerals) }
-  read_units(layout, text)
+  read_units(layout, plain)
 }
 
 // Reads a duration that names its units, such as 1h 30m or PT90M.

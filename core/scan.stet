@@ -14,14 +14,27 @@ pub data Word { letters: Text, position: Size }
 
 pub data Scanned { numerals: List<Numeral> = [], words: List<Word> = [] }
 
-// Returns none if the text has a character that might change its meaning, such as a sign.
+// Writes a text's digits and spaces in ASCII, and drops the invisible marks for its direction that
+// text copied from a screen often has.
+pub fn plain_text(text: Str) -> Text {
+  var plain = ""
+  for char in text.chars {
+    if unicode.digit_value(char) is some(digit) {
+      plain.add_int(digit)
+    } else if not unicode.is_default_ignorable(char) {
+      plain.push_char(if char.is_space() { ' ' } else { char })
+    }
+  }
+
+  plain
+}
+
+// Takes a text from plain_text. Returns none if it has a character that might change its meaning,
+// such as a sign.
 pub fn scan(text: Str) -> Scanned? {
   var scanned = Scanned {}, digits = List<Digit>(), word = ""
   var before: Char = ' ', mark: Char = ' ', is_after_sign = false
   for char in "{text} ".chars {
-    // Text that's copied from a screen often has invisible marks for its direction.
-    if unicode.is_default_ignorable(char) { continue }
-
     if unicode.digit_value(char) is some(digit) {
       if is_after_sign { return none }
       digits.push(digit)
@@ -29,22 +42,21 @@ pub fn scan(text: Str) -> Scanned? {
       continue
     }
 
-    after = if char.is_space() { ' ' } else { char }
     is_after_sign = char == '-' and digits.is_empty() and word == ""
     if not digits.is_empty() {
-      scanned.numerals.push(Numeral { digits: replace(edit digits, []), before, after, mark })
+      scanned.numerals.push(Numeral { digits: replace(edit digits, []), before, after: char, mark })
       mark = ' '
     }
 
-    before = after
+    before = char
     if unicode.is_letter(char) {
       word.push_char(char)
       mark = ' '
       continue
     }
 
-    if not is_separator(after) { return none }
-    if after != ' ' { mark = after }
+    if not is_separator(char) { return none }
+    if char != ' ' { mark = char }
 
     // A dot doesn't end a word, so that "a.m." is one.
     if char != '.' { end_word(edit scanned, edit word) }
