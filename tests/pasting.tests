@@ -334,3 +334,7 @@ test "the kind of space, the digits' script and direction marks make no differen
     expect date_and_time(dressed) == date_and_time(text)
   }
 }
+
+test "a zero in front doesn't make a duration too long" {
+  expect after_paste([:hours, :minutes], "01:30", Options { leading_digits: 1 }) == "[1] 30"
+}
