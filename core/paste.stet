@@ -97,8 +97,16 @@ fn read_duration(layout: Layout, active: Slot, numerals: [Numeral]) -> Parts fai
   is_lone = numerals is [only] and only.mark == ' ' and only.after == ' '
   if not is_plain or not (is_lone or numerals.size == layout.slots.size) { fail :unreadable }
 
+  // The first number may be padded to more than its slot's width, as in 01:30.
+  var unpadded = copy numerals
+  if numerals.size == layout.slots.size {
+    digits = numerals[0].digits
+    zeros = digits.find_where(digit => digit != 0) else digits.size
+    unpadded[0].digits = copy digits.last_items(max(digits.size - zeros, 1))
+  }
+
   var parts = Parts()
-  read_numerals(edit parts, layout, layout.slots, active, numerals)
+  read_numerals(edit parts, layout, layout.slots, active, unpadded)
   parts
 }
 
