@@ -338,3 +338,7 @@ test "the kind of space, the digits' script and direction marks make no differen
 test "a zero in front doesn't make a duration too long" {
   expect after_paste([:hours, :minutes], "01:30", Options { leading_digits: 1 }) == "[1] 30"
 }
+
+const too_precise = "the duration isn't a whole number of the field's smallest unit"
+
+test "a fraction of a nanosecond isn't dropped" { expect duration("1.0000000001s") == too_precise }
