@@ -342,3 +342,30 @@ test "a zero in front doesn't make a duration too long" {
 const too_precise = "the duration isn't a whole number of the field's smallest unit"
 
 test "a fraction of a nanosecond isn't dropped" { expect duration("1.0000000001s") == too_precise }
+
+test "a fraction of any unit goes in exactly when it makes whole seconds" {
+  second = 1_000_000_000
+  (unit, nanoseconds) = each(
+    ("ns", 1),
+    ("us", 1000),
+    ("ms", 1_000_000),
+    ("s", second),
+    (" min", 60 * second),
+    ("h", 3600 * second),
+    ("d", 86_400 * second),
+  )
+
+  for number in [0, 1, 5, 78_125] {
+    for places in "{number}".size..=18 {
+      text = "0.{number.zero_pad(places)}{unit}"
+      scaled = number * nanoseconds
+      var field = Field.new([:hours, :minutes, :seconds])
+      if scaled % 10.pow(places) == 0 and scaled / 10.pow(places) % second == 0 {
+        field.paste(text)
+        expect field.value()?.duration?.seconds() == scaled / 10.pow(places) / second
+      } else {
+        expect field.paste(text) fails :too_precise
+      }
+    }
+  }
+}
