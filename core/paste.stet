@@ -66,14 +66,15 @@ pub fn read_parts(layout: Layout, active: Slot, text: Str) -> Parts fails InputE
   scanned = scan(plain) else fail :unreadable
   if not layout.is_duration() { return read_date_and_time(layout, active, close_up(scanned)) }
   if scanned.words.is_empty() { return read_duration(layout, active, scanned.numerals) }
-  read_units(layout, plain)
+  read_units(layout, plain, scanned)
 }
 
 // Reads a duration that names its units, such as 1h 30m or PT90M.
-fn read_units(layout: Layout, text: Str) -> Parts fails InputError {
+fn read_units(layout: Layout, text: Str, scanned: Scanned) -> Parts fails InputError {
   duration = time.parse_duration(text.trim()) else fail :unreadable
   filled = Contents.holding(layout, Value { duration })
-  if filled.value()?.duration != duration or was_rounded(text, duration) { fail :too_precise }
+  is_exact = not was_rounded(text, duration) and not has_tiny_fraction(scanned)
+  if filled.value()?.duration != duration or not is_exact { fail :too_precise }
 
   var parts = Parts()
   for slot in layout.slots {
@@ -88,6 +89,20 @@ fn read_units(layout: Layout, text: Str) -> Parts fails InputError {
 fn was_rounded(text: Str, duration: Duration) -> Bool {
   negated = time.parse_duration("-" + text.words().list().join("")) else return false
   negated.micros() != -duration.micros()
+}
+
+// Less than a nanosecond is lost with either sign, so it has to be found in the digits. No fraction
+// of a unit below a second makes whole seconds, and none of a larger unit does if it needs more
+// places than the 7 of 1/128 of a day.
+fn has_tiny_fraction(scanned: Scanned) -> Bool {
+  scanned.words.any(unit => {
+    is_below_second = time.parse_duration("1{unit.letters}") is some(size) and size < 1s
+    places = if is_below_second { 0 } else { 7 }
+    scanned.numerals.get(unit.position - 1) is some(numeral)
+      and numeral.before == '.'
+      and numeral.digits.find_last_where(digit => digit != 0) is some(last)
+      and last >= places
+  })
 }
 
 // Reads a duration that's only numbers. It needs one for every slot, since 1:30 could be hours and

@@ -207,9 +207,9 @@ test duration {
   "P2DT5S"              => "[48] 00 05"
   "5d"                  => "the hours slot can't hold that number"
   "1:60:00"             => "the minutes slot can't hold that number"
-  "1.5s"                => "the duration isn't a whole number of the field's smallest unit"
-  "PT1.0000005S"        => "the duration isn't a whole number of the field's smallest unit"
-  "1h 500ns"            => "the duration isn't a whole number of the field's smallest unit"
+  "1.5s"                => too_precise
+  "PT1.0000005S"        => too_precise
+  "1h 500ns"            => too_precise
   "1.0000000s"          => "[00] 00 01"
   "1 day 2 hours 3 min" => "[26] 03 00"
   "1:30"                => unreadable
