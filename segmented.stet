@@ -180,6 +180,12 @@ pub fn Field.press(edit self, key: Key) -> Bool {
     @position == old @position + if (old self).is_finished_by(digit) { 1 } else { 0 }
   }
 
+  // The slot takes the number that its digits make, and they wait for as long as another could
+  // follow.
+  claim if key is :char(char) and unicode.digit_value(char) is some(digit) {
+    if (old self).active() == :period { not result } else { result and @has_typed(digit, old self) }
+  }
+
   // Backspace works from what's on show, which for a day may not be what's remembered.
   claim if key is :backspace and (old self).active() != :period and not (old self).is_empty_slot() {
     @digits().number == (old self).digits_on_show().number / 10
@@ -384,6 +390,15 @@ spec fn Field.is_finished_by(self, digit: Digit) -> Bool {
   @active() != :period
     and @position + 1 < @contents.layout.slots.size
     and not @digits().then(digit, range).could_go_on(range)
+}
+
+spec fn Field.has_typed(self, digit: Digit, before: Field) -> Bool {
+  slot = before.active()
+  range = before.contents.typing_range(slot)
+  typed = before.digits().then(digit, range)
+  is_number = range.has(typed.number) and (slot != :year or typed.count == 4)
+  @contents.chosen(slot) == (if is_number { some(typed.number) } else { none })
+    and @digits() == if typed.could_go_on(range) { typed } else { no_digits }
 }
 
 // Whether these digits could be waiting in a slot, given the number that it shows.
