@@ -27,3 +27,12 @@ pub fn spin_away_and_back(edit field: Field, steps: i32) {
   field.spin(steps)
   field.spin(-Int(steps))
 }
+
+// So does one arrow and then the other.
+pub fn press_away_and_back(edit field: Field, is_up_first: Bool) {
+  require field.active() is :month | :year and field.value() is not none
+  claim field.value() == (old field).value()
+
+  _ = field.press(if is_up_first { :up } else { :down })
+  _ = field.press(if is_up_first { :down } else { :up })
+}

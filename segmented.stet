@@ -186,6 +186,9 @@ pub fn Field.press(edit self, key: Key) -> Bool {
     if (old self).active() == :period { not result } else { result and @has_typed(digit, old self) }
   }
 
+  claim if key is :up { @has_stepped(1, old self) }
+  claim if key is :down { @has_stepped(-1, old self) }
+
   // Backspace works from what's on show, which for a day may not be what's remembered.
   claim if key is :backspace and (old self).active() != :period and not (old self).is_empty_slot() {
     @digits().number == (old self).digits_on_show().number / 10
@@ -358,6 +361,7 @@ fn Field.move_to(edit self, position: Int) -> Bool {
 // Spins the active slot by several steps at once, as a wheel or Page Up does. Up is positive.
 pub fn Field.spin(edit self, steps: Int) {
   claim if steps == 0 { identical(@contents, old @contents) }
+  claim if steps == 1 or steps == -1 { @has_stepped(steps, old self) }
 
   @finish_typing()
   @contents.spin(@active(), steps)
@@ -399,6 +403,16 @@ spec fn Field.has_typed(self, digit: Digit, before: Field) -> Bool {
   is_number = range.has(typed.number) and (slot != :year or typed.count == 4)
   @contents.chosen(slot) == (if is_number { some(typed.number) } else { none })
     and @digits() == if typed.could_go_on(range) { typed } else { no_digits }
+}
+
+// Whether the active slot shows the next number up or down, or has wrapped around at an end. One
+// that was blank only has to have a number.
+spec fn Field.has_stepped(self, step: Int, before: Field) -> Bool {
+  slot = before.active()
+  range = before.contents.range(slot)
+  now = @contents.shown(slot) else return false
+  was = before.contents.shown(slot) else return true
+  now == if range.has(was + step) { was + step } else if step > 0 { range.low } else { range.high }
 }
 
 // Whether these digits could be waiting in a slot, given the number that it shows.
