@@ -18,3 +18,16 @@ test "a paste that's refused says why" {
   expect screen.contains("Date    mm/dd/yyyy")
   expect screen.contains("Can't paste that: the day slot can't hold that number.")
 }
+
+test "the arrows spin January 31 to February and back" {
+  (up, down, right, left) = ("\x1b[A", "\x1b[B", "\x1b[C", "\x1b[D")
+  away = "01312027{left}{left}{up}"
+  expect screen_after(away).contains("02/28/2027  = 2027-02-28")
+  expect screen_after("{away}{down}").contains("01/31/2027  = 2027-01-31")
+  expect screen_after("{away}{right}{down}").contains("02/27/2027  = 2027-02-27")
+}
+
+test "backspace removes a digit, and delete the whole slot" {
+  expect screen_after("01312027\x7f8").contains("01/31/2028  = 2028-01-31")
+  expect screen_after("01312027\x1b[3~").contains("01/31/yyyy")
+}
