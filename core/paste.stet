@@ -2,12 +2,13 @@
 
 import time
 import ./clues {
-  Span, can_fill_in_order, close_up, find_time, has_date, has_offset, has_second_time, is_in_clock,
-  open_slots, read_word,
+  Span, close_up, find_time, has_date, has_offset, has_second_time, is_in_clock, open_slots,
+  read_word,
 }
 import ./contents { Contents, InputError }
 import ./digits { Digit, no_digits }
 import ./hours { hour_of_day, on_twelve_hours }
+import ./in_order { can_fill_in_order }
 import ./layout { Layout, Range, Slot }
 import ./scan { Numeral, Scanned, plain_text, scan }
 import ./value { Value, day_exists }
