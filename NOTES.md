@@ -9,11 +9,20 @@
   Typing is treated the same way: the field shows and reports the 28th, and remembers the 31st. A
   paste of such a date is refused instead, since nobody watches a paste go in.
 - **What if a digit doesn't fit,** as the 3 in a month typed as 13? It starts the slot again, which
-  gives March. It never spills into the next slot.
+  gives March. It never spills into the next slot. So 4/31/2027, typed month first, is April 1. The
+  alternative is to refuse the digit.
+- **Should a letter end a number that's waiting?** It doesn't, since a further digit could be valid.
+  So 6Jan2027 can be typed day first, but 1Jan2027 needs a separator after its 1, or its letters are
+  refused and the day becomes 12. The alternative is to move on when the next slot takes the letter.
 - **Which slots do pasted numbers name, in a field with both a date and a time?** Colons, AM or PM,
   a month's name and slashes settle it, so "Jan 6" never sets the hour. Numbers with none of those
-  follow the field's order, so "1.6" is 01:06 in a field that starts with its time. A duration's
-  numbers always do, even with colons, so "1:30" is 1 minute and 30 hours if minutes come first.
+  follow the field's order, so "1.6" and "1-6" are 01:06 in a field that starts with its time, and
+  "1-6-21" sets the hour to 21 in a month, day and hour field. A duration's numbers always do, even
+  with colons, so "1:30" is 1 minute and 30 hours if minutes come first. The alternative is to refuse
+  them, but then what a field shows couldn't always be pasted back.
+- **Should a paste in another order go in if it has only one meaning?** Only ISO's order does, so
+  "Jan 6, 2027" is refused by a field that starts with its year, and "2027/01/06" by one that ends
+  with it. The alternative is to take any four digits for the year.
 
 ## Rules that must always hold
 1. Focus moves on by itself when no further digit could be valid, and never sooner.
@@ -45,8 +54,15 @@
 - A month's name or a slash marks a pasted date, whose numbers then fill only the date's slots, in
   the field's order. A text that puts a marked number in the wrong kind of slot is refused, and
   so is one that has numbers and AM or PM but no hour.
-- A pasted time zeroes the smaller slots that it leaves out. One that could be AM or PM leaves the
-  period as it was, unless it comes with an ISO date.
+- A field with no year refuses a pasted date whose next number could be its year, as in "6-Jan-21"
+  or "Jan 6 15 30". "Jan 6 15:30" and "Jan 6 15.30" go in.
+- "3 : 15" is a time, and "1 / 6" a date. In a longer paste, a colon or a slash with spaces around it
+  can also stand between the date and the time.
+- A pasted range of times is refused if it has a colon or AM or PM, as in "9-10:30" or "3-4pm". So
+  is any lone number that a dash or a slash joins to a time, as in "7 - 15:10".
+- A pasted time zeroes the smaller slots that it leaves out, unless it's just an hour's number. One
+  that could be AM or PM leaves the period as it was, unless it comes with an ISO date.
 - A paste is refused if part of it would be lost: a zone, a sign, a fraction of a second, a word
   that isn't a month or a period, or a part that has no slot, apart from minutes or seconds of 0.
 - A pasted duration needs its units, a number for every slot, or one number for the active slot.
+  With a number for every slot, the first can have extra zeros in front.

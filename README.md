@@ -76,12 +76,14 @@ The numbers are those of the rules in NOTES.md. What's said of keys and characte
    that the slot can take starts with its digits and has more. Only a month or a year that comes
    before the day limits the day. No character moves focus by more than one slot, or out of a blank
    one. Apart from characters, only left, right, backspace in an empty slot, `focus` and `clear` move
-   it, so a paste, a `set` or a spin never does.
+   it, so a paste, a `set` or a spin never does. A digit joins those that are waiting, or starts the
+   slot again if it can't, and the slot takes the number that they make.
 2. A date that doesn't exist is never reported.
 3. A day that its month doesn't have is shown as the month's last, and comes back when there's room.
    The chosen day is only replaced by a digit, a spin or an erasure in the day's own slot, a paste
    that's read as having a day, a `set` of a different value, or `clear`. Spinning the month or the
-   year of a complete field away and back restores its value.
+   year of a complete field away and back restores its value, by `spin` or by one arrow each way.
+   An arrow moves a slot that has a number to the next one up or down, and wraps at the ends.
 4. `segments()` has each slot in order, and a segment's text reads as its `number` if it has one,
    even while a digit is waiting. There's a value exactly when every segment has a number, and its
    parts, its `date()` and its `time()` are made of those numbers. Backspace takes the last digit off
@@ -102,7 +104,8 @@ The numbers are those of the rules in NOTES.md. What's said of keys and characte
   slots, on both clocks, and into every order of a duration's.
 - **The slots themselves:** that they're in the order that you gave, and each one's range and width.
   The proofs take those as given, apart from the length of each month.
-- **The rest of typing:** which number a digit or a letter gives a slot, whether a letter or a
-  separator moves focus, which keys are refused, where a spin lands, and that `type_text` is the same
-  as its keys. tests/model.tests compares these with a slow model, with the other calls mixed in.
+- **The rest of typing:** which number a letter gives a slot, whether a letter or a separator moves
+  focus, which keys other than digits are refused, where a spin lands if it has several steps or
+  starts from a blank, and that `type_text` is the same as its keys. tests/model.tests compares these
+  with a slow model, with the other calls mixed in.
 - Which durations `set` refuses, and the `Value.of_` functions.
