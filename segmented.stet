@@ -181,9 +181,22 @@ pub fn Field.press(edit self, key: Key) -> Bool {
   }
 
   // The slot takes the number that its digits make, and they wait for as long as another could
-  // follow.
+  // follow. A digit that doesn't fit is refused.
   claim if key is :char(char) and unicode.digit_value(char) is some(digit) {
-    if (old self).active() == :period { not result } else { result and @has_typed(digit, old self) }
+    if (old self).joined_by(digit) is some(typed) {
+      result and @has_typed(typed, old self)
+    } else {
+      not result
+    }
+  }
+
+  // A digit never throws away those that are waiting, and always starts a slot that has none.
+  claim if key is :char(char) and unicode.digit_value(char) is some(digit) {
+    if result {
+      @holds_digits((old self).active(), (old self).digits().number * 10 + digit)
+    } else {
+      (old self).digits().count > 0 or (old self).active() == :period
+    }
   }
 
   claim if key is :up { @has_stepped(1, old self) }
@@ -244,7 +257,7 @@ fn Field.type_digit(edit self, digit: Digit) -> Bool {
   if slot == :period { return false }
 
   range = @contents.typing_range(slot)
-  digits = @digits().then(digit, range)
+  digits = @digits().then(digit, range) else return false
   if digits.can_grow(range) {
     @set_digits(digits)
   } else {
@@ -388,18 +401,28 @@ spec fn Field.is_empty_slot(self) -> Bool {
   @contents.shown(@active()) is none and @digits().count == 0
 }
 
-// Whether a digit leaves the active slot with no room for another, and there's a slot to go on to.
-spec fn Field.is_finished_by(self, digit: Digit) -> Bool {
-  range = @contents.typing_range(@active())
-  @active() != :period
-    and @position + 1 < @contents.layout.slots.size
-    and not @digits().then(digit, range).could_go_on(range)
+// The active slot's digits with one more, or none if it doesn't fit.
+spec fn Field.joined_by(self, digit: Digit) -> Digits? {
+  if @active() == :period { return none }
+  @digits().then(digit, @contents.typing_range(@active()))
 }
 
-spec fn Field.has_typed(self, digit: Digit, before: Field) -> Bool {
+// Whether a slot has this number, or the digits that are waiting in it make that number.
+spec fn Field.holds_digits(self, slot: Slot, number: Int) -> Bool {
+  @contents.chosen(slot) == number
+    or (@active() == slot and @digits().count > 0 and @digits().number == number)
+}
+
+// Whether a digit leaves the active slot with no room for another, and there's a slot to go on to.
+spec fn Field.is_finished_by(self, digit: Digit) -> Bool {
+  @joined_by(digit) is some(typed)
+    and @position + 1 < @contents.layout.slots.size
+    and not typed.could_go_on(@contents.typing_range(@active()))
+}
+
+spec fn Field.has_typed(self, typed: Digits, before: Field) -> Bool {
   slot = before.active()
   range = before.contents.typing_range(slot)
-  typed = before.digits().then(digit, range)
   is_number = range.has(typed.number) and (slot != :year or typed.count == 4)
   @contents.chosen(slot) == (if is_number { some(typed.number) } else { none })
     and @digits() == if typed.could_go_on(range) { typed } else { no_digits }

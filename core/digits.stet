@@ -11,7 +11,7 @@ pub data Digits { number: Int, count: Int }
 pub const no_digits = Digits { number: 0, count: 0 }
 
 // Whether the slot has a number that starts with these digits and then this one.
-pub fn Digits.accepts(self, digit: Digit, range: Range) -> Bool {
+fn Digits.accepts(self, digit: Digit, range: Range) -> Bool {
   longer = @number * 10 + digit
   if @count + 1 < range.width { return longer <= range.high }
   @count + 1 == range.width and range.has(longer)
@@ -30,8 +30,8 @@ pub fn Digits.can_grow(self, range: Range) -> Bool {
   @count < range.width and @number * 10 <= range.high
 }
 
-// Adds a digit. One that doesn't fit starts the slot again.
-pub fn Digits.then(self, digit: Digit, range: Range) -> Digits {
+// Adds a digit. Returns none if no number in the range starts that way.
+pub fn Digits.then(self, digit: Digit, range: Range) -> Digits? {
   spec longer = @number * 10 + digit
   spec is_number = @count < range.width and range.has(longer)
   spec is_start = any whole in range.low..=range.high {
@@ -39,15 +39,15 @@ pub fn Digits.then(self, digit: Digit, range: Range) -> Digits {
   }
 
   claim if is_number or is_start {
-    result.number == longer and result.count == @count + 1
+    result is some(joined) and joined.number == longer and joined.count == @count + 1
   } else {
-    result.number == digit and result.count == 1
+    result is none
   }
 
   // The number that shows it, when zeros are all that there is so far.
   prove if longer == 0 { range.has(range.low) and drop_digits(range.low, 1) == longer }
 
-  if not @accepts(digit, range) { return Digits { number: digit, count: 1 } }
+  if not @accepts(digit, range) { return none }
   Digits { number: @number * 10 + digit, count: @count + 1 }
 }
 

@@ -221,8 +221,7 @@ fn add_digits(edit parts: Parts, layout: Layout, slot: Slot, digits: [Digit]) fa
   range = if slot == :hour { Range { low: 0, high: 23, width: 2 } } else { layout.range(slot) }
   var taken = no_digits
   for digit in digits {
-    if not taken.accepts(digit, range) { fail :out_of_range(slot) }
-    taken = taken.then(digit, range)
+    taken = taken.then(digit, range) else fail :out_of_range(slot)
   }
 
   add(edit parts, slot, taken.number)

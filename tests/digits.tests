@@ -10,16 +10,16 @@ test month_first {
   "1"       => "[1] dd yyyy"
   "2"       => "02 [dd] yyyy"
   "12"      => "12 [dd] yyyy"
-  "13"      => "03 [dd] yyyy"
+  "13"      => "[1] dd yyyy"
   "013"     => "01 [3] yyyy"
   "014"     => "01 04 [yyyy]"
   "23"      => "02 03 [yyyy]"
   "229"     => "02 29 [yyyy]"
-  "431"     => "04 [1] yyyy"
+  "431"     => "04 [3] yyyy"
   "229202"  => "02 29 [202]"
   "2292027" => "02 28 [2027]"
   "2292028" => "02 29 [2028]"
-  "440000"  => "04 04 [0]"
+  "440000"  => "04 04 [000]"
   "4420271" => "04 04 [1]"
   "１２٢٥"  => "12 25 [yyyy]"
 }
@@ -29,7 +29,7 @@ fn on_24_hours(text: Str) -> Text { drawn(typed([:hour, :minute, :second], text)
 test on_24_hours {
   "2"      => "[2] mm ss"
   "3"      => "03 [mm] ss"
-  "24"     => "04 [mm] ss"
+  "24"     => "[2] mm ss"
   "005"    => "00 [5] ss"
   "006"    => "00 06 [ss]"
   "235959" => "23 59 [59]"
@@ -45,8 +45,48 @@ test on_12_hours {
   "9301" => "09 30 [--]"
 }
 
+test "a digit that doesn't fit is refused, and the waiting digits stay" {
+  var field = typed([:month, :day, :year], "4/3")
+  expect not field.press(:char('1'))
+  expect drawn(field) == "04 [3] yyyy"
+  press(edit field, [:char('0')])
+  expect drawn(field) == "04 30 [yyyy]"
+}
+
+test "type_text carries on after a refused digit, and says so" {
+  var date = typed([:month, :day, :year], ""), time = typed([:hour, :minute], "", twelve_hour)
+  expect not date.type_text("4/31/2027")
+  expect drawn(date) == "04 03 [2027]"
+  expect not time.type_text("15:45")
+  expect drawn(time) == "01 45 [--]"
+}
+
+test "a digit starts a slot afresh only when none is waiting" {
+  var field = typed([:hour, :minute], "2")
+  expect not field.press(:char('4'))
+  expect drawn(field) == "[2] mm"
+  expect field.type_text("359")
+  expect drawn(field) == "23 [59]"
+  press(edit field, [:char('1')])
+  expect drawn(field) == "23 [1]"
+}
+
+test "a zero is refused if it would make a month or a year of 0" {
+  (text, expected) = each(("0", "[0] dd yyyy"), ("44000", "04 04 [000]"))
+  var field = typed([:month, :day, :year], text)
+  expect not field.press(:char('0'))
+  expect drawn(field) == expected
+}
+
+test "the digits that backspace leaves are waiting too" {
+  var field = typed([:month, :day], "430")
+  press(edit field, [:backspace])
+  expect not field.press(:char('1'))
+  expect drawn(field) == "04 [3]"
+}
+
 test "a year that comes first limits the day too" {
-  expect drawn(typed([:year, :month, :day], "2027229")) == "2027 02 [09]"
+  expect drawn(typed([:year, :month, :day], "2027229")) == "2027 02 [2]"
   expect drawn(typed([:year, :month, :day], "2028229")) == "2028 02 [29]"
 }
 

@@ -140,7 +140,8 @@ fn Model.press(edit self, key: Key) -> Bool {
     :char(digit) => {
       if slot == :period { return false }
       longer = "{@typed}{digit}"
-      @write(if @can_start_with(longer) { longer } else { "{digit}" })
+      if @typed != "" and not @can_start_with(longer) { return false }
+      @write(longer)
       if not "0123456789".bytes.any(next => @can_start_with("{@typed}{Char(next)}")) {
         @finish_slot()
       }
