@@ -1,5 +1,6 @@
 // Laws about several calls. This file has no "pub module" line, so users can't import it.
 
+import ./core/separators { is_separator }
 import ./segmented { Field }
 
 // There's a value exactly when every segment has a number, and it's made of those numbers.
@@ -35,4 +36,17 @@ pub fn press_away_and_back(edit field: Field, is_up_first: Bool) {
 
   _ = field.press(if is_up_first { :up } else { :down })
   _ = field.press(if is_up_first { :down } else { :up })
+}
+
+// A letter that ends a number leaves the field exactly as any separator and then that letter would.
+pub fn letter_stands_for_separator(
+  edit field: Field,
+  edit twin: Field,
+  letter: Char,
+  separator: Char,
+) -> Bool {
+  proved require identical(field, twin) and field.is_ended_by(letter) and is_separator(separator)
+  claim result and identical(field, twin)
+
+  field.press(:char(letter)) and twin.press(:char(separator)) and twin.press(:char(letter))
 }

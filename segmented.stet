@@ -11,7 +11,7 @@ import unicode
 import ./core/contents { Contents }
 import ./core/digits { Digit, Digits, no_digits }
 import ./core/layout { Layout, am }
-import ./core/names { Spelling, period_name }
+import ./core/names { Spelling, period_name, starts_name }
 import ./core/paste { has_room, has_taken, pasted, read_parts }
 import ./core/separators { is_separator }
 import ./core/value { day_exists }
@@ -53,7 +53,7 @@ pub type Field { contents: Contents, position: Size, typing: Typing = :nothing }
   // focus goes and which slots change.
   claim every pub method { identical(@contents.layout, (old @contents).layout) }
   claim every pub method except [press, type_text, focus, clear] { @position == old @position }
-  claim every pub method except [type_text, set, paste, clear] {
+  claim every pub method except [press, type_text, set, paste, clear] {
     every other: Slot { other == (old self).active() or @keeps(other, old self) }
   }
 
@@ -165,8 +165,19 @@ pub fn Field.press(edit self, key: Key) -> Bool {
   claim if key is :left | :right { identical(@contents, old @contents) }
   claim if key is :char(char) and unicode.digit_value(char) is none { @keeps(:day, old self) }
 
+  // A key changes only the active slot. A letter that ends a number changes only the next one.
+  claim every other: Slot {
+    @keeps(other, old self)
+      or if key is :char(char) and (old self).is_ended_by(char) {
+        other == @contents.layout.slots[old @position + 1]
+      } else {
+        other == (old self).active()
+      }
+  }
+
   // Where each key leaves focus. The next claim settles it for a digit.
   claim match key {
+    :char(char) if (old self).is_ended_by(char) => old @position < @position <= old @position + 2
     :char(_) => old @position <= @position <= old @position + 1
     :left => @position == max(old @position - 1, 0)
     :right => @position == min(old @position + 1, @contents.layout.slots.size - 1)
@@ -215,6 +226,7 @@ pub fn Field.press(edit self, key: Key) -> Bool {
   // Typing never moves focus on from a slot that's still blank.
   claim if key is :char(_) and @position != old @position {
     @contents.shown((old self).active()) is not none
+      and @contents.shown(@contents.layout.slots[@position - 1]) is not none
   }
 
   match key {
@@ -249,7 +261,19 @@ pub fn Field.type_text(edit self, text: Str) -> Bool {
 
 fn Field.type_char(edit self, char: Char) -> Bool {
   if unicode.digit_value(char) is some(digit) { return @type_digit(digit) }
-  if is_separator(char) { @type_separator(char) } else { @type_letter(char) }
+  if is_separator(char) { return @type_separator(char) }
+  if @ends_number(char) { @advance() }
+  @type_letter(char)
+}
+
+// Whether a letter is meant for the next slot, as the J of 1Jan is, and so stands for a separator
+// too.
+fn Field.ends_number(self, letter: Char) -> Bool {
+  next = @contents.layout.slots.get(@position + 1) else return false
+  @digits().count > 0
+    and @contents.shown(@active()) is not none
+    and not starts_name(@active(), letter)
+    and starts_name(next, letter)
 }
 
 fn Field.type_digit(edit self, digit: Digit) -> Bool {
@@ -411,6 +435,20 @@ spec fn Field.joined_by(self, digit: Digit) -> Digits? {
 spec fn Field.holds_digits(self, slot: Slot, number: Int) -> Bool {
   @contents.chosen(slot) == number
     or (@active() == slot and @digits().count > 0 and @digits().number == number)
+}
+
+// Whether a character is a letter that ends the waiting number. The digits have to make a number
+// already, and the letter has to be no use to their slot, but start a name in the very next.
+internal spec fn Field.is_ended_by(self, char: Char) -> Bool {
+  slots = @contents.layout.slots
+  unicode.digit_value(char) is none
+    and not is_separator(char)
+    and @digits().count > 0
+    and @contents.number_for(@active(), @digits()) is not none
+    and not starts_name(@active(), char)
+    and @position + 1 < slots.size
+    and slots[@position + 1] is :month | :period
+    and starts_name(slots[@position + 1], char)
 }
 
 // Whether a digit leaves the active slot with no room for another, and there's a slot to go on to.

@@ -36,6 +36,11 @@ pub fn Spelling.then(self, letter: Char) -> Spelling? {
   if longer.matches().is_empty() { none } else { longer }
 }
 
+// Whether one of a slot's names starts with this letter.
+pub fn starts_name(slot: Slot, letter: Char) -> Bool {
+  Spelling { slot, letters: "" }.then(letter) is not none
+}
+
 fn Spelling.starts(self, name: Str) -> Bool {
   name.first_bytes(@letters.size).equals_no_case_ascii(@letters)
 }

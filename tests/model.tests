@@ -101,15 +101,24 @@ fn Model.text(self, slot: Slot) -> Text {
 const months =
   "january february march april may june july august september october november december"
 
+fn names_in(slot: Slot) -> List<Str> {
+  (if slot == :month { months } else if slot == :period { "am pm" } else { "" }).words().list()
+}
+
 fn Model.type_letter(edit self, letter: Str) -> Bool {
+  // A letter that only the very next slot can use is a separator too, after a waiting number.
+  is_wanted = @slots[@at..].map(slot => names_in(slot).any(name => name.starts_with(letter)))
+  if @typed != "" and @numbers.has(@slots[@at]) and is_wanted is [false, true, ..] {
+    @finish_slot()
+  }
+
   if @name_left.strip_prefix(letter) is some(rest) {
     @name_left = rest
     return true
   }
 
   slot = @slots[@at]
-  names =
-    (if slot == :month { months } else if slot == :period { "am pm" } else { "" }).words().list()
+  names = names_in(slot)
   for start in ["{@letters}{letter}", "{letter}"] {
     first = names.find_where(name => name.starts_with(start)) else continue
     @end_typing()
@@ -256,6 +265,8 @@ const layouts: List<List<Slot>> = [
   [:month, :day, :hour, :minute],
   [:period, :hour, :minute],
   [:hour, :minute, :second, :period, :month],
+  [:hour, :period],
+  [:day, :month, :period, :hour],
   [:minutes, :seconds],
   [:days, :hours, :minutes, :seconds],
 ]
