@@ -68,6 +68,8 @@ fn spaced_mark(numerals: [Numeral]) -> Char? {
 // The numerals from `start` up to `end`, which are an hour and then perhaps minutes and seconds.
 pub data Span { start: Size, end: Size } where start <= end
 
+pub fn Span.has(self, index: Int) -> Bool { @start <= index < @end }
+
 // Finds a text's time, if colons or AM or PM mark one.
 pub fn find_time(layout: Layout, scanned: Scanned) -> Span? {
   claim if result is some(span) { span.end <= scanned.numerals.size }

@@ -114,6 +114,23 @@ pub fn Layout.precedes(self, first: Slot, second: Slot) -> Bool {
   @slots.find(first) is some(left) and @slots.find(second) is some(right) and left < right
 }
 
+// Returns the layout with its date's slots in another order, and every other slot where it was. A
+// date's slot that isn't listed comes after those that are. Returns none if one is listed that the
+// field doesn't have.
+pub fn Layout.with_date_order(self, order: [Slot]) -> Layout? {
+  var rest = order + @slots.filter(slot => slot.is_date() and not order.has(slot))
+  var slots = copy @slots
+  for edit slot in slots {
+    if slot.is_date() {
+      slot = try rest.first()
+      _ = rest.remove(0)
+    }
+  }
+
+  if not rest.is_empty() { return none }
+  Layout.new(slots, @options) catch _ { none }
+}
+
 // Returns all that a slot can ever hold. The month and the year may narrow the day's range.
 pub fn Layout.range(self, slot: Slot) -> Range {
   match slot {

@@ -6,6 +6,7 @@ import ./clues {
   read_word,
 }
 import ./contents { Contents, InputError }
+import ./date_order { reordered }
 import ./digits { Digit, no_digits }
 import ./hours { hour_of_day, on_twelve_hours }
 import ./in_order { can_fill_in_order }
@@ -65,7 +66,7 @@ pub spec fn has_room(contents: Contents, parts: Parts) -> Bool {
 pub fn read_parts(layout: Layout, active: Slot, text: Str) -> Parts fails InputError {
   plain = plain_text(text)
   scanned = scan(plain) else fail :unreadable
-  if not layout.is_duration() { return read_date_and_time(layout, active, close_up(scanned)) }
+  if not layout.is_duration() { return read_in_any_order(layout, active, close_up(scanned)) }
   if scanned.words.is_empty() { return read_duration(layout, active, scanned.numerals) }
   read_units(layout, plain, scanned)
 }
@@ -124,6 +125,17 @@ fn read_duration(layout: Layout, active: Slot, numerals: [Numeral]) -> Parts fai
   var parts = Parts()
   read_numerals(edit parts, layout, layout.slots, active, unpadded)
   parts
+}
+
+// Tries the field's own order, and then the text's, if its date has only one meaning.
+fn read_in_any_order(layout: Layout, active: Slot, scanned: Scanned) -> Parts fails InputError {
+  claim if read_date_and_time(layout, active, scanned) returns parts {
+    succeeds and identical(result, parts)
+  }
+
+  read_date_and_time(layout, active, scanned) catch e {
+    read_date_and_time(reordered(layout, scanned) else fail e, active, scanned)
+  }
 }
 
 fn read_date_and_time(layout: Layout, active: Slot, scanned: Scanned) -> Parts fails InputError {

@@ -18,3 +18,16 @@ pub fn typed(slots: [Slot], text: Str, options: Options = Options {}) -> Field {
 pub fn press(edit field: Field, keys: [Key]) {
   for key in keys { expect field.press(key) }
 }
+
+// Returns a blank field as it's drawn after a paste, or else why the paste was refused.
+pub fn after_paste(slots: [Slot], text: Str, options: Options = Options {}) -> Text {
+  var field = Field.new(slots, options)
+  field.paste(text) catch e {
+    expect drawn(field) == drawn(Field.new(slots, options))
+    return "{e}"
+  }
+
+  drawn(field)
+}
+
+pub const unreadable = "the text isn't in a form that this field reads"

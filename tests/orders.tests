@@ -155,6 +155,29 @@ test "a date's numbers stay out of the time, and a time's out of the date" {
   }
 }
 
+// Writes a date with a month's name in every order, with or without its day and its year.
+fn named_dates() -> List<(Text, List<Slot>)> {
+  orders(date_slots).filter(order => order.has(:month)).map(order => (dates(order)[1], order))
+}
+
+test "a date with a month's name means the same in every field" {
+  clock = each(Clockface.all)
+  (date, in_date) = each(named_dates())
+  for order in orders(date_slots + time_slots) {
+    // The field's own order comes first, and there the 7 of "Nov 2027 7" can be a time's.
+    lacks_day = in_date.size == 3 and not order.has(:day)
+    if lacks_day and order.any(slot => time_slots.has(slot)) { continue }
+
+    field = field_of(order, clock)
+    check(field, date, in_date)
+    for (time, in_time) in times {
+      if not in_time.all(slot => order.has(slot)) { continue }
+      check(field, "{date} {time}", in_date + in_time)
+      check(field, "{time} {date}", in_date + in_time)
+    }
+  }
+}
+
 test "a duration lands in its units, in every order" {
   units = [(Slot.days, 2, "d"), (:hours, 3, "h"), (:minutes, 10, "m"), (:seconds, 9, "s")]
   first = each(0..4)

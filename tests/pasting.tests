@@ -1,19 +1,6 @@
 import segmented { Field, Options, Slot }
 import time { Date, TimeOfDay }
-import ./helpers { drawn, press, twelve_hour, typed }
-
-// Returns a blank field as it's drawn after a paste, or else why the paste was refused.
-fn after_paste(slots: [Slot], text: Str, options: Options = Options {}) -> Text {
-  var field = Field.new(slots, options)
-  field.paste(text) catch e {
-    expect drawn(field) == drawn(Field.new(slots, options))
-    return "{e}"
-  }
-
-  drawn(field)
-}
-
-const unreadable = "the text isn't in a form that this field reads"
+import ./helpers { after_paste, drawn, press, twelve_hour, typed, unreadable }
 
 fn month_first(text: Str) -> Text { after_paste([:month, :day, :year], text) }
 

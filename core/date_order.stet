@@ -1,0 +1,103 @@
+// Finds the order of a pasted date that has only one meaning, so that a field with another order
+// can read it.
+
+import ./clues { Span, find_time, has_word, names }
+import ./layout { Layout, Slot }
+import ./scan { Scanned }
+
+// Returns the field as it would be with its date in the text's order. The text, and any time in it,
+// can then be read as one in the field's own order is.
+pub fn reordered(layout: Layout, scanned: Scanned) -> Layout? {
+  time = find_time(layout, scanned) else Span { start: 0, end: 0 }
+  month = try scanned.words.first_where(word => names(word, :month))
+  date = try find_date(layout, scanned, time)
+  layout.with_date_order(try named_order(scanned, date, month.position, time))
+}
+
+// Returns the indexes of the date's numerals. Those of a time that isn't marked can only be told
+// from them by the field's order, so the date then has to be whole, and in one piece.
+fn find_date(layout: Layout, scanned: Scanned, time: Span) -> List<Size>? {
+  is_named = has_word(scanned, :month)
+  size = layout.slots.count(slot => slot.is_date() and not (is_named and slot == :month))
+  var indexes = List<Size>()
+  if scanned.numerals.size - (time.end - time.start) <= size {
+    for index in 0..scanned.numerals.size {
+      if not time.has(index) { indexes.push(index) }
+    }
+
+    return indexes
+  }
+
+  slots = layout.slots.filter(slot => slot != :period)
+  start = try slots.find_where(slot => slot.is_date())
+  if slots[start..].first_items(slots.count(slot => slot.is_date()))
+      .any(slot => not slot.is_date()) {
+    return none
+  }
+
+  if scanned.numerals.size < start + size { return none }
+  if scanned.words.any(word => names(word, :month) and not start <= word.position <= start + size) {
+    return none
+  }
+
+  for index in start..start + size { indexes.push(index) }
+  indexes
+}
+
+// Beside a month's name, four digits are the year, and one or two are the day.
+fn named_order(scanned: Scanned, date: [Size], month: Size, time: Span) -> List<Slot>? {
+  var order = List<Slot>()
+  for index in date {
+    if index >= month { order.push_unique(:month) }
+    slot: Slot = match (try scanned.numerals.get(index)).digits.size {
+      4 => :year
+      1 | 2 => :day
+      else => return none
+    }
+
+    if order.has(slot) { return none }
+    if slot == :day and could_be_time(scanned, index, date, month, time) { return none }
+    order.push(slot)
+  }
+
+  order.push_unique(:month)
+  order
+}
+
+// Whether what would be the day could be part of a time or of a range instead, as the 3 could in
+// "Jan 2027 3.10", "Jan 2027 3-4pm" and "Jan 3pm - 4:30".
+fn could_be_time(scanned: Scanned, day: Size, date: [Size], month: Size, time: Span) -> Bool {
+  // AM or PM can lead up to its time, as in "Jan 6 PM 3:30".
+  if has_period_after(scanned, day) {
+    leads_up = scanned.numerals.get(day)?.after is some(' ' | ',')
+      and scanned.numerals.get(day + 1)?.mark == ' '
+      and not date.has(day + 1)
+    if not leads_up { return true }
+  }
+
+  is_beside_month = month == day or month == day + 1
+  [day - 1, day + 1].any(other => {
+    left = scanned.numerals.get(min(day, other)) else return false
+    right = scanned.numerals.get(max(day, other)) else return false
+    if date.any(index => index == other) or month == max(day, other) { return false }
+
+    is_tight = left.after != ' ' and right.before != ' '
+    match right.mark {
+      '-' => is_tight or not is_beside_month or not is_whole_time(scanned, other, day, time)
+      '.' => is_tight and not time.has(other)
+      ':' => not is_whole_time(scanned, other, day, time)
+      else => false
+    }
+  })
+}
+
+// Whether the numeral beside the day belongs to a time that's complete without the day, as the 15
+// of "15:30" or "15.30" does.
+fn is_whole_time(scanned: Scanned, index: Int, day: Size, time: Span) -> Bool {
+  time.has(index) or scanned.numerals.get(if index > day { index + 1 } else { index })?.mark == '.'
+}
+
+fn has_period_after(scanned: Scanned, index: Size) -> Bool {
+  scanned.words.first_where(word => word.position == index + 1) is some(word)
+    and names(word, :period)
+}

@@ -1,0 +1,101 @@
+// Pastes dates that aren't in the field's order.
+
+import segmented { Field, Slot, Value }
+import ./helpers { after_paste, drawn, press, twelve_hour, typed, unreadable }
+
+const bad_year = "the year slot can't hold that number"
+const bad_day = "the day slot can't hold that number"
+
+fn year_first(text: Str) -> Text { after_paste([:year, :month, :day], text) }
+
+test year_first {
+  "Jan 6, 2027"   => "[2027] 01 06"
+  "6 Jan 2027"    => "[2027] 01 06"
+  "06-JAN-2027"   => "[2027] 01 06"
+  "6Jan2027"      => "[2027] 01 06"
+  "Jan 27"        => "[yyyy] 01 27"
+  "1/6/2027"      => bad_year
+  "6-Jan-27"      => bad_year
+  "Jan 6-7"       => bad_year
+  "Jan 006"       => bad_year
+  "Jan 6, 0000"   => bad_year
+  "Feb 30, 2027"  => bad_day
+  "Feb 29, 2027"  => bad_day
+  "Jan 6-7, 2027" => unreadable
+  "Jan 2027 2028" => bad_day
+}
+
+fn month_first(text: Str) -> Text { after_paste([:month, :day, :year], text) }
+
+test "a year can come before a month's name" {
+  expect month_first("2027 Jan 6") == "[01] 06 2027"
+  expect after_paste([:day, :month, :year], "2027 Jan 6") == "[06] 01 2027"
+}
+
+test "digits that run together aren't tried in another order" {
+  expect month_first("Jan 450106") == bad_day
+}
+
+test "a year that's left out keeps what was chosen" {
+  var field = typed([:year, :month, :day], "20240309")
+  field.paste("Jan 6")
+  expect field.value() == Value { year: 2024, month: 1, day: 6 }
+}
+
+test "a day that's left out is kept in mind" {
+  var field = typed([:month, :day, :year], "01312024")
+  expect field.focus(:month)
+  field.paste("Feb 2027")
+  expect drawn(field) == "[02] 28 2027"
+  press(edit field, [:up])
+  expect drawn(field) == "[03] 31 2027"
+}
+
+fn year_first_with_time(text: Str) -> Text {
+  after_paste([:year, :month, :day, :hour, :minute], text, twelve_hour)
+}
+
+test year_first_with_time {
+  "Jan 6, 2027 3:45 PM"      => "[2027] 01 06 03 45 PM"
+  "Jan 6, 2027 15.45"        => "[2027] 01 06 03 45 PM"
+  "Jan 6, 2027 3 45 pm"      => "[2027] 01 06 03 45 PM"
+  "Jan 6 15:45 2027"         => "[2027] 01 06 03 45 PM"
+  "3pm 6 Jan"                => "[yyyy] 01 06 03 00 PM"
+  "Jan 6 - 15:45"            => "[yyyy] 01 06 03 45 PM"
+  "Jan 6 PM 3:45"            => "[yyyy] 01 06 03 45 PM"
+  "Jan 6, 2027 3-4pm"        => unreadable
+  "Jan 6, 2027 15:45 EST"    => unreadable
+  "Jan 6, 2027 15:45 - 0500" => unreadable
+  "Jan 6 15:45 - 0500"       => unreadable
+  "Jan 6, 2027 15:45:10"     => "the field has no second slot"
+  "Jan 6 15.45"              => bad_year
+  "Jan 9-10:30"              => bad_year
+  "Jan 9am - 10:30"          => bad_year
+  "9:30 - 11 am Jan 2027"    => bad_year
+}
+
+fn month_first_with_time(text: Str) -> Text {
+  after_paste([:month, :day, :year, :hour, :minute], text, twelve_hour)
+}
+
+test month_first_with_time {
+  "Jan 2027 3pm"       => "[01] dd 2027 03 00 PM"
+  "2027 Jan 6 15.45"   => "[01] 06 2027 03 45 PM"
+  "Jan 6, 2027 3-4pm"  => unreadable
+  "Jan 2027 3-4pm"     => bad_day
+  "Jan 2027 3 - 4pm"   => bad_day
+  "Jan 2027 9am 10:30" => bad_day
+  "Jan 2027 15.10"     => bad_day
+  "Jan 2027 15 : 10"   => bad_day
+  "2027 Jan 6 - 7"     => bad_day
+}
+
+test "a range of days isn't an hour and a day" {
+  expect after_paste([:hour, :year, :month, :day], each("6-7 Jan 2027", "6 - 7 Jan 2027"))
+    == bad_year
+}
+
+test "the field's own order comes first" {
+  expect after_paste([:month, :year, :day], "Jan 202706") == "[01] 2027 06"
+  expect after_paste([:month, :year, :hour], "Jan 2027 6") == "[01] 2027 06"
+}
