@@ -45,8 +45,14 @@ pub fn close_up(take scanned: Scanned) -> Scanned {
 
   is_date = mark == '/' and scanned.words.is_empty()
   if not is_time and not is_date { return scanned }
+  joined(scanned, Span { start: 0, end: scanned.numerals.size }, mark)
+}
 
-  for index in 1..scanned.numerals.size {
+// Makes some numerals read as if only this mark stood between them.
+pub fn joined(take scanned: Scanned, span: Span, mark: Char) -> Scanned {
+  proved require span.end <= scanned.numerals.size
+
+  for index in span.start + 1..span.end {
     scanned.numerals[index - 1].after = mark
     scanned.numerals[index].before = mark
   }

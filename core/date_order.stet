@@ -1,17 +1,27 @@
 // Finds the order of a pasted date that has only one meaning, so that a field with another order
 // can read it.
 
-import ./clues { Span, find_time, has_word, names }
+import ./clues { Span, find_time, has_word, joined, names }
 import ./layout { Layout, Slot }
 import ./scan { Scanned }
 
 // Returns the field as it would be with its date in the text's order. The text, and any time in it,
 // can then be read as one in the field's own order is.
-pub fn reordered(layout: Layout, scanned: Scanned) -> Layout? {
+pub fn reordered(layout: Layout, scanned: Scanned) -> (Layout, Scanned)? {
   time = find_time(layout, scanned) else Span { start: 0, end: 0 }
-  month = try scanned.words.first_where(word => names(word, :month))
   date = try find_date(layout, scanned, time)
-  layout.with_date_order(try named_order(scanned, date, month.position, time))
+  if scanned.words.first_where(word => names(word, :month)) is some(month) {
+    order = try named_order(scanned, date, month.position, time)
+    return (try layout.with_date_order(order), scanned)
+  }
+
+  [year, _, day] = date else return none
+  if day != year + 2 or not starts_with_year(scanned, year, time) { return none }
+  is_day_first = layout.precedes(:year, :day) and layout.precedes(:day, :month)
+  order: [Slot; 3] = if is_day_first { [:year, :day, :month] } else { [:year, :month, :day] }
+
+  // Full stops don't mark a date by themselves, so its numbers could go to a time that comes first.
+  (try layout.with_date_order(order), joined(scanned, Span { start: year, end: day + 1 }, '/'))
 }
 
 // Returns the indexes of the date's numerals. Those of a time that isn't marked can only be told
@@ -42,6 +52,29 @@ fn find_date(layout: Layout, scanned: Scanned, time: Span) -> List<Size>? {
 
   for index in start..start + size { indexes.push(index) }
   indexes
+}
+
+// Whether three numerals are joined by slashes or by full stops, and the first has four digits.
+fn starts_with_year(scanned: Scanned, start: Size, time: Span) -> Bool {
+  [year, second, third, ..] = scanned.numerals.slice(start, scanned.numerals.size) else return false
+  mark = second.mark
+  links = [year.after, second.before, second.after, third.before]
+  is_joined = mark is '/' | '.'
+    and third.mark == mark
+    and links.all(link => link == mark or link == ' ')
+    and not scanned.words.any(word => start < word.position <= start + 2)
+
+  // The year may end another date, as in "1.6.2027. 3.10".
+  could_end_date =
+    start > 0 and not time.has(start - 1) and (year.before != ' ' or year.mark == mark)
+
+  // A dash may lead to the end of a range, as in "2027/01/06-07" or "2027.1.6 - 1.7".
+  next = start + 3
+  could_be_range = scanned.numerals.get(next)?.mark == '-'
+    and not (time.has(next) or has_period_after(scanned, next))
+    and not (mark == '/' and is_whole_time(scanned, next, start + 2, time))
+
+  year.digits.size == 4 and is_joined and not could_end_date and not could_be_range
 }
 
 // Beside a month's name, four digits are the year, and one or two are the day.
@@ -94,7 +127,7 @@ fn could_be_time(scanned: Scanned, day: Size, date: [Size], month: Size, time: S
 // Whether the numeral beside the day belongs to a time that's complete without the day, as the 15
 // of "15:30" or "15.30" does.
 fn is_whole_time(scanned: Scanned, index: Int, day: Size, time: Span) -> Bool {
-  time.has(index) or scanned.numerals.get(if index > day { index + 1 } else { index })?.mark == '.'
+  time.has(index) or scanned.numerals.get(if index > day { day + 2 } else { index })?.mark == '.'
 }
 
 fn has_period_after(scanned: Scanned, index: Size) -> Bool {

@@ -134,7 +134,8 @@ fn read_in_any_order(layout: Layout, active: Slot, scanned: Scanned) -> Parts fa
   }
 
   read_date_and_time(layout, active, scanned) catch e {
-    read_date_and_time(reordered(layout, scanned) else fail e, active, scanned)
+    (as_written, marked) = reordered(layout, scanned) else fail e
+    read_date_and_time(as_written, active, marked)
   }
 }
 

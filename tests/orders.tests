@@ -178,6 +178,33 @@ test "a date with a month's name means the same in every field" {
   }
 }
 
+// Full stops mark nothing in the field's own order, which comes first. So it may give a time's slot
+// a number that the date has no slot for, or one that follows a leading year.
+fn may_read_as_time(order: [Slot]) -> Bool {
+  in_date = order.filter(slot => date_slots.has(slot))
+  if in_date.size < 3 { return in_date.size < order.size }
+  year = order.find(:year) else panic("the date is whole")
+  in_date[0] == :year and order[year..].first_items(3).any(slot => time_slots.has(slot))
+}
+
+test "three numbers that start with a year are a date in every field that has one" {
+  clock = each(Clockface.all)
+  mark = each("/", ".")
+  for order in orders(date_slots + time_slots) {
+    field = field_of(order, clock)
+    is_day_first = order.filter(slot => date_slots.has(slot)) == [:year, :day, :month]
+    date = (if is_day_first { ["2027", "07", "11"] } else { ["2027", "11", "07"] }).join(mark)
+
+    if mark == "." and may_read_as_time(order) { continue }
+    check(field, date, date_slots)
+    for (time, in_time) in times {
+      if not in_time.all(slot => order.has(slot)) { continue }
+      check(field, "{date} {time}", date_slots + in_time)
+      check(field, "{time} {date}", date_slots + in_time)
+    }
+  }
+}
+
 test "a duration lands in its units, in every order" {
   units = [(Slot.days, 2, "d"), (:hours, 3, "h"), (:minutes, 10, "m"), (:seconds, 9, "s")]
   first = each(0..4)
@@ -303,7 +330,9 @@ test "a range of times is refused" {
     field = field_of(order, clock)
     for dash in ["-", " - ", "- ", " -"] {
       check_refused(field, "{start}{dash}{end}")
-      check_refused(field, "11/7/2027 {start}{dash}{end}")
+      for date in ["11/7/2027", "2027/11/07", "Nov 7, 2027"] {
+        check_refused(field, "{date} {start}{dash}{end}")
+      }
     }
   }
 }

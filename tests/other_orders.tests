@@ -99,3 +99,61 @@ test "the field's own order comes first" {
   expect after_paste([:month, :year, :day], "Jan 202706") == "[01] 2027 06"
   expect after_paste([:month, :year, :hour], "Jan 2027 6") == "[01] 2027 06"
 }
+
+test "three numbers that start with a year go in month first and day first" {
+  text = each("2027/01/06", "2027.1.6", "2027 / 1 / 6", "2027. 1. 6.")
+  expect month_first(text) == "[01] 06 2027"
+  expect after_paste([:day, :month, :year], text) == "[06] 01 2027"
+}
+
+const bad_month = "the month slot can't hold that number"
+
+test month_first {
+  "2027/02/30"  => bad_day
+  "2027/13/01"  => bad_month
+  "13/1/2027"   => bad_month
+  "27/01/06"    => bad_month
+  "2027/01"     => bad_month
+  "2027 01 06"  => bad_month
+  "2027/01.06"  => bad_month
+  "2027,01,06"  => bad_month
+  "02027/01/06" => bad_month
+  "2027/1/6/4"  => unreadable
+  "6-Jan-27"    => bad_year
+}
+
+test "a year, day, month field reads three numbers its own way, or not at all" {
+  slots = [Slot.year, :day, :month]
+  mark = each("/", ".")
+  expect after_paste(slots, "2027{mark}01{mark}06") == "[2027] 01 06"
+  expect after_paste(slots, "2027{mark}01{mark}13") == bad_month
+}
+
+test "a year is refused by a field that has no slot for it" {
+  expect after_paste([:month, :day], each("2027/01/06", "2027.1.6", "2027 Jan 6")) == unreadable
+}
+
+fn is_refused(slots: [Slot], text: Str) -> Bool {
+  var field = Field.new(slots)
+  field.paste(text) catch _ { return true }
+  false
+}
+
+test "a time can come with three numbers that start with a year" {
+  date = each("2027/01/06", "2027.1.6")
+  time = each(" 15:45", " 3:45 PM", " - 15:45", " 15.45", ", 3 45 pm")
+  expect month_first_with_time(date + time) == "[01] 06 2027 03 45 PM"
+  expect after_paste([:hour, :minute, :month, :day, :year], "15.45 {date}") == "[15] 45 01 06 2027"
+}
+
+test "a range or a zone can't come with them" {
+  date = each("2027/01/06", "2027.1.6")
+  rest =
+    each("-07", " - 07", "-07 3pm", " 3-4pm", " 9-10:30", " 15:45-05", " 15:45 - 0500", " 15:45Z")
+  expect is_refused([:month, :day, :year, :hour, :minute], date + rest)
+  expect is_refused([:month, :day, :year, :hour, :minute], "2027.1.6 - 1.7")
+}
+
+test "a year that ends one date doesn't start another" {
+  expect is_refused([:hour, :minute, :month, :day, :year], each("1.6.2027.3.10", "1.6.2027. 3.10"))
+}
