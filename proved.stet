@@ -1,5 +1,6 @@
 // Laws about several calls. This file has no "pub module" line, so users can't import it.
 
+import unicode
 import ./core/separators { is_separator }
 import ./segmented { Field }
 
@@ -39,14 +40,12 @@ pub fn press_away_and_back(edit field: Field, is_up_first: Bool) {
 }
 
 // A letter that ends a number leaves the field exactly as any separator and then that letter would.
-pub fn letter_stands_for_separator(
-  edit field: Field,
-  edit twin: Field,
-  letter: Char,
-  separator: Char,
-) -> Bool {
-  proved require identical(field, twin) and field.is_ended_by(letter) and is_separator(separator)
-  claim result and identical(field, twin)
+pub fn letter_stands_for_separator(field: Field, letter: Char, separator: Char) -> ProofOnly<Bool> {
+  claim if field.is_ended_by(letter) and is_separator(separator) { result }
 
-  field.press(:char(letter)) and twin.press(:char(separator)) and twin.press(:char(letter))
+  prove if is_separator(separator) { unicode.digit_value(separator) is none }
+  var short = copy field, long = copy field
+  took_letter = short.press(:char(letter))
+  took_both = long.press(:char(separator)) and long.press(:char(letter))
+  proof_only(took_letter and took_both and identical(short, long))
 }
