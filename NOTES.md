@@ -1,10 +1,14 @@
 # Notes
 
 ## Open questions
-- **Is the 3 of "Jan 2027 3 - 4pm" a day, or the start of a range?** The day can be left out, so it
-  could be either, and a field that refused such a text still does. The same goes for "Jan 9-10:30",
-  "2027/01/06-07" and "Jan 2027 15.10". But a field that already read the 3 as the day, as a
-  year-first one does, has to keep doing so. The alternative is to refuse these in every field.
+- **Should the field's own order win even where it misreads a date?** It does, by rule 10, since
+  every paste that went in before has to go in the same way. So "2027.1.6" sets the time in a field
+  that starts with its year, hour and minute, and the 6 of "Jan 2027 6" is the hour in a month, year
+  and hour field. The alternative is to read the first as a date and refuse the second.
+- **Is the 3 of "Jan 2027 3 - 4pm" a day, or the start of a range?** It could be either, so the text
+  isn't tried in another order. The same goes for "Jan 9-10:30", "2027/01/06 - 07" and
+  "Jan 2027 15.10". But a field whose own order reads such a text still takes it, as a year-first
+  one does the first. The alternative is to refuse these in every field.
 
 ## Rules that must always hold
 1. Focus moves on by itself when no further digit could be valid, and never sooner. No character
@@ -53,11 +57,11 @@
 - In a pasted date with a month's name, a number of four digits is the year, and one of one or two
   is the day, in any order. Either may be left out, and its slot then keeps what was chosen.
 - Three pasted numbers that are joined by slashes, or by full stops, are the year, the month and the
-  day if the first has four digits. A field whose order is year, day, month reads them that way. By
-  rule 10, "2027.1.6" is 01:06 in a field that starts with its year, hour and minute.
+  day if the first has four digits. A field whose order is year, day, month reads them its own way.
 - No other order is guessed, so "1/6/2027" is refused year first, and "6-Jan-27" everywhere.
 - A time can come with a date in any of those orders. One that has neither colons nor AM or PM, as
-  in "Jan 6, 2027 15.30", has to be where the field has it, and the date has to be whole.
+  in "Jan 6, 2027 15.30", has to be where the field has it, and the date has to be whole. It can't
+  come with a date that starts as ISO's does, such as "2027-Jan-06".
 - A field with no year refuses a pasted date whose next number could be its year, as in "6-Jan-21"
   or "Jan 6 15 30". "Jan 6 15:30" and "Jan 6 15.30" go in.
 - "3 : 15" is a time, and "1 / 6" a date. In a longer paste, a colon or a slash with spaces around it

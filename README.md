@@ -45,7 +45,7 @@ a unit between two others. `Field.new` also takes `Options`:
 | Call | What it does |
 |-|-|
 | `press(key)` | Takes a key, and returns false if it had no use for it, so that you can pass it on. |
-| `type_text(text)` | Presses a key for each character. |
+| `type_text(text)` | Presses a key for each character, and returns false if any was refused. |
 | `paste(text)` | Fills the slots that the text mentions, or fails and changes nothing. |
 | `spin(steps)`, `focus(slot)` | For a wheel and a click. |
 | `finish_typing()` | Call it when the field loses focus, to show a waiting `1` as `01`. |
@@ -56,8 +56,8 @@ a unit between two others. `Field.new` also takes `Options`:
 
 | Key | What it does |
 |-|-|
-| `:char` with a digit, in any script | Adds to the active slot. Focus advances once no other digit could follow. |
-| `:char` with a letter | Picks the active month or period by its English name. Focus advances once one name is left. |
+| `:char` with a digit, in any script | Adds to the active slot. Focus advances once no other digit could follow. One that doesn't fit the waiting digits is refused, as the 1 of `4/31` is. |
+| `:char` with a letter | Picks the active month or period by its English name. Focus advances once one name is left. It also ends a waiting number if it's meant for the very next slot, as in `1Jan` or `1pm`. |
 | `:char` with a space or one of `/ - . : ,` | Ends a slot that was waiting for more, as in `1/3/2027`. |
 | `:left`, `:right` | Move focus. They return false at the ends. |
 | `:up`, `:down` | Spin the active slot, wrapping around without carrying. |
@@ -65,8 +65,9 @@ a unit between two others. `Field.new` also takes `Options`:
 
 A paste can be in the field's own order (`1/6/2027`, `01062027`, `Jan 6, 2027`), in ISO's
 (`2027-01-06T09:30`), a time on either clock (`3:45 PM`, `15:45`), a duration (`1:30:00`, `1h 30m`),
-a date and a time in either order (`3pm Jan 6`), or one number for the active slot. NOTES.md has the
-finer points.
+a date and a time in either order (`3pm Jan 6`), or one number for the active slot. A date with only
+one meaning (`6 Jan 2027`, `Jan 2027`, `2027/01/06`) goes in whatever the field's order. NOTES.md has
+the finer points.
 
 ## What's proved
 The numbers are those of the rules in NOTES.md. What's said of keys and characters is proved of
@@ -74,10 +75,10 @@ The numbers are those of the rules in NOTES.md. What's said of keys and characte
 
 1. When a digit is pressed, focus moves to the next slot, if there is one, exactly when no number
    that the slot can take starts with its digits and has more. Only a month or a year that comes
-   before the day limits the day. No character moves focus by more than one slot, or out of a blank
-   one. Apart from characters, only left, right, backspace in an empty slot, `focus` and `clear` move
-   it, so a paste, a `set` or a spin never does. A digit joins those that are waiting, or starts the
-   slot again if it can't, and the slot takes the number that they make.
+   before the day limits the day. No character moves focus by more than one slot, except that a
+   letter that ends a number moves it by one or two. None moves it out of a blank slot, or over one.
+   Apart from characters, only left, right, backspace in an empty slot, `focus` and `clear` move it,
+   so a paste, a `set` or a spin never does.
 2. A date that doesn't exist is never reported.
 3. A day that its month doesn't have is shown as the month's last, and comes back when there's room.
    The chosen day is only replaced by a digit, a spin or an erasure in the day's own slot, a paste
@@ -88,8 +89,9 @@ The numbers are those of the rules in NOTES.md. What's said of keys and characte
    even while a digit is waiting. There's a value exactly when every segment has a number, and its
    parts, its `date()` and its `time()` are made of those numbers. Backspace takes the last digit off
    what's shown.
-5. A key or a spin never changes the number that was chosen for another slot, and a key that's
-   refused changes nothing. `type_text` changes only the slots that focus passes through.
+5. A key or a spin never changes the number that was chosen for another slot, except that a letter
+   that ends a number changes the next slot instead. A key that's refused changes nothing.
+   `type_text` changes only the slots that focus passes through.
 6. Once a paste has been read into parts, either they all go in and the other slots keep what was
    chosen, or it fails and nothing changes. They go in exactly when each fits a slot and any day
    among them exists. A `set` reads back as it was given, less what there's no slot for, or fails
@@ -97,15 +99,23 @@ The numbers are those of the rules in NOTES.md. What's said of keys and characte
 7. No call panics. But writing an impossible `Value` or `Options` yourself does, as in
    `Value { month: 2, day: 30 }`, so make a value from outside data with `time.Date.of` and
    `Value.of_date`.
+8. A digit joins those that are waiting if some number that the slot can take starts that way, and
+   the slot takes the number that they make. Otherwise it's refused, and changes nothing. With none
+   waiting, only the period refuses a digit.
+9. A letter that ends a number is accepted, and leaves the field exactly as any separator and then
+   that letter would. Which letters start a slot's names is only tested.
+10. If a date or a time can be read into parts in the field's own order, those are the parts that
+    are used.
 
 ## What's only tested
 - **Reading a paste,** which is how a text becomes parts, and whether it's refused as unreadable.
+  That includes finding the order of a date that isn't in the field's.
   tests/orders.tests pastes the common forms into all 1,956 choices and orders of the date and time
   slots, on both clocks, and into every order of a duration's.
 - **The slots themselves:** that they're in the order that you gave, and each one's range and width.
   The proofs take those as given, apart from the length of each month.
-- **The rest of typing:** which number a letter gives a slot, whether a letter or a separator moves
-  focus, which keys other than digits are refused, where a spin lands if it has several steps or
-  starts from a blank, and that `type_text` is the same as its keys. tests/model.tests compares these
-  with a slow model, with the other calls mixed in.
+- **The rest of typing:** which number a letter gives a slot, whether a separator or a letter that
+  ends no number moves focus, which other keys are refused, where a spin lands if it has several
+  steps or starts from a blank, and that `type_text` is the same as its keys. tests/model.tests
+  compares these with a slow model, with the other calls mixed in.
 - Which durations `set` refuses, and the `Value.of_` functions.
