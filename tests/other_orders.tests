@@ -98,6 +98,7 @@ test "a range of days isn't an hour and a day" {
 test "the field's own order comes first" {
   expect after_paste([:month, :year, :day], "Jan 202706") == "[01] 2027 06"
   expect after_paste([:month, :year, :hour], "Jan 2027 6") == "[01] 2027 06"
+  expect after_paste([:year, :hour, :minute, :month, :day], "2027.1.6") == "[2027] 01 06 mm dd"
 }
 
 test "three numbers that start with a year go in month first and day first" {
@@ -156,4 +157,8 @@ test "a range or a zone can't come with them" {
 
 test "a year that ends one date doesn't start another" {
   expect is_refused([:hour, :minute, :month, :day, :year], each("1.6.2027.3.10", "1.6.2027. 3.10"))
+}
+
+test "a time that isn't marked can't come with a date that starts as ISO's does" {
+  expect month_first_with_time("2027-Jan-06 15.30") == unreadable
 }
