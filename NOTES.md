@@ -1,14 +1,9 @@
 # Notes
 
 ## Open questions
-- **Should the field's own order win even where it misreads a date?** It does, by rule 10, since
-  every paste that went in before has to go in the same way. So "2027.1.6" sets the time in a field
-  that starts with its year, hour and minute, and the 6 of "Jan 2027 6" is the hour in a month, year
-  and hour field. The alternative is to read the first as a date and refuse the second.
-- **Is the 3 of "Jan 2027 3 - 4pm" a day, or the start of a range?** It could be either, so the text
-  isn't tried in another order. The same goes for "Jan 9-10:30", "2027/01/06 - 07" and
-  "Jan 2027 15.10". But a field whose own order reads such a text still takes it, as a year-first
-  one does the first. The alternative is to refuse these in every field.
+- **Is a twelve-hour slot's "lowest stop" its lowest number, or its earliest hour?** It's the lowest
+  number, as it is without limits. So from 9 AM to 5 PM, a blank hour spins up to 1 and down to 12.
+  The alternative is up to 9 and down to 5.
 
 ## Rules that must always hold
 1. Focus moves on by itself when no further digit could be valid, and never sooner. No character
@@ -16,7 +11,8 @@
 2. I'm never given a date that doesn't exist.
 3. Changing the month or the year never loses the day that I chose: January 31, spun to February
    and back, is January 31.
-4. The value is what the slots show, and there's none while a slot is blank.
+4. The value is what the slots show. I'm given it exactly when every slot is filled and what they
+   show is allowed. Otherwise I can get the true reason.
 5. A key changes only the slot that I'm in, apart from fitting the day to its month. The one
    exception is a letter that ends a number.
 6. A paste goes in whole, or changes nothing.
@@ -25,6 +21,9 @@
    nothing.
 9. A letter that ends a number leaves the field exactly as a separator and then that letter would.
 10. A paste that can be read in the field's own order is never read in another.
+11. Correcting a filled field always leaves an allowed value, and never alters one that was allowed.
+12. Spinning the month or the year of an allowed value away and back restores it, whatever the
+    limits are.
 
 ## Other rules
 - A typed number counts at once, so a day of 1 is in the value while it waits for a second digit.
@@ -43,9 +42,11 @@
   letter, and the very next slot is a month or a period with a name that starts with it.
 - With no year, February has 29 days. With no month, the day goes to 31.
 - Spinning, typing or erasing in the day chooses a new day, and the remembered one is forgotten.
-- A blank slot other than the year spins up to its lowest number, and down to its highest.
+- A blank slot spins up to its lowest stop, and down to its highest. A blank year goes to the stop
+  nearest the starting year. Without limits, every number that a slot can show is a stop.
 - Spinning the hour from 11 to 12 doesn't change AM or PM.
-- Setting the value that a field already has changes nothing, not even the remembered day.
+- Setting the value that a field already shows changes nothing, not even the remembered day, whether
+  or not it's allowed.
 - A paste never moves focus. Several unmarked numbers fill the slots in the field's order, from the
   first, wherever focus is. So "1.6" is 01:06 in a field that starts with its time. A duration's
   numbers always do, even with colons.
@@ -59,6 +60,12 @@
 - Three pasted numbers that are joined by slashes, or by full stops, are the year, the month and the
   day if the first has four digits. A field whose order is year, day, month reads them its own way.
 - No other order is guessed, so "1/6/2027" is refused year first, and "6-Jan-27" everywhere.
+- The field's own order wins even where it misreads a date. So "2027.1.6" sets the time in a field
+  that starts with its year, hour and minute, and the 6 of "Jan 2027 6" is the hour in a month, year
+  and hour field.
+- A text whose day could be part of a range or a time isn't tried in another order, as in
+  "Jan 2027 3 - 4pm", "Jan 9-10:30", "2027/01/06 - 07" and "Jan 2027 15.10". A field whose own order
+  reads such a text still takes it, as a year-first one does the first.
 - A time can come with a date in any of those orders. One that has neither colons nor AM or PM, as
   in "Jan 6, 2027 15.30", has to be where the field has it, and the date has to be whole. It can't
   come with a date that starts as ISO's does, such as "2027-Jan-06".
@@ -74,3 +81,20 @@
   that isn't a month or a period, or a part that has no slot, apart from minutes or seconds of 0.
 - A pasted duration needs its units, a number for every slot, or one number for the active slot.
   With a number for every slot, the first can have extra zeros in front.
+- A value is allowed if it's from the earliest to the latest, both included, and its minutes are a
+  multiple of the step. The step says nothing of seconds, so 09:15:30 is on a step of 15.
+- Limits are refused, and change nothing, for the first of these: an earliest or a latest that `set`
+  would refuse, a step that isn't a positive divisor of 60, a step above 1 with no slot for minutes,
+  and no allowed value. They never wrap, so 10 PM to 2 AM allows nothing in a field with no date.
+- Changing the limits changes no slot, focus or waiting digit, and clearing keeps them. They make no
+  difference to typing, pasting or setting.
+- The reason for having no value is the first of these: the leftmost blank slot, too early, too late,
+  off the step.
+- A spin stops only at the numbers that some allowed value has, together with what's shown in the
+  filled slots that are both larger and to the left. AM or PM is between the day and the hour in
+  size. From a number that's not a stop, the first step goes to the next stop in that direction.
+- If that leaves no stop, minutes spin by the step, and any other slot spins as without limits. That
+  includes seconds that follow minutes which are off the step.
+- Correcting shows the first allowed value after the one on show, or else the last allowed value.
+  Focus stays, typing ends, and the remembered day is kept unless the date changes. With a blank slot
+  or an allowed value it changes nothing, not even a waiting digit.
