@@ -4,9 +4,12 @@ import unicode
 import ./core/separators { is_separator }
 import ./segmented { Field }
 
-// There's a value exactly when every segment has a number, and it's made of those numbers.
+// There's a value exactly when every segment has a number and the limits allow them, and it's made
+// of those numbers. Otherwise there's a reason.
 pub proof fn value_is_the_segments(field: Field) {
-  claim (field.value() is none) == field.segments().any(segment => segment.number is none)
+  claim (field.value() is none)
+    == (field.segments().any(segment => segment.number is none) or not field.is_allowed())
+  claim (field.value() is none) == (field.why_no_value() is not none)
   claim if field.value() is some(value) {
     every segment in field.segments() {
       match segment.slot {

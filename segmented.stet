@@ -11,8 +11,10 @@ import unicode
 import ./core/contents { Contents }
 import ./core/digits { Digit, Digits, no_digits }
 import ./core/layout { Layout, am }
+import ./core/limits { Allowed }
 import ./core/names { Spelling, period_name, starts_name }
 import ./core/paste { has_room, has_taken, pasted, read_parts }
+import ./core/point { is_before, point_of }
 import ./core/separators { is_separator }
 import ./core/value { day_exists }
 
@@ -24,6 +26,9 @@ pub type Options = layout.Options
 pub type LayoutError = layout.LayoutError
 pub type InputError = contents.InputError
 pub type Value = value.Value
+pub type Limits = limits.Limits
+pub type LimitsError = limits.LimitsError
+pub type Reason = limits.Reason
 
 pub type Key = char(Char) | left | right | up | down | backspace | delete
 
@@ -42,7 +47,13 @@ type Typing = nothing | digits(Digits) | letters(Text) | rest_of(Spelling)
 
 // What's typed counts as the active slot's number at once, so the value never waits for focus to
 // leave. The keys are only kept to be shown, and to be added to.
-pub type Field { contents: Contents, position: Size, typing: Typing = :nothing }
+pub type Field {
+  contents: Contents,
+  position: Size,
+  typing: Typing = :nothing,
+  // This is none while there are no limits.
+  allowed: Allowed? = none,
+}
   claim @position < @contents.layout.slots.size
   // Digits that are on show leave room for another, and are the ones that gave the slot its number.
   claim if @typing is :digits(digits) {
@@ -52,6 +63,7 @@ pub type Field { contents: Contents, position: Size, typing: Typing = :nothing }
   // These cover any call that's added later. The calls that are left out say for themselves where
   // focus goes and which slots change.
   claim every pub method { identical(@contents.layout, (old @contents).layout) }
+  claim every pub method except [set_limits] { identical(@allowed, old @allowed) }
   claim every pub method except [press, type_text, focus, clear] { @position == old @position }
   claim every pub method except [press, type_text, set, paste, clear] {
     every other: Slot { other == (old self).active() or @keeps(other, old self) }
@@ -64,9 +76,9 @@ pub fn Field.new(slots: [Slot], options: Options = Options {}) -> Field fails La
 
 pub fn Field.active(self) -> Slot { @contents.layout.slots[@position] }
 
-// Returns none while any slot is blank.
+// Returns none while any slot is blank, or what the slots show isn't allowed.
 pub fn Field.value(self) -> Value? {
-  claim (result is none) == any slot in @contents.layout.slots { @contents.shown(slot) is none }
+  claim (result is not none) == (@is_filled() and @is_allowed())
   claim if result is some(value) { @shows(value) }
 
   // An impossible date is never reported. Value's own `where` sees to this, and the claim checks
@@ -75,16 +87,42 @@ pub fn Field.value(self) -> Value? {
     day_exists(value.year, value.month, day)
   }
 
-  @contents.value()
+  if @objection() is none { @contents.value() } else { none }
+}
+
+// Returns the first reason that applies, or none if the field has a value.
+pub fn Field.why_no_value(self) -> Reason? {
+  claim match result {
+    none => @is_filled() and @is_allowed()
+    some(:blank(slot)) => @is_leftmost_blank(slot)
+    some(:too_early) => @is_filled() and @is_too_early()
+    some(:too_late) => @is_filled() and not @is_too_early() and @is_too_late()
+    some(:off_step) =>
+      @is_filled() and not @is_too_early() and not @is_too_late() and @is_off_step()
+  }
+
+  blank = @contents.layout.slots.first_where(slot => @contents.shown(slot) is none)
+  if blank is some(slot) { :blank(slot) } else { @objection() }
+}
+
+// This only means something once every slot is filled.
+fn Field.objection(self) -> Reason? { (try @allowed).objection(point_of(@contents)) }
+
+// Replaces all of the limits, so `Limits {}` removes them.
+pub fn Field.set_limits(edit self, limits: Limits) fails LimitsError {
+  claim if fails { identical(self, old self) }
+  claim identical(@contents, old @contents) and identical(@typing, old @typing)
+
+  @allowed = if limits == Limits {} { none } else { Allowed.new(@contents.layout, limits) }
 }
 
 // Shows a value, leaving out the parts that the field has no slot for. Giving a field the value
-// that it already has changes nothing, so a caller can echo each value back while someone is
+// that it already shows changes nothing, so a caller can echo each value back while someone is
 // typing.
 pub fn Field.set(edit self, value: Value) fails InputError {
-  claim if fails or @value() == (old self).value() { identical(self, old self) }
-  claim if succeeds and @value() != (old self).value() { @typing is :nothing }
-  claim if succeeds { @value() is some(held) and @is_part_of(held, value) }
+  claim if fails or @contents.value() == (old @contents).value() { identical(self, old self) }
+  claim if succeeds and @contents.value() != (old @contents).value() { @typing is :nothing }
+  claim if succeeds { @contents.value() is some(held) and @is_part_of(held, value) }
 
   // A date or a time is only refused if it lacks a part, or if its year is 0.
   claim if not @contents.layout.is_duration() {
@@ -92,7 +130,7 @@ pub fn Field.set(edit self, value: Value) fails InputError {
   }
 
   filled = Contents.holding(@contents.layout, value)
-  if filled.value() == @value() { return }
+  if filled.value() == @contents.value() { return }
   @finish_typing()
   @contents = filled
 }
@@ -118,12 +156,12 @@ pub fn Field.paste(edit self, text: Str) fails InputError {
   @contents = filled
 }
 
-// Blanks every slot, and makes the first one active.
+// Blanks every slot, and makes the first one active. The limits stay.
 pub fn Field.clear(edit self) {
   claim @position == 0 and @typing is :nothing
   claim every slot: Slot { @contents.chosen(slot) is none }
 
-  self = Field { contents: Contents.blank(@contents.layout), position: 0 }
+  self = Field { contents: Contents.blank(@contents.layout), position: 0, allowed: @allowed }
 }
 
 fn Field.digits(self) -> Digits {
@@ -407,6 +445,34 @@ pub fn Field.spin(edit self, steps: Int) {
 // Whether a slot still has the number that was chosen for it, even one that its month cuts back.
 spec fn Field.keeps(self, slot: Slot, before: Field) -> Bool {
   @contents.chosen(slot) == before.contents.chosen(slot)
+}
+
+spec fn Field.is_filled(self) -> Bool {
+  every slot in @contents.layout.slots { @contents.shown(slot) is not none }
+}
+
+spec fn Field.is_leftmost_blank(self, slot: Slot) -> Bool {
+  slots = @contents.layout.slots
+  @contents.shown(slot) is none and any index, each in slots {
+    each == slot and every left in 0..index { @contents.shown(slots[left]) is not none }
+  }
+}
+
+spec fn Field.is_too_early(self) -> Bool {
+  @allowed is some(allowed) and is_before(point_of(@contents), allowed.earliest)
+}
+
+spec fn Field.is_too_late(self) -> Bool {
+  @allowed is some(allowed) and is_before(allowed.latest, point_of(@contents))
+}
+
+spec fn Field.is_off_step(self) -> Bool {
+  minutes = @contents.shown(:minute) else @contents.shown(:minutes) else 0
+  @allowed is some(allowed) and minutes % allowed.grid.step != 0
+}
+
+internal spec fn Field.is_allowed(self) -> Bool {
+  not @is_too_early() and not @is_too_late() and not @is_off_step()
 }
 
 spec fn Field.is_between(self, slot: Slot, first: Int, last: Int) -> Bool {

@@ -1,4 +1,4 @@
-import segmented { Field, Key, Options, Slot }
+import segmented { Field, Key, Limits, Options, Slot, Value }
 
 pub const twelve_hour = Options { clock: :twelve_hour }
 
@@ -31,3 +31,23 @@ pub fn after_paste(slots: [Slot], text: Str, options: Options = Options {}) -> T
 }
 
 pub const unreadable = "the text isn't in a form that this field reads"
+
+pub fn date(year: Int, month: Int, day: Int) -> Value { Value { year, month, day } }
+
+pub fn at(hour: Int, minute: Int) -> Value { Value { hour, minute } }
+
+pub const first_quarter = Limits { earliest: date(2027, 1, 6), latest: date(2027, 3, 20) }
+pub const office_hours = Limits { earliest: at(9, 0), latest: at(17, 0), minute_step: 15 }
+
+// Returns a blank field that has limits.
+pub fn limited(slots: [Slot], limits: Limits, options: Options = Options {}) -> Field {
+  var field = Field.new(slots, options)
+  field.set_limits(limits)
+  field
+}
+
+// Draws a field, followed by why it has no value if it has none.
+pub fn judged(field: Field) -> Text {
+  expect (field.value() is none) == (field.why_no_value() is not none)
+  if field.why_no_value() is some(reason) { "{drawn(field)}: {reason}" } else { drawn(field) }
+}

@@ -1,0 +1,44 @@
+// Writes a field's numbers as one row, from the largest part down. Dates, times and durations can
+// then all be compared and searched in the same way, whatever the order of their slots.
+
+import arrays
+import ./contents { Contents }
+import ./layout { Layout, Slot }
+
+// An index into a Point, where a smaller place holds a larger part.
+pub type Place = Int where 0 <= it < 7
+
+pub const year_place = 0
+pub const month_place = 1
+pub const day_place = 2
+pub const minute_place = 5
+pub const second_place = 6
+pub const places: [Place; 7] = [0, 1, 2, 3, 4, 5, 6]
+
+// A part is 0 if the field has no slot for it.
+pub type Point = [Int; 7]
+
+const date_slots: [Slot; 7] = [:year, :month, :day, :period, :hour, :minute, :second]
+const duration_slots: [Slot; 7] = [:year, :month, :days, :period, :hours, :minutes, :seconds]
+
+// Returns the slot that would fill a place, whether or not the field has it.
+pub fn slot_at(layout: Layout, place: Place) -> Slot {
+  if layout.is_duration() { duration_slots[place] } else { date_slots[place] }
+}
+
+// On a twelve-hour clock 12 comes before 1, so its part is 0. Every other part is its slot's
+// number.
+pub fn part_of(layout: Layout, slot: Slot, number: Int) -> Int {
+  if slot == :hour and layout.has(:period) and number == 12 { 0 } else { number }
+}
+
+pub fn point_of(contents: Contents) -> Point {
+  arrays.map(places, place => {
+    slot = slot_at(contents.layout, place)
+    part_of(contents.layout, slot, contents.shown(slot) else 0)
+  })
+}
+
+pub fn is_before(a: Point, b: Point) -> Bool {
+  (a[0], a[1], a[2], a[3], a[4], a[5], a[6]) < (b[0], b[1], b[2], b[3], b[4], b[5], b[6])
+}
