@@ -14,7 +14,7 @@ import ./core/layout { Layout, am }
 import ./core/limits { Allowed }
 import ./core/names { Spelling, period_name, starts_name }
 import ./core/paste { has_room, has_taken, pasted, read_parts }
-import ./core/point { is_before, point_of }
+import ./core/point { is_before, point_of, show_point }
 import ./core/separators { is_separator }
 import ./core/value { day_exists }
 
@@ -65,7 +65,7 @@ pub type Field {
   claim every pub method { identical(@contents.layout, (old @contents).layout) }
   claim every pub method except [set_limits] { identical(@allowed, old @allowed) }
   claim every pub method except [press, type_text, focus, clear] { @position == old @position }
-  claim every pub method except [press, type_text, set, paste, clear] {
+  claim every pub method except [press, type_text, set, paste, correct, clear] {
     every other: Slot { other == (old self).active() or @keeps(other, old self) }
   }
 
@@ -114,6 +114,22 @@ pub fn Field.set_limits(edit self, limits: Limits) fails LimitsError {
   claim identical(@contents, old @contents) and identical(@typing, old @typing)
 
   @allowed = if limits == Limits {} { none } else { Allowed.new(@contents.layout, limits) }
+}
+
+// Moves a filled field that isn't allowed to the first allowed value after it, or to the last
+// allowed value if none is later. Otherwise it changes nothing, not even a waiting digit.
+pub fn Field.correct(edit self) {
+  claim if (old self).is_filled() { @value() is not none }
+  claim if (old self).is_filled() and not (old self).is_allowed() {
+    @typing is :nothing
+  } else {
+    identical(self, old self)
+  }
+
+  if @why_no_value() is none | some(:blank(_)) { return }
+  point = (@allowed else return).corrected(point_of(@contents))
+  @finish_typing()
+  show_point(edit @contents, point)
 }
 
 // Shows a value, leaving out the parts that the field has no slot for. Giving a field the value

@@ -2,11 +2,14 @@
 
 import arrays
 import ./layout { Layout }
-import ./point { Place, Point, minute_place, places, second_place, slot_at }
+import ./point {
+  Place, Point, day_place, minute_place, month_place, places, second_place, slot_at, year_place,
+}
+import ./value { last_day }
 
 pub type Step = Int where 1 <= it <= 60
 
-// Each part runs from its low to its high.
+// Each part runs from its low to its high, except that a day ends with its month.
 pub data Grid { low: Point, high: Point, step: Step }
 
 pub fn Grid.of(layout: Layout, step: Step) -> Grid {
@@ -33,4 +36,49 @@ pub fn Grid.last_up_to(self, latest: Point) -> Point {
   last[minute_place] -= extra
   last[second_place] = @high[second_place]
   last
+}
+
+// Returns the first point from this one on. It settles one part at a time, from the largest down,
+// and carries into the part before whenever one has run out.
+pub fn Grid.first_from(self, start: Point) -> Point? {
+  var point = start, place = 0
+  while place < places.size {
+    if @first_part(point, place) is some(part) {
+      if part > point[place] { point = restarted(point, place, part) }
+      place += 1
+    } else {
+      if place == 0 { return none }
+      place -= 1
+      point = restarted(point, place, point[place] + 1)
+    }
+  }
+
+  point
+}
+
+// Returns the lowest part that can follow the point's larger ones, from the point's own part up.
+fn Grid.first_part(self, point: Point, place: Place) -> Int? {
+  part = max(point[place], @low[place]).round_up(@step_at(place))
+  if part <= @high_at(point, place) { part } else { none }
+}
+
+pub fn Grid.step_at(self, place: Place) -> Step {
+  if place == minute_place { @step } else { 1 }
+}
+
+// A field with no year has a year of 0, which is a leap year.
+fn Grid.high_at(self, point: Point, place: Place) -> Int {
+  if place != day_place or point[month_place] == 0 { return @high[place] }
+  min(@high[place], last_day(point[year_place], point[month_place]))
+}
+
+// Changes one part, and starts all the smaller ones again.
+fn restarted(point: Point, place: Place, part: Int) -> Point {
+  arrays.map(places, each => if each < place {
+    point[each]
+  } else if each == place {
+    part
+  } else {
+    0
+  })
 }

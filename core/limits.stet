@@ -74,3 +74,12 @@ pub fn Allowed.objection(self, point: Point) -> Reason? {
   if point[minute_place] % @grid.step != 0 { return :off_step }
   none
 }
+
+// Returns the first allowed point from this one on, or the last allowed one if none is that late.
+pub fn Allowed.corrected(self, point: Point) -> Point {
+  start = if is_before(point, @earliest) { @earliest } else { point }
+  next = @grid.first_from(start)
+  if next is some(found) and not is_before(@latest, found) { found } else { @last() }
+}
+
+fn Allowed.last(self) -> Point { @grid.last_up_to(@latest) }

@@ -32,11 +32,25 @@ pub fn part_of(layout: Layout, slot: Slot, number: Int) -> Int {
   if slot == :hour and layout.has(:period) and number == 12 { 0 } else { number }
 }
 
+fn number_of(layout: Layout, slot: Slot, part: Int) -> Int {
+  if slot == :hour and layout.has(:period) and part == 0 { 12 } else { part }
+}
+
 pub fn point_of(contents: Contents) -> Point {
   arrays.map(places, place => {
     slot = slot_at(contents.layout, place)
     part_of(contents.layout, slot, contents.shown(slot) else 0)
   })
+}
+
+// Makes the slots show a point. The remembered day is kept unless the date changes.
+pub fn show_point(edit contents: Contents, point: Point) {
+  is_same_date = point_of(contents)[..=day_place] == point[..=day_place]
+  for place in places {
+    slot = slot_at(contents.layout, place)
+    if not contents.layout.has(slot) or (slot == :day and is_same_date) { continue }
+    contents.choose(slot, number_of(contents.layout, slot, point[place]))
+  }
 }
 
 pub fn is_before(a: Point, b: Point) -> Bool {
