@@ -16,6 +16,7 @@ import ./core/names { Spelling, period_name, starts_name }
 import ./core/paste { has_room, has_taken, pasted, read_parts }
 import ./core/point { is_before, point_of, show_point }
 import ./core/separators { is_separator }
+import ./core/spinning { stops_for }
 import ./core/value { day_exists }
 
 pub type Slot = layout.Slot
@@ -264,8 +265,8 @@ pub fn Field.press(edit self, key: Key) -> Bool {
     }
   }
 
-  claim if key is :up { @has_stepped(1, old self) }
-  claim if key is :down { @has_stepped(-1, old self) }
+  claim if key is :up and @allowed is none { @has_stepped(1, old self) }
+  claim if key is :down and @allowed is none { @has_stepped(-1, old self) }
 
   // Backspace works from what's on show, which for a day may not be what's remembered.
   claim if key is :backspace and (old self).active() != :period and not (old self).is_empty_slot() {
@@ -452,10 +453,10 @@ fn Field.move_to(edit self, position: Int) -> Bool {
 // Spins the active slot by several steps at once, as a wheel or Page Up does. Up is positive.
 pub fn Field.spin(edit self, steps: Int) {
   claim if steps == 0 { identical(@contents, old @contents) }
-  claim if steps == 1 or steps == -1 { @has_stepped(steps, old self) }
+  claim if (steps == 1 or steps == -1) and @allowed is none { @has_stepped(steps, old self) }
 
   @finish_typing()
-  @contents.spin(@active(), steps)
+  @contents.spin(@active(), stops_for(@contents, @active(), @allowed), steps)
 }
 
 // Whether a slot still has the number that was chosen for it, even one that its month cuts back.

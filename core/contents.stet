@@ -3,6 +3,7 @@
 import ./digits { Digits }
 import ./hours { hour_of_day, on_twelve_hours }
 import ./layout { Layout, Range, Slot }
+import ./stops { Stops }
 import ./value { Value, day_exists, last_day }
 
 // Why a value or a pasted text didn't go in.
@@ -153,22 +154,21 @@ spec fn Contents.has_day(self, day: Int) -> Bool {
   day_exists(@chosen(:year), @chosen(:month), day)
 }
 
-// Moves a slot up or down from what it shows, wrapping around without carrying into another slot.
-pub fn Contents.spin(edit self, slot: Slot, steps: Int) {
+// Moves a slot up or down its stops from what it shows, without carrying into another slot.
+pub fn Contents.spin(edit self, slot: Slot, stops: Stops, steps: Int) {
   proved require @layout.has(slot)
 
   if steps == 0 { return }
-  range = @range(slot)
-  size = range.high - range.low + 1
+  (low, high) = (stops.lowest(), stops.highest())
 
   // A blank slot spends its first step on getting a number.
   (start, steps_left) = match @shown(slot) {
     some(number) => (number, steps)
-    none if slot == :year => (@layout.options.start_year, steps - steps.sign())
-    none => (if steps > 0 { range.low } else { range.high }, steps - steps.sign())
+    none if slot == :year => (@layout.options.start_year.clamp(low, high), steps - steps.sign())
+    none => (if steps > 0 { low } else { high }, steps - steps.sign())
   }
 
-  @choose(slot, range.low + (start - range.low + steps_left.floor_mod(size)) % size)
+  @choose(slot, stops.after(start, steps_left))
 }
 
 // Returns none while any slot is blank.

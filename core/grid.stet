@@ -12,6 +12,11 @@ pub type Step = Int where 1 <= it <= 60
 // Each part runs from its low to its high, except that a day ends with its month.
 pub data Grid { low: Point, high: Point, step: Step }
 
+// The parts that a point has to have. Any will do where there's none.
+pub type Pins = [Int?; 7]
+
+pub const no_pins: Pins = [none; 7]
+
 pub fn Grid.of(layout: Layout, step: Step) -> Grid {
   Grid {
     low: arrays.map(places, place => ends_at(layout, place).0),
@@ -38,12 +43,15 @@ pub fn Grid.last_up_to(self, latest: Point) -> Point {
   last
 }
 
-// Returns the first point from this one on. It settles one part at a time, from the largest down,
-// and carries into the part before whenever one has run out.
-pub fn Grid.first_from(self, start: Point) -> Point? {
+// Returns the first point from this one on that has the pinned parts. It settles one part at a
+// time, from the largest down, and carries into the part before whenever one has run out.
+pub fn Grid.first_from(self, start: Point, pins: Pins) -> Point? {
+  // Without this, the search would try every hour up to the year 9999 before it gave up.
+  if pins[minute_place] is some(minute) and minute % @step != 0 { return none }
+
   var point = start, place = 0
   while place < places.size {
-    if @first_part(point, place) is some(part) {
+    if @first_part(point, place, pins[place]) is some(part) {
       if part > point[place] { point = restarted(point, place, part) }
       place += 1
     } else {
@@ -57,9 +65,10 @@ pub fn Grid.first_from(self, start: Point) -> Point? {
 }
 
 // Returns the lowest part that can follow the point's larger ones, from the point's own part up.
-fn Grid.first_part(self, point: Point, place: Place) -> Int? {
-  part = max(point[place], @low[place]).round_up(@step_at(place))
-  if part <= @high_at(point, place) { part } else { none }
+fn Grid.first_part(self, point: Point, place: Place, pin: Int?) -> Int? {
+  low = max(point[place], @low[place])
+  part = pin else low.round_up(@step_at(place))
+  if low <= part <= @high_at(point, place) { part } else { none }
 }
 
 pub fn Grid.step_at(self, place: Place) -> Step {

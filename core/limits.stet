@@ -1,7 +1,7 @@
 // Which of a field's values are allowed.
 
 import ./contents { Contents, InputError }
-import ./grid { Grid, Step }
+import ./grid { Grid, Pins, Step, no_pins }
 import ./layout { Layout, Slot }
 import ./point { Point, is_before, minute_place, point_of }
 import ./value { Value }
@@ -78,8 +78,17 @@ pub fn Allowed.objection(self, point: Point) -> Reason? {
 // Returns the first allowed point from this one on, or the last allowed one if none is that late.
 pub fn Allowed.corrected(self, point: Point) -> Point {
   start = if is_before(point, @earliest) { @earliest } else { point }
-  next = @grid.first_from(start)
-  if next is some(found) and not is_before(@latest, found) { found } else { @last() }
+  @first_from(start, no_pins) else @last()
 }
 
-fn Allowed.last(self) -> Point { @grid.last_up_to(@latest) }
+// Whether some allowed point has the pinned parts.
+pub fn Allowed.has_any(self, pins: Pins) -> Bool { @first_from(@earliest, pins) is not none }
+
+fn Allowed.first_from(self, start: Point, pins: Pins) -> Point? {
+  found = try @grid.first_from(start, pins)
+  if is_before(@latest, found) { none } else { found }
+}
+
+pub fn Allowed.first(self) -> Point { @corrected(@earliest) }
+
+pub fn Allowed.last(self) -> Point { @grid.last_up_to(@latest) }

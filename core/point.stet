@@ -26,6 +26,16 @@ pub fn slot_at(layout: Layout, place: Place) -> Slot {
   if layout.is_duration() { duration_slots[place] } else { date_slots[place] }
 }
 
+pub table place_of(slot: Slot) -> Place {
+  :year               => 0
+  :month              => 1
+  :day or :days       => 2
+  :period             => 3
+  :hour or :hours     => 4
+  :minute or :minutes => 5
+  :second or :seconds => 6
+}
+
 // On a twelve-hour clock 12 comes before 1, so its part is 0. Every other part is its slot's
 // number.
 pub fn part_of(layout: Layout, slot: Slot, number: Int) -> Int {
