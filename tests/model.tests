@@ -1,8 +1,9 @@
 // Compares a Field with a slow model of its calls. The model works on texts, and finds out whether
-// a digit could be valid by searching every number that the slot could hold.
+// a digit could be valid by searching every number that the slot could hold. For limits, it keeps a
+// list of every value that they allow.
 
 import random
-import segmented { Field, Key, Options, Slot, Value }
+import segmented { Field, Key, Limits, Options, Reason, Slot, Value }
 import time { Date }
 
 // `letters` are the start of several names, and `name_left` is the rest of one that's been chosen.
@@ -13,6 +14,57 @@ type Model {
   typed: Text = "",
   letters: Text = "",
   name_left: Text = "",
+  window: Window? = none,
+}
+
+type Numbers = Map<Slot, Int>
+
+// Every value from the earliest to the latest, in order, whether or not it's on the step.
+type Window { values: List<Numbers>, step: Int }
+
+fn Window.allowed(self) -> List<Numbers> { @values.filter(value => is_on_step(value, @step)) }
+
+fn is_on_step(value: Numbers, step: Int) -> Bool {
+  (value.get(:minute) else value.get(:minutes) else 0) % step == 0
+}
+
+const largest_first: List<Slot> = [
+  :year,
+  :month,
+  :day,
+  :period,
+  :hour,
+  :minute,
+  :second,
+  :days,
+  :hours,
+  :minutes,
+  :seconds,
+]
+
+fn to_value(numbers: Numbers) -> Value {
+  hour = numbers.get(:hour).map(hour => match numbers.get(:period) {
+    some(period) => hour % 12 + 12 * period
+    none => hour
+  })
+
+  units = [(Slot.days, 86_400), (:hours, 3600), (:minutes, 60), (:seconds, 1)]
+  seconds = units.sum(((slot, unit)) => unit * (numbers.get(slot) else 0))
+  Value {
+    year: numbers.get(:year),
+    month: numbers.get(:month),
+    day: numbers.get(:day),
+    hour,
+    minute: numbers.get(:minute),
+    second: numbers.get(:second),
+    duration: if units.any(((slot, _)) => numbers.has(slot)) { 1s * seconds } else { none },
+  }
+}
+
+fn rank(numbers: Numbers) -> List<Int> {
+  value = to_value(numbers)
+  parts: List<Int?> = [value.year, value.month, value.day, value.hour, value.minute, value.second]
+  parts.filter_map(part => part) + [value.duration?.seconds() else 0]
 }
 
 fn width(slot: Slot) -> Int {
@@ -78,14 +130,61 @@ fn Model.finish_slot(edit self) {
   _ = @go(@at + 1)
 }
 
-fn Model.spin(edit self, step: Int) {
+fn Model.stops(self) -> List<Int> {
   slot = @slots[@at]
   choices = @choices(slot, @slots)
+  window = @window else return choices
+  larger = largest_first[..largest_first.find(slot) else 0]
+  fixed = @slots[..@at].filter(other => larger.has(other) and @numbers.has(other))
+  shown = @on_show()
+  matching = window.allowed().filter(value => fixed.all(other => value[other] == shown[other]))
+  numbers = Set.of(matching.map(value => value[slot]))
+  stops = choices.filter(number => numbers.has(number))
+  if not stops.is_empty() { return stops }
+  choices.filter(number => slot is not :minute | :minutes or number % window.step == 0)
+}
+
+fn Model.spin(edit self, step: Int) {
+  slot = @slots[@at]
+  stops = @stops()
+  (lowest, highest) = (stops[0], stops[stops.size - 1])
   @end_typing()
   @numbers[slot] = match @shown(slot) {
-    some(number) => choices[(number - choices[0] + step).floor_mod(choices.size)]
-    none if slot == :year => 2000
-    none => if step > 0 { choices[0] } else { choices[choices.size - 1] }
+    some(number) if step > 0 => stops.first_where(stop => stop > number) else lowest
+    some(number) => stops.last_where(stop => stop < number) else highest
+    none if slot == :year => stops.min_by(stop => (stop - 2000).abs()) else lowest
+    none => if step > 0 { lowest } else { highest }
+  }
+}
+
+fn Model.on_show(self) -> Numbers {
+  Map.of_pairs(@slots.filter_map(slot => @shown(slot).map(number => (slot, number))))
+}
+
+fn Model.reason(self) -> Reason? {
+  if @slots.first_where(slot => not @numbers.has(slot)) is some(slot) { return :blank(slot) }
+  window = try @window
+  shown = @on_show()
+  if rank(shown) < rank(window.values[0]) { return :too_early }
+  if rank(shown) > rank(window.values[window.values.size - 1]) { return :too_late }
+  if is_on_step(shown, window.step) { none } else { :off_step }
+}
+
+fn Model.set(edit self, numbers: Numbers) {
+  if @slots.all(slot => @shown(slot) == numbers[slot]) { return }
+  @end_typing()
+  for slot in @slots { @numbers[slot] = numbers[slot] }
+}
+
+fn Model.correct(edit self) {
+  if @reason() is none | some(:blank(_)) { return }
+  allowed = (@window else return).allowed()
+  shown = @on_show()
+  better = allowed.first_where(value => rank(value) > rank(shown)) else allowed[allowed.size - 1]
+  is_same_date = [Slot.year, :month, :day].all(slot => better.get(slot) == shown.get(slot))
+  @end_typing()
+  for slot, number in better {
+    if slot != :day or not is_same_date { @numbers[slot] = number }
   }
 }
 
@@ -202,6 +301,9 @@ type Call =
   | spin(Int)
   | finish_typing
   | set
+  | show(Numbers)
+  | set_limits(Window?, Limits)
+  | correct
   | paste_april
   | clear
 
@@ -229,10 +331,24 @@ fn make(call: Call, edit field: Field, edit model: Model) {
     }
     :set => {
       field.set(sample)
-      if model.slots.any(slot => model.shown(slot) != sample_numbers[slot]) {
-        model.end_typing()
-        for slot in model.slots { model.numbers[slot] = sample_numbers[slot] }
-      }
+      var numbers = copy sample_numbers
+      if not model.slots.has(:minutes) { numbers[:seconds] = 90 }
+      model.set(numbers)
+    }
+    :show(numbers) => {
+      field.set(to_value(numbers))
+      model.set(numbers)
+    }
+    :set_limits(window, limits) if window?.allowed().is_empty() == true => {
+      expect field.set_limits(limits) fails :nothing_allowed
+    }
+    :set_limits(window, limits) => {
+      field.set_limits(limits)
+      model.window = window
+    }
+    :correct => {
+      field.correct()
+      model.correct()
     }
     :paste_april if model.slots.has(:month) => {
       field.paste("April")
@@ -242,7 +358,7 @@ fn make(call: Call, edit field: Field, edit model: Model) {
     :paste_april => expect field.paste("April") fails _
     :clear => {
       field.clear()
-      model = Model { slots: model.slots }
+      model = Model { slots: model.slots, window: model.window }
     }
   }
 
@@ -250,7 +366,8 @@ fn make(call: Call, edit field: Field, edit model: Model) {
   expect field.active() == active
   expect field.segments().map(part => (part.slot, part.text, part.number, part.is_active))
     == model.slots.map(slot => (slot, model.text(slot), model.shown(slot), slot == active))
-  expect (field.value() is not none) == model.slots.all(slot => model.numbers.has(slot))
+  expect field.why_no_value() == model.reason()
+  expect (field.value() is not none) == (model.reason() is none)
   if field.value() is some(value) {
     expect (value.year, value.month, value.day)
       == (model.shown(:year), model.shown(:month), model.shown(:day))
@@ -297,6 +414,97 @@ test "a field agrees with the model after every call" (seed: u32) {
   clock = if slots.has(:period) { :twelve_hour } else { segmented.HourCycle.twenty_four_hour }
   var field = Field.new(slots, Options { clock }), model = Model { slots }
   for _ in 0..90 { make(random_call(edit rng, slots), edit field, edit model) }
+}
+
+// Lists a slot's numbers from its earliest, given the larger slots. 12 o'clock comes before 1.
+fn in_time_order(slots: [Slot], slot: Slot, numbers: Numbers) -> List<Int> {
+  choices = Model { slots, numbers }.choices(slot, slots)
+  if slot == :hour and slots.has(:period) { choices.sorted_by(hour => hour % 12) } else { choices }
+}
+
+// Lists up to a number of values in order, starting with this one.
+fn values_from(slots: [Slot], start: Numbers, count: Int) -> List<Numbers> {
+  order = largest_first.filter(slot => slots.has(slot))
+  var values: List<Numbers> = [copy start], value = copy start
+  while values.size < count {
+    index = order.find_last_where(slot => in_time_order(slots, slot, value).last() != value[slot])
+      else break
+    choices = in_time_order(slots, order[index], value)
+    value[order[index]] = choices[(choices.find(value[order[index]]) else 0) + 1]
+    for slot in order[index + 1..] { value[slot] = in_time_order(slots, slot, value)[0] }
+    values.push(value)
+  }
+
+  values
+}
+
+// The ends of each slot come up most, since that's where a value carries.
+fn random_value(edit rng: random.Rng, slots: [Slot]) -> Numbers {
+  var value = Numbers()
+  for slot in largest_first.filter(slot => slots.has(slot)) {
+    choices = if slot == :year {
+      [1, 1999, 2027, 2028, 2100, 9999]
+    } else {
+      in_time_order(slots, slot, value)
+    }
+
+    value[slot] =
+      choices[[0, rng.below(choices.size), choices.size - 1, choices.size - 1][rng.below(4)]]
+  }
+
+  value
+}
+
+// A window that starts or ends with the field's own first or last value gives no limit there.
+fn random_limits(edit rng: random.Rng, slots: [Slot]) -> Call {
+  start = random_value(edit rng, slots)
+  count = 1 + rng.below([4, 40, 800][rng.below(3)])
+  values = values_from(slots, start, count)
+  step = if slots.has(:minute) or slots.has(:minutes) {
+    [1, 5, 15, 20, 60][rng.below(5)]
+  } else {
+    1
+  }
+
+  is_first = slots.all(slot => start[slot] == in_time_order(slots, slot, start)[0])
+  limits = Limits {
+    earliest: if is_first { none } else { to_value(start) },
+    latest: if values.size < count { none } else { to_value(values[count - 1]) },
+    minute_step: step,
+  }
+
+  :set_limits(Window { values, step }, limits)
+}
+
+test "a field with limits agrees with the model, with its slots in any order" (seed: u32) {
+  var rng = random.new(seed)
+  parts = [Slot.year, :month, :day, :hour, :minute, :second]
+  units = [Slot.days, :hours, :minutes, :seconds]
+  var slots = if rng.below(4) > 0 {
+    parts.filter(_ => rng.below(2) == 0)
+  } else {
+    copy units[rng.below(4)..].first_items(1 + rng.below(4))
+  }
+
+  if slots.is_empty() { slots = [:year, :month, :day] }
+  if slots.has(:hour) and rng.below(2) == 0 { slots.push(:period) }
+  rng.shuffle(edit slots)
+  clock = if slots.has(:period) { :twelve_hour } else { segmented.HourCycle.twenty_four_hour }
+  var field = Field.new(slots, Options { clock }), model = Model { slots }
+  for turn in 0..60 {
+    call: Call = match rng.below(12) {
+      _ if turn % 20 == 0 => random_limits(edit rng, slots)
+      _ if turn == 57 => :set_limits(none, Limits {})
+      0 | 1 => :correct
+      2 => :show(random_value(edit rng, slots))
+      3 if model.window is some(window) => :show(window.values[rng.below(window.values.size)])
+      4..=6 => :spin(rng.below(7) - 3)
+      7 | 8 => :focus(slots[rng.below(slots.size)])
+      else => random_call(edit rng, slots)
+    }
+
+    make(call, edit field, edit model)
+  }
 }
 
 // Random calls seldom cut a day back, so this starts from one that is.
