@@ -1,8 +1,8 @@
 // A form with three fields, to try in a terminal. It shows all that a caller has to do: turn events
-// into keys and pastes, draw the segments, and read the value.
+// into keys and pastes, draw the segments, and read the value or why there's none.
 
 import screen_io { ScreenIo }
-import segmented { Field, Key, Options, Value }
+import segmented { Field, Key, Limits, Options, Value }
 import terminal
 import time
 import extra/term_ui as ui
@@ -13,9 +13,20 @@ type Row { label: Text, field: Field, separators: List<Text> }
 
 type Form { rows: List<Row>, current: Size = 0, problem: Text = "" }
 
-fn Form.new(this_year: Int) -> Form {
-  date = Field.new([:month, :day, :year], Options { start_year: this_year })
-  starts = Field.new([:hour, :minute], Options { clock: :twelve_hour })
+fn Form.new(today: time.Date) -> Form {
+  var date = Field.new([:month, :day, :year], Options { start_year: today.year })
+  date.set_limits(Limits {
+    earliest: Value.of_date(today),
+    latest: today.plus_months(12).map(last => Value.of_date(last)),
+  })
+
+  var starts = Field.new([:hour, :minute], Options { clock: :twelve_hour })
+  starts.set_limits(Limits {
+    earliest: Value { hour: 9, minute: 0 },
+    latest: Value { hour: 17, minute: 0 },
+    minute_step: 15,
+  })
+
   Form {
     rows: [
       Row { label: "Date", field: date, separators: ["/", "/"] },
@@ -45,6 +56,7 @@ fn Form.handle(edit self, event: tui.Event) -> Bool {
   match event {
     :key(:tab, :plain) => {
       field.finish_typing()
+      field.correct()
       @current = (@current + 1) % @rows.size
     }
     :key(key, :plain) => return field.press(field_key(key) else return false)
@@ -70,6 +82,7 @@ fn draw_row(row: Row, is_current: Bool) {
   }
 
   if row.field.value() is some(value) { runs.push(tui.Run { text: "  = {describe(value)}" }) }
+  if row.field.why_no_value() is some(reason) { runs.push(tui.Run { text: "  ({reason})" }) }
   ui.styled_text(runs)
 }
 
@@ -78,11 +91,11 @@ fn show(edit form: Form) {
   ui.on_event(event => form.handle(event))
   for index, row in form.rows { draw_row(row, index == form.current) }
   ui.label(form.problem)
-  ui.text("Type or paste, move with ← →, and spin with ↑ ↓. Tab changes field, and Esc quits.")
+  ui.text("Type or paste, move with ← →, and spin with ↑ ↓. Tab corrects and moves on. Esc quits.")
 }
 
 fn main() {
-  var form = Form.new(time.date(Clock.now()).year)
+  var form = Form.new(time.date(Clock.now()))
   _ = terminal.full_screen(2s, screen => with ScreenIo = screen.io() {
     ui.run(edit form, (edit draft, edit view) => with ui.View = edit view { show(edit draft) })
   })

@@ -1,15 +1,15 @@
 // Returns the screen after these bytes have come from the terminal.
 fn screen_after(keys: Str) -> Text {
-  var form = Form.new(2027), session = ui.Session.new((90, 6))
+  var form = Form.new(time.Date { year: 2027, month: 1, day: 6 }), session = ui.Session.new((90, 6))
   _ = session.render((edit view) => with ui.View = edit view { show(edit form) })
   session.send_keys(keys)
   session.render((edit view) => with ui.View = edit view { show(edit form) }).text()
 }
 
 test "each field shows its value once it's filled in" {
-  screen = screen_after("1/62027\t930p\t1:45")
+  screen = screen_after("1/62027\t330p\t1:45")
   expect screen.contains("Date    01/06/2027  = 2027-01-06")
-  expect screen.contains("Starts  09:30 PM  = 21:30:00")
+  expect screen.contains("Starts  03:30 PM  = 15:30:00")
   expect screen.contains("Lasts   01:45  = 1h45m0s")
 }
 
@@ -28,6 +28,22 @@ test "the arrows spin January 31 to February and back" {
 }
 
 test "backspace removes a digit, and delete the whole slot" {
-  expect screen_after("01312027\x7f8").contains("01/31/2028  = 2028-01-31")
+  expect screen_after("01032027\x7f8").contains("01/03/2028  = 2028-01-03")
   expect screen_after("01312027\x1b[3~").contains("01/31/yyyy")
+}
+
+test "a field with no value says why" {
+  expect screen_after("01").contains("Date    01/dd/yyyy  (the day slot is blank)")
+  expect screen_after("01052027").contains("Date    01/05/2027  (too early)")
+  expect screen_after("01072028").contains("Date    01/07/2028  (too late)")
+  expect screen_after("\t907a").contains("Starts  09:07 AM  (off the minute step)")
+}
+
+test "Tab corrects the field that it leaves" {
+  expect screen_after("01052027\t").contains("01/06/2027  = 2027-01-06")
+  expect screen_after("01312028\t").contains("01/06/2028  = 2028-01-06")
+  expect screen_after("\t600a\t").contains("09:00 AM  = 09:00:00")
+  expect screen_after("\t907a\t").contains("09:15 AM  = 09:15:00")
+  expect screen_after("\t930p\t").contains("05:00 PM  = 17:00:00")
+  expect screen_after("1\t").contains("01/dd/yyyy  (the day slot is blank)")
 }
