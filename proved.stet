@@ -2,7 +2,7 @@
 
 import unicode
 import ./core/separators { is_separator }
-import ./segmented { Field }
+import ./segmented { Field, spins_back }
 
 // There's a value exactly when every segment has a number and the limits allow them, and it's made
 // of those numbers. Otherwise there's a reason.
@@ -24,13 +24,16 @@ pub proof fn value_is_the_segments(field: Field) {
   }
 }
 
-// Spinning the month or the year away and back, however far, restores the whole value.
+// Spinning the month or the year away and back, however far, restores the whole value, whatever the
+// limits are.
 pub fn spin_away_and_back(edit field: Field, steps: i32) {
   require field.active() is :month | :year and field.value() is not none
   claim field.value() == (old field).value()
 
   field.spin(steps)
+  spec away = field
   field.spin(-Int(steps))
+  proof spins_back(old field, away, field, steps)
 }
 
 // So does one arrow and then the other.
@@ -39,7 +42,9 @@ pub fn press_away_and_back(edit field: Field, is_up_first: Bool) {
   claim field.value() == (old field).value()
 
   _ = field.press(if is_up_first { :up } else { :down })
+  spec away = field
   _ = field.press(if is_up_first { :down } else { :up })
+  proof spins_back(old field, away, field, if is_up_first { 1 } else { -1 })
 }
 
 // A letter that ends a number leaves the field exactly as any separator and then that letter would.

@@ -10,13 +10,15 @@ must not panic
 import unicode
 import ./core/contents { Contents }
 import ./core/digits { Digit, Digits, no_digits }
+import ./core/grid { spans_contents }
 import ./core/layout { Layout, am }
 import ./core/limits { Allowed }
 import ./core/names { Spelling, period_name, starts_name }
 import ./core/paste { has_room, has_taken, pasted, read_parts }
 import ./core/point { is_before, point_of, show_point }
 import ./core/separators { is_separator }
-import ./core/spinning { stops_for }
+import ./core/spinning { is_stop, stops_at_allowed, stops_for, stops_stay }
+import ./core/stops { away_and_back }
 import ./core/value { day_exists }
 
 pub type Slot = layout.Slot
@@ -56,6 +58,7 @@ pub type Field {
   allowed: Allowed? = none,
 }
   claim @position < @contents.layout.slots.size
+  claim if @allowed is some(allowed) { allowed.grid.is_for(@contents.layout) }
   // Digits that are on show leave room for another, and are the ones that gave the slot its number.
   claim if @typing is :digits(digits) {
     stands_for(digits, @contents, @contents.layout.slots[@position])
@@ -114,6 +117,15 @@ pub fn Field.set_limits(edit self, limits: Limits) fails LimitsError {
   claim if fails { identical(self, old self) }
   claim identical(@contents, old @contents) and identical(@typing, old @typing)
 
+  // Allowed.new says which limits are refused, and how the others are read.
+  claim if limits == Limits {} {
+    succeeds and @allowed is none
+  } else if Allowed.new(@contents.layout, limits) returns allowed {
+    succeeds and identical(@allowed, some(allowed))
+  } else {
+    fails
+  }
+
   @allowed = if limits == Limits {} { none } else { Allowed.new(@contents.layout, limits) }
 }
 
@@ -123,12 +135,17 @@ pub fn Field.correct(edit self) {
   claim if (old self).is_filled() { @value() is not none }
   claim if (old self).is_filled() and not (old self).is_allowed() {
     @typing is :nothing
+      and @allowed is some(allowed)
+      and allowed.is_correction(point_of(@contents), point_of(old @contents))
+      and @contents.follows_date(old @contents)
   } else {
     identical(self, old self)
   }
 
   if @why_no_value() is none | some(:blank(_)) { return }
-  point = (@allowed else return).corrected(point_of(@contents))
+  allowed = @allowed else return
+  proof spans_contents(allowed.grid, @contents)
+  point = allowed.corrected(point_of(@contents))
   @finish_typing()
   show_point(edit @contents, point)
 }
@@ -265,6 +282,8 @@ pub fn Field.press(edit self, key: Key) -> Bool {
     }
   }
 
+  claim if key is :up { @has_spun(1, old self) and @has_reached_stop(1, old self) }
+  claim if key is :down { @has_spun(-1, old self) and @has_reached_stop(-1, old self) }
   claim if key is :up and @allowed is none { @has_stepped(1, old self) }
   claim if key is :down and @allowed is none { @has_stepped(-1, old self) }
 
@@ -453,6 +472,8 @@ fn Field.move_to(edit self, position: Int) -> Bool {
 // Spins the active slot by several steps at once, as a wheel or Page Up does. Up is positive.
 pub fn Field.spin(edit self, steps: Int) {
   claim if steps == 0 { identical(@contents, old @contents) }
+  claim @has_spun(steps, old self)
+  claim if steps == 1 or steps == -1 { @has_reached_stop(steps, old self) }
   claim if (steps == 1 or steps == -1) and @allowed is none { @has_stepped(steps, old self) }
 
   @finish_typing()
@@ -464,9 +485,7 @@ spec fn Field.keeps(self, slot: Slot, before: Field) -> Bool {
   @contents.chosen(slot) == before.contents.chosen(slot)
 }
 
-spec fn Field.is_filled(self) -> Bool {
-  every slot in @contents.layout.slots { @contents.shown(slot) is not none }
-}
+spec fn Field.is_filled(self) -> Bool { @contents.is_filled() }
 
 spec fn Field.is_leftmost_blank(self, slot: Slot) -> Bool {
   slots = @contents.layout.slots
@@ -557,6 +576,52 @@ spec fn Field.has_stepped(self, step: Int, before: Field) -> Bool {
   now = @contents.shown(slot) else return false
   was = before.contents.shown(slot) else return true
   now == if range.has(was + step) { was + step } else if step > 0 { range.low } else { range.high }
+}
+
+// Whether the active slot has gone this many steps along its stops, if it had a number to start
+// from.
+spec fn Field.has_spun(self, steps: Int, before: Field) -> Bool {
+  slot = before.active()
+  from = before.contents.shown(slot) else return true
+  if steps == 0 { return @keeps(slot, before) }
+  @contents.chosen(slot) == stops_for(before.contents, slot, before.allowed).after(from, steps)
+}
+
+// Whether a field differs from an earlier one just by a spin.
+internal spec fn Field.is_spun_from(self, before: Field, steps: Int) -> Bool {
+  @has_spun(steps, before)
+    and @position == before.position
+    and identical(@contents.layout, before.contents.layout)
+    and identical(@allowed, before.allowed)
+    and every other: Slot { other == before.active() or @keeps(other, before) }
+}
+
+internal proof fn spins_back(start: Field, away: Field, back: Field, steps: i32) {
+  require start.active() is :month | :year and start.value() is not none
+  require away.is_spun_from(start, steps) and back.is_spun_from(away, -Int(steps))
+  claim back.value() == start.value()
+
+  slot = start.active()
+  if start.allowed is some(allowed) { spans_contents(allowed.grid, start.contents) }
+  if start.contents.shown(slot) is some(number) {
+    stops_at_allowed(start.contents, slot, start.allowed, number)
+    stops_stay(start.contents, away.contents, slot, start.allowed)
+    away_and_back(stops_for(start.contents, slot, start.allowed), number, steps)
+  }
+
+  prove every each: Slot { back.keeps(each, start) }
+  prove identical(back.contents, start.contents)
+}
+
+// Whether the active slot shows a stop, and skipped no other to get there.
+spec fn Field.has_reached_stop(self, step: Int, before: Field) -> Bool {
+  slot = before.active()
+  now = @contents.shown(slot) else return false
+  is_stop(before.contents, slot, before.allowed, now) and every number: Int {
+    if is_stop(before.contents, slot, before.allowed, number) {
+      not before.contents.skips(slot, number, now, step)
+    }
+  }
 }
 
 // Whether these digits could be waiting in a slot, given the number that it shows.

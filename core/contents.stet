@@ -3,7 +3,7 @@
 import ./digits { Digits }
 import ./hours { hour_of_day, on_twelve_hours }
 import ./layout { Layout, Range, Slot }
-import ./stops { Stops }
+import ./stops { Stops, is_passed }
 import ./value { Value, day_exists, last_day }
 
 // Why a value or a pasted text didn't go in.
@@ -150,13 +150,47 @@ pub fn Contents.shown(self, slot: Slot) -> Int? {
   min(try @chosen(slot), @range(slot).high)
 }
 
+pub spec fn Contents.is_filled(self) -> Bool {
+  every slot in @layout.slots { @shown(slot) is not none }
+}
+
+// Whether the remembered day is the one from before if the same date is on show, and otherwise the
+// day on show.
+pub spec fn Contents.follows_date(self, before: Contents) -> Bool {
+  is_same = @shown(:year) == before.shown(:year)
+    and @shown(:month) == before.shown(:month)
+    and @shown(:day) == before.shown(:day)
+  @chosen(:day) == if is_same { before.chosen(:day) } else { @shown(:day) }
+}
+
+// Whether one step up or down that ends at `to` should have met this number first.
+pub spec fn Contents.skips(self, slot: Slot, number: Int, to: Int, step: Int) -> Bool {
+  start_year = @layout.options.start_year
+  match @shown(slot) {
+    some(from) => is_passed(number, from, to, step)
+    none if slot == :year =>
+      max(number - start_year, start_year - number) < max(to - start_year, start_year - to)
+    none => if step > 0 { number < to } else { number > to }
+  }
+}
+
 spec fn Contents.has_day(self, day: Int) -> Bool {
   day_exists(@chosen(:year), @chosen(:month), day)
 }
 
 // Moves a slot up or down its stops from what it shows, without carrying into another slot.
 pub fn Contents.spin(edit self, slot: Slot, stops: Stops, steps: Int) {
-  proved require @layout.has(slot)
+  proved require @layout.has(slot) and stops.is_within(@range(slot))
+  proved require if slot == :year { stops.is_unbroken() }
+  claim if steps != 0 and (old self).shown(slot) is some(from) {
+    @chosen(slot) == stops.after(from, steps)
+  }
+
+  claim if steps == 1 or steps == -1 {
+    @shown(slot) is some(now) and stops.has(now) and every stop: Int {
+      if stops.has(stop) { not (old self).skips(slot, stop, now, steps) }
+    }
+  }
 
   if steps == 0 { return }
   (low, high) = (stops.lowest(), stops.highest())

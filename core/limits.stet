@@ -1,7 +1,7 @@
 // Which of a field's values are allowed.
 
 import ./contents { Contents, InputError }
-import ./grid { Grid, Pins, Step, no_pins }
+import ./grid { Grid, Pins, Step, has_pins, no_pins, spans_contents }
 import ./layout { Layout, Slot }
 import ./point { Point, is_before, minute_place, point_of }
 import ./value { Value }
@@ -49,8 +49,33 @@ pub type Allowed {
   pub readonly earliest: Point,
   pub readonly latest: Point,
 }
+  claim @grid.spans(@earliest) and @grid.spans(@latest)
+  // Some value is allowed.
+  claim not is_before(@grid.last_up_to(@latest), @earliest)
 
 pub fn Allowed.new(layout: Layout, limits: Limits) -> Allowed fails LimitsError {
+  claim if succeeds {
+    result.grid.is_for(layout) and result.grid.step == limits.minute_step
+  }
+
+  claim if succeeds {
+    result.earliest == (read_end(layout, limits.earliest) else result.grid.low)
+      and result.latest == (read_end(layout, limits.latest) else result.grid.high)
+  }
+
+  // Limits whose ends can be read are refused exactly for a bad step, or for allowing nothing.
+  claim if read_end(layout, limits.earliest) returns from
+      and read_end(layout, limits.latest) returns to {
+    succeeds
+      == (can_step(layout, limits.minute_step) and any point: Point {
+        Grid.of(layout, limits.minute_step).has(point)
+          and not (from is some(first) and is_before(point, first))
+          and not (to is some(last) and is_before(last, point))
+      })
+  } else {
+    fails
+  }
+
   earliest = read_end(layout, limits.earliest) catch e { fail :earliest(e) }
   latest = read_end(layout, limits.latest) catch e { fail :latest(e) }
   step = Step.of(limits.minute_step) else fail :bad_step
@@ -64,7 +89,11 @@ pub fn Allowed.new(layout: Layout, limits: Limits) -> Allowed fails LimitsError 
 }
 
 fn read_end(layout: Layout, end: Value?) -> Point? fails InputError {
-  point_of(Contents.holding(layout, try end))
+  claim if succeeds and result is some(point) { Grid.of(layout, 1).spans(point) }
+
+  contents = Contents.holding(layout, try end)
+  proof spans_contents(Grid.of(layout, 1), contents)
+  point_of(contents)
 }
 
 // Returns the first thing that's wrong with a filled field's point, or none if it's allowed.
@@ -77,18 +106,65 @@ pub fn Allowed.objection(self, point: Point) -> Reason? {
 
 // Returns the first allowed point from this one on, or the last allowed one if none is that late.
 pub fn Allowed.corrected(self, point: Point) -> Point {
+  proved require @grid.spans(point)
+  claim @is_correction(result, point)
+
   start = if is_before(point, @earliest) { @earliest } else { point }
   @first_from(start, no_pins) else @last()
 }
 
 // Whether some allowed point has the pinned parts.
-pub fn Allowed.has_any(self, pins: Pins) -> Bool { @first_from(@earliest, pins) is not none }
+pub fn Allowed.has_any(self, pins: Pins) -> Bool {
+  claim result == @offers(pins)
+
+  @first_from(@earliest, pins) is not none
+}
 
 fn Allowed.first_from(self, start: Point, pins: Pins) -> Point? {
+  proved require @grid.spans(start)
+
   found = try @grid.first_from(start, pins)
   if is_before(@latest, found) { none } else { found }
 }
 
-pub fn Allowed.first(self) -> Point { @corrected(@earliest) }
+pub fn Allowed.first(self) -> Point {
+  claim @has(result) and every other: Point {
+    if @has(other) { not is_before(other, result) }
+  }
 
-pub fn Allowed.last(self) -> Point { @grid.last_up_to(@latest) }
+  @corrected(@earliest)
+}
+
+pub fn Allowed.last(self) -> Point {
+  claim @has(result) and every other: Point {
+    if @has(other) { not is_before(result, other) }
+  }
+
+  @grid.last_up_to(@latest)
+}
+
+spec fn can_step(layout: Layout, step: Int) -> Bool {
+  step == 1 or (1 < step <= 60 and 60 % step == 0 and (layout.has(:minute) or layout.has(:minutes)))
+}
+
+pub spec fn Allowed.has(self, point: Point) -> Bool {
+  @grid.has(point) and not is_before(point, @earliest) and not is_before(@latest, point)
+}
+
+pub spec fn Allowed.offers(self, pins: Pins) -> Bool {
+  any point: Point { @has(point) and has_pins(point, pins) }
+}
+
+// Whether a point is the first allowed one from `shown` on, or the last allowed one if there's
+// none.
+pub spec fn Allowed.is_correction(self, point: Point, shown: Point) -> Bool {
+  @has(point) and every other: Point {
+    if @has(other) and is_before(point, shown) {
+      not is_before(point, other)
+    } else if @has(other) {
+      is_before(other, shown) or not is_before(other, point)
+    } else {
+      true
+    }
+  }
+}

@@ -3,7 +3,9 @@
 
 import arrays
 import ./contents { Contents }
+import ./grid { Grid }
 import ./layout { Layout, Slot }
+import ./value { comes_before }
 
 // An index into a Point, where a smaller place holds a larger part.
 pub type Place = Int where 0 <= it < 7
@@ -55,8 +57,27 @@ pub fn point_of(contents: Contents) -> Point {
 
 // Makes the slots show a point. The remembered day is kept unless the date changes.
 pub fn show_point(edit contents: Contents, point: Point) {
-  is_same_date = point_of(contents)[..=day_place] == point[..=day_place]
-  for place in places {
+  proved require Grid.of(contents.layout, 1).spans(point)
+  claim identical(contents.layout, (old contents).layout)
+  claim if (old contents).is_filled() {
+    contents.is_filled() and point_of(contents) == point and contents.follows_date(old contents)
+  }
+
+  shown = point_of(contents)
+  is_same_date = [year_place, month_place, day_place].all(place => shown[place] == point[place])
+  for place in 0..places.size {
+    invariant identical(contents.layout, (old contents).layout)
+    invariant every slot: Slot {
+      contents.chosen(slot)
+        == if contents.layout.has(slot)
+            and place_of(slot) < place
+            and not (slot == :day and is_same_date) {
+              some(number_of(contents.layout, slot, point[place_of(slot)]))
+            } else {
+              (old contents).chosen(slot)
+            }
+    }
+
     slot = slot_at(contents.layout, place)
     if not contents.layout.has(slot) or (slot == :day and is_same_date) { continue }
     contents.choose(slot, number_of(contents.layout, slot, point[place]))
@@ -65,4 +86,12 @@ pub fn show_point(edit contents: Contents, point: Point) {
 
 pub fn is_before(a: Point, b: Point) -> Bool {
   (a[0], a[1], a[2], a[3], a[4], a[5], a[6]) < (b[0], b[1], b[2], b[3], b[4], b[5], b[6])
+}
+
+// Points are in the same order as the values that they stand for.
+pub proof fn compares_as_values(a: Contents, b: Contents) {
+  require identical(a.layout, b.layout)
+  claim if a.value() is some(first) and b.value() is some(second) {
+    is_before(point_of(a), point_of(b)) == comes_before(first, second)
+  }
 }

@@ -67,3 +67,14 @@ pub spec fn day_exists(year: Int?, month: Int?, day: Int) -> Bool {
     else => 1 <= day <= 31
   }
 }
+
+// How two values of one field compare, written out for the claims.
+pub spec fn comes_before(a: Value, b: Value) -> Bool {
+  if a.duration is some(first) and b.duration is some(second) { return first < second }
+  if a.year != b.year { return (a.year else 0) < (b.year else 0) }
+  if a.month != b.month { return (a.month else 0) < (b.month else 0) }
+  if a.day != b.day { return (a.day else 0) < (b.day else 0) }
+  if a.hour != b.hour { return (a.hour else 0) < (b.hour else 0) }
+  if a.minute != b.minute { return (a.minute else 0) < (b.minute else 0) }
+  (a.second else 0) < (b.second else 0)
+}
