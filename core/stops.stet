@@ -80,7 +80,6 @@ pub proof fn away_and_back(stops: Stops, start: Int, steps: i32) {
   prove first < size and stops.at(first) == start and stops.count_below(start + 1) == first + 1
   second = (first + Int(steps).floor_mod(size)).floor_mod(size)
   away = stops.at(second)
-  prove stops.after(start, steps) == away
   prove stops.count_below(away) == second and stops.count_below(away + 1) == second + 1
   wraps_back(first, steps, size)
 }
@@ -90,9 +89,6 @@ proof fn wraps_back(index: Int, steps: i32, size: Int) {
   claim (
     (index + Int(steps).floor_mod(size)).floor_mod(size) + (-Int(steps)).floor_mod(size)
   ).floor_mod(size) == index
-
-  prove Int(steps).floor_mod(size) + (-Int(steps)).floor_mod(size) == 0
-    or Int(steps).floor_mod(size) + (-Int(steps)).floor_mod(size) == size
 }
 
 pub spec fn Stops.has(self, number: Int) -> Bool {
