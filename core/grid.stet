@@ -1,11 +1,10 @@
 // The points that a field can hold, with its minutes on a step.
 
-import arrays
 import ./contents { Contents }
 import ./layout { Layout }
 import ./point {
-  Place, Point, day_place, is_before, minute_place, month_place, places, point_of, second_place,
-  slot_at, year_place,
+  Place, Point, by_place, day_place, is_before, minute_place, month_place, place_count, point_of,
+  second_place, slot_at, year_place,
 }
 import ./value { day_exists, last_day }
 
@@ -27,8 +26,8 @@ pub fn Grid.of(layout: Layout, step: Step) -> Grid {
   claim result.is_for(layout) and result.step == step
 
   Grid {
-    low: arrays.map(places, place => ends_at(layout, place).0),
-    high: arrays.map(places, place => ends_at(layout, place).1),
+    low: by_place(place => ends_at(layout, place).0),
+    high: by_place(place => ends_at(layout, place).1),
     step,
   }
 }
@@ -71,7 +70,7 @@ pub fn Grid.first_from(self, start: Point, pins: Pins) -> Point? {
   if pins[minute_place] is some(minute) and minute % @step != 0 { return none }
 
   var point = start, place = 0
-  while place < places.size {
+  while place < place_count {
     invariant 0 <= place <= 7 and every each in 0..7 { 0 <= point[each] <= 10_000_000 }
     invariant every each in 0..place { @fits(point, each) and is_pinned(point, each, pins) }
     invariant not is_before(point, start)
@@ -125,13 +124,7 @@ fn Grid.high_at(self, point: Point, place: Place) -> Int {
 
 // Changes one part, and starts all the smaller ones again.
 fn restarted(point: Point, place: Place, part: Int) -> Point {
-  arrays.map(places, each => if each < place {
-    point[each]
-  } else if each == place {
-    part
-  } else {
-    0
-  })
+  by_place(each => if each < place { point[each] } else if each == place { part } else { 0 })
 }
 
 pub spec fn Grid.is_for(self, layout: Layout) -> Bool {

@@ -1,7 +1,6 @@
 // Writes a field's numbers as one row, from the largest part down. Dates, times and durations can
 // then all be compared and searched in the same way, whatever the order of their slots.
 
-import arrays
 import ./contents { Contents }
 import ./grid { Grid }
 import ./layout { Layout, Slot }
@@ -15,13 +14,17 @@ pub const month_place = 1
 pub const day_place = 2
 pub const minute_place = 5
 pub const second_place = 6
-pub const places: [Place; 7] = [0, 1, 2, 3, 4, 5, 6]
+pub const place_count = 7
 
 // A part is 0 if the field has no slot for it.
 pub type Point = [Int; 7]
 
 const date_slots: [Slot; 7] = [:year, :month, :day, :period, :hour, :minute, :second]
 const duration_slots: [Slot; 7] = [:year, :month, :days, :period, :hours, :minutes, :seconds]
+
+pub inline fn by_place<T: Plain>(item: pure fn(Place) -> T) -> [T; 7] {
+  [item(0), item(1), item(2), item(3), item(4), item(5), item(6)]
+}
 
 // Returns the slot that would fill a place, whether or not the field has it.
 pub fn slot_at(layout: Layout, place: Place) -> Slot {
@@ -49,7 +52,7 @@ fn number_of(layout: Layout, slot: Slot, part: Int) -> Int {
 }
 
 pub fn point_of(contents: Contents) -> Point {
-  arrays.map(places, place => {
+  by_place(place => {
     slot = slot_at(contents.layout, place)
     part_of(contents.layout, slot, contents.shown(slot) else 0)
   })
@@ -65,7 +68,7 @@ pub fn show_point(edit contents: Contents, point: Point) {
 
   shown = point_of(contents)
   is_same_date = [year_place, month_place, day_place].all(place => shown[place] == point[place])
-  for place in 0..places.size {
+  for place in 0..place_count {
     invariant identical(contents.layout, (old contents).layout)
     invariant every slot: Slot {
       contents.chosen(slot)

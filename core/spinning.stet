@@ -1,11 +1,10 @@
 // Works out which of a slot's numbers a spin stops at.
 
-import arrays
 import ./contents { Contents }
 import ./grid { Pins, has_pins, no_pins }
 import ./layout { Layout, Range, Slot }
 import ./limits { Allowed }
-import ./point { part_of, place_of, places, point_of, slot_at }
+import ./point { by_place, part_of, place_of, point_of, slot_at }
 import ./stops { Run, Stops }
 
 pub fn stops_for(contents: Contents, slot: Slot, limits: Allowed?) -> Stops {
@@ -39,7 +38,7 @@ fn pins_for(contents: Contents, slot: Slot) -> Pins {
   }
 
   layout = contents.layout
-  arrays.map(places, place => {
+  by_place(place => {
     other = slot_at(layout, place)
     if place >= place_of(slot) or not layout.precedes(other, slot) { return none }
     part_of(layout, other, try contents.shown(other))
@@ -133,7 +132,7 @@ proof fn has_no_gaps(layout: Layout, slot: Slot, allowed: Allowed, number: Int) 
   pins = with_pin(no_pins, layout, slot, number)
   prove every larger in 0..place { allowed.grid.high[larger] == 0 }
   prove pins[place] == number
-  between = arrays.map(places, each => if each == place { number } else { allowed.grid.low[each] })
+  between = by_place(each => if each == place { number } else { allowed.grid.low[each] })
   prove has_pins(between, pins)
   prove if allowed.first()[place] < number < allowed.last()[place]
       and number % allowed.grid.step_at(place) == 0 {
