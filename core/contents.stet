@@ -193,13 +193,13 @@ pub fn Contents.spin(edit self, slot: Slot, stops: Stops, steps: Int) {
   }
 
   if steps == 0 { return }
-  (low, high) = (stops.lowest(), stops.highest())
 
   // A blank slot spends its first step on getting a number.
   (start, steps_left) = match @shown(slot) {
     some(number) => (number, steps)
-    none if slot == :year => (@layout.options.start_year.clamp(low, high), steps - steps.sign())
-    none => (if steps > 0 { low } else { high }, steps - steps.sign())
+    none if slot == :year =>
+      (@layout.options.start_year.clamp(stops.lowest(), stops.highest()), steps - steps.sign())
+    none => (if steps > 0 { stops.lowest() } else { stops.highest() }, steps - steps.sign())
   }
 
   @choose(slot, stops.after(start, steps_left))

@@ -12,6 +12,7 @@ fn Stops.size(self) -> Int {
   proved require @is_sound()
 
   match self {
+    :run(run) if run.step == 1 => run.high - run.low + 1  // Most spins are spared a division.
     :run(run) => (run.high - run.low) / run.step + 1
     :listed(numbers) => numbers.size
   }
@@ -33,6 +34,7 @@ fn Stops.count_below(self, number: Int) -> Int {
   claim every index in 0..@size() { (@at(index) < number) == (index < result) }
 
   match self {
+    :run(run) if run.step == 1 => (number - run.low).clamp(0, @size())
     :run(run) => (number - run.low).ceil_div(run.step).clamp(0, @size())
     :listed(numbers) => numbers.partition_point(stop => stop < number)
   }
