@@ -83,7 +83,7 @@ pub fn Field.active(self) -> Slot { @contents.layout.slots[@position] }
 // Returns none while any slot is blank, or what the slots show isn't allowed.
 pub fn Field.value(self) -> Value? {
   claim (result is not none) == (@is_filled() and @is_allowed())
-  claim if result is some(value) { @shows(value) }
+  claim if result is some(value) { @shows(value) and @contents.value() == value }
 
   // An impossible date is never reported. Value's own `where` sees to this, and the claim checks
   // that against the calendar.
