@@ -88,13 +88,13 @@
   and no allowed value. They never wrap, so 10 PM to 2 AM allows nothing in a field with no date.
 - Changing the limits changes no slot, focus or waiting digit, and clearing keeps them. They make no
   difference to typing, pasting or setting.
-- The reason for having no value is the first of these: the leftmost blank slot, too early, too late,
-  off the step.
+- The reason for having no value is the first of these: the leftmost blank slot, too early, too
+  late, off the step.
 - A spin stops only at the numbers that some allowed value has, together with what's shown in the
   filled slots that are both larger and to the left. AM or PM is between the day and the hour in
   size. From a number that's not a stop, the first step goes to the next stop in that direction.
 - If that leaves no stop, minutes spin by the step, and any other slot spins as without limits. That
   includes seconds that follow minutes which are off the step.
 - Correcting shows the first allowed value after the one on show, or else the last allowed value.
-  Focus stays, typing ends, and the remembered day is kept unless the date changes. With a blank slot
-  or an allowed value it changes nothing, not even a waiting digit.
+  Focus stays, typing ends, and the remembered day is kept unless the date changes. With a blank
+  slot or an allowed value it changes nothing, not even a waiting digit.

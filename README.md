@@ -28,7 +28,8 @@ fn main() {
 }
 ```
 
-demo/main.stet is a form to try in a terminal. Build it with `stet build demo/main.stet -o tmp/demo`.
+demo/main.stet is a form to try in a terminal. Build it with `stet build demo/main.stet -o
+tmp/demo`. Its dates run for a year from today, by UTC.
 
 ## Slots
 List any of `:year`, `:month`, `:day`, `:hour`, `:minute`, `:second` and `:period` (AM or PM), in
@@ -49,10 +50,13 @@ a unit between two others. `Field.new` also takes `Options`:
 | `paste(text)` | Fills the slots that the text mentions, or fails and changes nothing. |
 | `spin(steps)`, `focus(slot)` | For a wheel and a click. |
 | `finish_typing()` | Call it when the field loses focus, to show a waiting `1` as `01`. |
+| `set_limits(limits)` | Replaces the field's limits, or fails and changes nothing. |
+| `correct()` | Moves a filled field that isn't allowed to the next allowed value, or else to the last. Call it when the field loses focus. |
 | `set(value)`, `clear()` | Fill or blank the field. Make a value with `Value.of_date`, `of_time`, `of_date_time` or `Value { duration: 90m }`. `set` drops what there's no slot for. |
 | `segments()` | Each slot's `text`, its `number` and whether it `is_active`. You draw the separators. |
 | `active()` | The active slot. |
-| `value()` | None while a slot is blank. Otherwise it has `date()`, `time()`, `duration`, and each part by itself. |
+| `value()` | None while a slot is blank, or what's shown isn't allowed. Otherwise it has `date()`, `time()`, `duration`, and each part by itself. |
+| `why_no_value()` | The first that applies of `:blank(slot)`, `:too_early`, `:too_late` and `:off_step`, or none if there's a value. |
 
 | Key | What it does |
 |-|-|
@@ -60,7 +64,7 @@ a unit between two others. `Field.new` also takes `Options`:
 | `:char` with a letter | Picks the active month or period by its English name. Focus advances once one name is left. It also ends a waiting number if it's meant for the very next slot, as in `1Jan` or `1pm`. |
 | `:char` with a space or one of `/ - . : ,` | Ends a slot that was waiting for more, as in `1/3/2027`. |
 | `:left`, `:right` | Move focus. They return false at the ends. |
-| `:up`, `:down` | Spin the active slot, wrapping around without carrying. |
+| `:up`, `:down` | Spin the active slot through what the limits allow, wrapping around without carrying. |
 | `:backspace`, `:delete` | Remove the slot's last digit, or all of it. In a blank slot, backspace goes back one. |
 
 A paste can be in the field's own order (`1/6/2027`, `01062027`, `Jan 6, 2027`), in ISO's
@@ -68,6 +72,32 @@ A paste can be in the field's own order (`1/6/2027`, `01062027`, `Jan 6, 2027`),
 a date and a time in either order (`3pm Jan 6`), or one number for the active slot. A date with only
 one meaning (`6 Jan 2027`, `Jan 2027`, `2027/01/06`) goes in whatever the field's order. NOTES.md has
 the finer points.
+
+## Limits
+Any field can have an earliest value, a latest value and a minute step, each optional. They can be
+changed at any time, and `Limits {}` removes them.
+
+```stet
+import you/segmented { Field, Limits, Value }
+
+fn main() {
+  var field = Field.new([:hour, :minute])
+  field.set_limits(Limits {
+    earliest: Value { hour: 9, minute: 0 },
+    latest: Value { hour: 17, minute: 0 },
+    minute_step: 15,  // It has to divide 60.
+  })
+
+  _ = field.type_text("0907")
+  if field.why_no_value() is some(reason) { Console.print("{reason}") }  // off the minute step
+  field.correct()
+  if field.value()?.time() is some(at) { Console.print("{at}") }  // 09:15:00
+}
+```
+
+Typing, pasting and setting fill the slots as they would without limits, but only an allowed value
+is reported. A spin stops at the numbers that some allowed value has, given the larger slots to its
+left. It changes only its own slot, so the result may not be allowed yet.
 
 ## What's proved
 The numbers are those of the rules in NOTES.md. What's said of keys and characters is proved of
@@ -78,23 +108,24 @@ The numbers are those of the rules in NOTES.md. What's said of keys and characte
    before the day limits the day. No character moves focus by more than one slot, except that a
    letter that ends a number moves it by one or two. None moves it out of a blank slot, or over one.
    Apart from characters, only left, right, backspace in an empty slot, `focus` and `clear` move it,
-   so a paste, a `set` or a spin never does.
+   so a paste, a `set`, a spin or a correction never does.
 2. A date that doesn't exist is never reported.
 3. A day that its month doesn't have is shown as the month's last, and comes back when there's room.
    The chosen day is only replaced by a digit, a spin or an erasure in the day's own slot, a paste
-   that's read as having a day, a `set` of a different value, or `clear`. Spinning the month or the
-   year of a complete field away and back restores its value, by `spin` or by one arrow each way.
-   An arrow moves a slot that has a number to the next one up or down, and wraps at the ends.
+   that's read as having a day, a `set` of a different value, a correction that changes the date, or
+   `clear`. Without limits, an arrow moves a slot that has a number to the next one up or down, and
+   wraps at the ends.
 4. `segments()` has each slot in order, and a segment's text reads as its `number` if it has one,
-   even while a digit is waiting. There's a value exactly when every segment has a number, and its
-   parts, its `date()` and its `time()` are made of those numbers. Backspace takes the last digit off
+   even while a digit is waiting. There's a value exactly when every segment has a number and the
+   limits allow them, and its parts, its `date()` and its `time()` are made of those numbers.
+   Otherwise `why_no_value` gives the first reason that applies. Backspace takes the last digit off
    what's shown.
 5. A key or a spin never changes the number that was chosen for another slot, except that a letter
    that ends a number changes the next slot instead. A key that's refused changes nothing.
    `type_text` changes only the slots that focus passes through.
 6. Once a paste has been read into parts, either they all go in and the other slots keep what was
    chosen, or it fails and nothing changes. They go in exactly when each fits a slot and any day
-   among them exists. A `set` reads back as it was given, less what there's no slot for, or fails
+   among them exists. A `set` is shown as it was given, less what there's no slot for, or fails
    and changes nothing. It takes any date or time that has the field's parts, unless the year is 0.
 7. No call panics. But writing an impossible `Value` or `Options` yourself does, as in
    `Value { month: 2, day: 30 }`, so make a value from outside data with `time.Date.of` and
@@ -106,6 +137,18 @@ The numbers are those of the rules in NOTES.md. What's said of keys and characte
    that letter would. Which letters start a slot's names is only tested.
 10. If a date or a time can be read into parts in the field's own order, those are the parts that
     are used.
+11. Correcting a filled field that isn't allowed gives the first allowed value after it, or the last
+    allowed value if none is later, and ends typing. The remembered day is kept unless the date
+    changes. Any other field is left exactly as it was.
+12. Spinning the month or the year of an allowed value away and back restores it, whatever the
+    limits, by `spin` or by one arrow each way.
+
+These are proved of limits too:
+- They compare values from the largest part down. They're refused exactly when `set` would refuse an
+  end, the step is bad or has no slot, or no value is allowed, and then nothing changes.
+- Only `set_limits` changes them, and it changes no slot, focus or waiting digit.
+- An arrow lands on a stop, as NOTES.md defines them, and skips none on the way. From a blank slot
+  that's the lowest or the highest, or for a year the one nearest the starting year.
 
 ## What's only tested
 - **Reading a paste,** which is how a text becomes parts, and whether it's refused as unreadable.
@@ -116,6 +159,9 @@ The numbers are those of the rules in NOTES.md. What's said of keys and characte
   The proofs take those as given, apart from the length of each month.
 - **The rest of typing:** which number a letter gives a slot, whether a separator or a letter that
   ends no number moves focus, which other keys are refused, where a spin lands if it has several
-  steps or starts from a blank, and that `type_text` is the same as its keys. tests/model.tests
-  compares these with a slow model, with the other calls mixed in.
+  steps, and that `type_text` is the same as its keys. tests/model.tests compares these with a slow
+  model, with the other calls and random limits mixed in.
+- That limits make no difference to typing, beyond what's proved above for every field, and which
+  error a refusal of limits gives.
+- That a spin of any size is quick. The search for an allowed value is only proved to end.
 - Which durations `set` refuses, and the `Value.of_` functions.
