@@ -1,16 +1,16 @@
 # Notes
 
 ## Open questions
-- **Is a twelve-hour slot's "lowest stop" its lowest number, or its earliest hour?** It's the lowest
-  number, as it is without limits. So from 9 AM to 5 PM, a blank hour spins up to 1 and down to 12.
-  The alternative is up to 9 and down to 5.
+- **Does a move by months keep the day on show, or the remembered one?** The ticket says that a move
+  starts from the date on show, but rule 3 says that changing the month never loses the chosen day.
+  So it keeps the remembered one: January 31 moves to February 28, and then to March 31, not 28.
 
 ## Rules that must always hold
 1. Focus moves on by itself when no further digit could be valid, and never sooner. No character
    moves it by more than one slot, except a letter that ends a number.
 2. I'm never given a date that doesn't exist.
-3. Changing the month or the year never loses the day that I chose: January 31, spun to February
-   and back, is January 31.
+3. Changing the month or the year never loses the day that I chose: January 31, spun or moved by
+   a month to February and back, is January 31.
 4. The value is what the slots show. I'm given it exactly when every slot is filled and what they
    show is allowed. Otherwise I can get the true reason.
 5. A key changes only the slot that I'm in, apart from fitting the day to its month. The one
@@ -24,6 +24,9 @@
 11. Correcting a filled field always leaves an allowed value, and never alters one that was allowed.
 12. Spinning the month or the year of an allowed value away and back restores it, whatever the
     limits are.
+13. A move goes in whole, or is refused and changes nothing.
+14. A move never changes the time, or the slot that I'm in.
+15. Moving by some days, and then back by as many, shows the date that I started from.
 
 ## Other rules
 - A typed number counts at once, so a day of 1 is in the value while it waits for a second digit.
@@ -41,9 +44,12 @@
 - A letter ends a number if the waiting digits already make one, the active slot has no use for the
   letter, and the very next slot is a month or a period with a name that starts with it.
 - With no year, February has 29 days. With no month, the day goes to 31.
-- Spinning, typing or erasing in the day chooses a new day, and the remembered one is forgotten.
+- Spinning, typing or erasing in the day chooses a new day, and the remembered one is forgotten. So
+  does a move by days, which counts from the day on show.
 - A blank slot spins up to its lowest stop, and down to its highest. A blank year goes to the stop
   nearest the starting year. Without limits, every number that a slot can show is a stop.
+- A twelve-hour slot's lowest stop is its lowest number, not its earliest hour. So from 9 AM to
+  5 PM, a blank hour spins up to 1 and down to 12.
 - Spinning the hour from 11 to 12 doesn't change AM or PM.
 - Setting the value that a field already shows changes nothing, not even the remembered day, whether
   or not it's allowed.
@@ -98,3 +104,10 @@
 - Correcting shows the first allowed value after the one on show, or else the last allowed value.
   Focus stays, typing ends, and the remembered day is kept unless the date changes. With a blank
   slot or an allowed value it changes nothing, not even a waiting digit.
+- A move by months keeps the chosen day, and shows the month's last if the month is too short. A
+  blank day stays blank.
+- A move by days needs a year, a month and a day, and one by months needs a year and a month. A
+  move, even of 0, is refused for the first of these: the largest of those slots that the field
+  lacks, the leftmost that's blank, and leaving the years 0001 to 9999. Limits make no difference.
+- A move ends typing. But a move of 0 changes nothing, not even a waiting digit or the remembered
+  day.
