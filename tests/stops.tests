@@ -63,6 +63,12 @@ test "a blank slot spins in from its lowest or highest stop" {
   expect after(edit field, [:right, :down]) == "hh [45]: the hour slot is blank"
 }
 
+test "a twelve-hour slot's lowest stop is its lowest number, not its earliest hour" {
+  (key, hour) = each((Key.up, "[01]"), (Key.down, "[12]"))
+  var field = limited([:hour, :minute], office_hours, twelve_hour)
+  expect after(edit field, [key]).starts_with(hour)
+}
+
 test "a blank year goes to the stop nearest the starting year" {
   (limits, year) = each(
     (Limits { latest: date(2009, 1, 6) }, 2009),
