@@ -13,6 +13,7 @@ import ./core/digits { Digit, Digits, no_digits }
 import ./core/grid { spans_contents }
 import ./core/layout { Layout, am }
 import ./core/limits { Allowed }
+import ./core/moving { moved }
 import ./core/names { Spelling, period_name, starts_name }
 import ./core/paste { has_room, has_taken, pasted, read_parts }
 import ./core/point { is_before, point_of, show_point }
@@ -32,6 +33,8 @@ pub type Value = value.Value
 pub type Limits = limits.Limits
 pub type LimitsError = limits.LimitsError
 pub type Reason = limits.Reason
+pub type Move = moving.Move
+pub type MoveError = moving.MoveError
 
 pub type Key = char(Char) | left | right | up | down | backspace | delete
 
@@ -69,7 +72,7 @@ pub type Field {
   claim every pub method { identical(@contents.layout, (old @contents).layout) }
   claim every pub method except [set_limits] { identical(@allowed, old @allowed) }
   claim every pub method except [press, type_text, focus, clear] { @position == old @position }
-  claim every pub method except [press, type_text, set, paste, correct, clear] {
+  claim every pub method except [press, type_text, set, paste, correct, move_date, clear] {
     every other: Slot { other == (old self).active() or @keeps(other, old self) }
   }
 
@@ -188,6 +191,15 @@ pub fn Field.paste(edit self, text: Str) fails InputError {
   filled = pasted(@contents, read_parts(@contents.layout, @active(), text))
   @finish_typing()
   @contents = filled
+}
+
+// Moves the date on show, carrying into the month and the year. As with `set`, the limits may not
+// allow the result. A move of 0 changes nothing, not even a waiting digit.
+pub fn Field.move_date(edit self, move: Move) fails MoveError {
+  after = moved(@contents, move)
+  if move.is_zero() { return }
+  @finish_typing()
+  @contents = after
 }
 
 // Blanks every slot, and makes the first one active. The limits stay.
