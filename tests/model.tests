@@ -3,7 +3,7 @@
 // list of every value that they allow.
 
 import random
-import segmented { Field, Key, Limits, Options, Reason, Slot, Value }
+import segmented { Field, Key, Limits, Move, MoveError, Options, Reason, Slot, Value }
 import time { Date }
 
 // `letters` are the start of several names, and `name_left` is the rest of one that's been chosen.
@@ -188,6 +188,40 @@ fn Model.correct(edit self) {
   }
 }
 
+// Walks a day or a month at a time. Returns why the move is refused, if it is.
+fn Model.move_date(edit self, move: Move) -> MoveError? {
+  (count, needed): (Int, List<Slot>) = match move {
+    :days(days) => (days, [:year, :month, :day])
+    :months(steps) => (steps, [:year, :month])
+  }
+
+  if needed.first_where(slot => not @slots.has(slot)) is some(slot) { return :no_slot(slot) }
+  blank = @slots.first_where(slot => needed.has(slot) and not @numbers.has(slot))
+  if blank is some(slot) { return :blank(slot) }
+  if count == 0 { return none }
+
+  var date = @on_show()
+  for _ in 0..count.abs() {
+    date = next_date(needed, date, count.sign()) else return :out_of_range
+  }
+
+  @end_typing()
+  for slot in needed { @numbers[slot] = date[slot] }
+  none
+}
+
+// Steps the smallest slot that has room, and starts those after it again, as an odometer does.
+fn next_date(slots: [Slot], take date: Numbers, step: Int) -> Numbers? {
+  index = try slots.find_last_where(slot => in_time_order(slots, slot, date).has(date[slot] + step))
+  date[slots[index]] += step
+  for slot in slots[index + 1..] {
+    choices = in_time_order(slots, slot, date)
+    date[slot] = choices[if step > 0 { 0 } else { choices.size - 1 }]
+  }
+
+  date
+}
+
 fn Model.text(self, slot: Slot) -> Text {
   if slot == @slots[@at] and @typed != "" { return @typed }
   number = @shown(slot) else {
@@ -304,6 +338,7 @@ type Call =
   | show(Numbers)
   | set_limits(Window?, Limits)
   | correct
+  | move_date(Move)
   | paste_april
   | clear
 
@@ -350,6 +385,10 @@ fn make(call: Call, edit field: Field, edit model: Model) {
       field.correct()
       model.correct()
     }
+    :move_date(move) => match model.move_date(move) {
+      some(why) => expect field.move_date(move) fails e and e == why
+      none => field.move_date(move)
+    }
     :paste_april if model.slots.has(:month) => {
       field.paste("April")
       model.end_typing()
@@ -395,15 +434,22 @@ fn random_key(edit rng: random.Rng) -> Key {
   if rng.below(2) == 0 { others[rng.below(8)] } else { :char(Char(digits[rng.below(digits.size)])) }
 }
 
+fn random_move(edit rng: random.Rng) -> Move {
+  reach = [1, 3, 70][rng.below(3)]
+  count = rng.below(2 * reach + 1) - reach
+  if rng.below(2) == 0 { :days(count) } else { :months(count) }
+}
+
 fn random_call(edit rng: random.Rng, slots: [Slot]) -> Call {
   letters = "aAjJmMpurlyfe.x"
   texts = ["31", "0229", "2028", "p.m./mar", "June/5", "1x2"]
-  match rng.below(24) {
+  match rng.below(25) {
     0..=3 => :press(:char(Char(letters[rng.below(letters.size)])))
     4 => :type_text(texts[rng.below(texts.size)])
     5 => :focus(slots.get(rng.below(slots.size + 1)) else :second)
     6 => :spin(rng.below(7) - 3)
     7 => [Call.finish_typing, :set, :paste_april, :clear][rng.below(4)]
+    8 => :move_date(random_move(edit rng))
     else => :press(random_key(edit rng))
   }
 }
@@ -500,6 +546,24 @@ test "a field with limits agrees with the model, with its slots in any order" (s
       3 if model.window is some(window) => :show(window.values[rng.below(window.values.size)])
       4..=6 => :spin(rng.below(7) - 3)
       7 | 8 => :focus(slots[rng.below(slots.size)])
+      else => random_call(edit rng, slots)
+    }
+
+    make(call, edit field, edit model)
+  }
+}
+
+// Random calls seldom fill a date, so this keeps showing one.
+test "moves agree with the model, with the slots in any order" (seed: u32) {
+  var rng = random.new(seed)
+  var slots = [Slot.day, :hour, :minute].filter(_ => rng.below(4) > 0) + [:year, :month]
+  rng.shuffle(edit slots)
+  var field = Field.new(slots), model = Model { slots }
+  for turn in 0..40 {
+    call: Call = match rng.below(2) {
+      _ if turn % 8 == 0 => :show(random_value(edit rng, slots))
+      _ if turn == 30 => random_limits(edit rng, slots)
+      0 => :move_date(random_move(edit rng))
       else => random_call(edit rng, slots)
     }
 
