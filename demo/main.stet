@@ -1,8 +1,8 @@
 // A form with three fields, to try in a terminal. It shows all that a caller has to do: turn events
-// into keys and pastes, draw the segments, and read the value or why there's none.
+// into keys, moves and pastes, draw the segments, and read the value or why there's none.
 
 import screen_io { ScreenIo }
-import segmented { Field, Key, Limits, Options, Value }
+import segmented { Field, Key, Limits, Move, Options, Value }
 import terminal
 import time
 import extra/term_ui as ui
@@ -12,6 +12,8 @@ import extra/tui
 type Row { label: Text, field: Field, separators: List<Text> }
 
 type Form { rows: List<Row>, current: Size = 0, problem: Text = "" }
+
+const date_row = 0
 
 fn Form.new(today: time.Date) -> Form {
   var date = Field.new([:month, :day, :year], Options { start_year: today.year })
@@ -49,6 +51,16 @@ fn field_key(key: tui.Key) -> Key? {
   }
 }
 
+fn date_move(key: tui.Key) -> Move? {
+  match key {
+    :char(']') => :days(1)
+    :char('[') => :days(-1)
+    :char('}') => :months(1)
+    :char('{') => :months(-1)
+    else => none
+  }
+}
+
 // Returns false for an event that the form has no use for.
 fn Form.handle(edit self, event: tui.Event) -> Bool {
   @problem = ""
@@ -58,6 +70,11 @@ fn Form.handle(edit self, event: tui.Event) -> Bool {
       field.finish_typing()
       field.correct()
       @current = (@current + 1) % @rows.size
+    }
+    :key(key, :plain) if @current == date_row and date_move(key) is some(move) => field.move_date(
+      move
+    ) catch e {
+      @problem = "Can't move the date: {e}."
     }
     :key(key, :plain) => return field.press(field_key(key) else return false)
     :paste(text) => field.paste(text) catch e { @problem = "Can't paste that: {e}." }
@@ -92,6 +109,7 @@ fn show(edit form: Form) {
   for index, row in form.rows { draw_row(row, index == form.current) }
   ui.label(form.problem)
   ui.text("Type or paste, move with ← →, and spin with ↑ ↓. Tab corrects and moves on. Esc quits.")
+  ui.text(`In the date, [ and ] go a day earlier and later, and { and } a month.`)
 }
 
 fn main() {

@@ -47,3 +47,21 @@ test "Tab corrects the field that it leaves" {
   expect screen_after("\t930p\t").contains("05:00 PM  = 17:00:00")
   expect screen_after("1\t").contains("01/dd/yyyy  (the day slot is blank)")
 }
+
+test "brackets move the date by a day, and braces by a month" {
+  expect screen_after("12312027]").contains("01/01/2028  = 2028-01-01")
+  expect screen_after("03012027[").contains("02/28/2027  = 2027-02-28")
+  expect screen_after(`01312027}`).contains("02/28/2027  = 2027-02-28")
+  expect screen_after(`01312027{`).contains("12/31/2026  (too early)")
+}
+
+test "a move that's refused says why, until the next key" {
+  expect screen_after("01]").contains("Can't move the date: the day slot is blank.")
+  expect screen_after(`12019999}`).contains("the date would leave the years 0001 to 9999.")
+  expect not screen_after("01]0").contains("Can't move")
+}
+
+test "the other fields have no use for a bracket" {
+  keys = each("01062027\t9", "01062027\t\t1")
+  expect screen_after("{keys}]") == screen_after(keys)
+}
