@@ -47,6 +47,22 @@ pub fn press_away_and_back(edit field: Field, is_up_first: Bool) {
   proof spins_back(old field, away, field, if is_up_first { 1 } else { -1 })
 }
 
+// After any move by days, the move back is accepted, and shows the date that it started from.
+pub fn move_days_and_back(edit field: Field, days: Int) {
+  claim succeeds and field.shows_same(old field)
+
+  field.move_date(:days(days)) catch _ { return }
+  field.move_date(:days(-days))
+}
+
+// So does a move by months, even through a month that's too short for the day.
+pub fn move_months_and_back(edit field: Field, months: Int) {
+  claim succeeds and field.shows_same(old field)
+
+  field.move_date(:months(months)) catch _ { return }
+  field.move_date(:months(-months))
+}
+
 // A letter that ends a number leaves the field exactly as any separator and then that letter would.
 pub fn letter_stands_for_separator(field: Field, letter: Char, separator: Char) -> ProofOnly<Bool> {
   claim if field.is_ended_by(letter) and is_separator(separator) { result }

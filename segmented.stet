@@ -13,7 +13,7 @@ import ./core/digits { Digit, Digits, no_digits }
 import ./core/grid { spans_contents }
 import ./core/layout { Layout, am }
 import ./core/limits { Allowed }
-import ./core/moving { moved }
+import ./core/moving { has_moved, has_start, moved, stays_in_range }
 import ./core/names { Spelling, period_name, starts_name }
 import ./core/paste { has_room, has_taken, pasted, read_parts }
 import ./core/point { is_before, point_of, show_point }
@@ -196,6 +196,32 @@ pub fn Field.paste(edit self, text: Str) fails InputError {
 // Moves the date on show, carrying into the month and the year. As with `set`, the limits may not
 // allow the result. A move of 0 changes nothing, not even a waiting digit.
 pub fn Field.move_date(edit self, move: Move) fails MoveError {
+  claim succeeds == (has_start(old @contents, move) and stays_in_range(old @contents, move))
+  claim if fails or move is :days(0) | :months(0) {
+    identical(self, old self)
+  } else {
+    has_moved(@contents, old @contents, move) and @typing is :nothing
+  }
+
+  // A refusal gives a true reason.
+  claim if fails :no_slot(slot) { move.needs(slot) and not @contents.layout.has(slot) }
+  claim if fails :blank(slot) {
+    move.needs(slot) and @contents.layout.has(slot) and @contents.shown(slot) is none
+  }
+
+  claim if fails :out_of_range { has_start(@contents, move) }
+
+  // A move never changes the time, fills or blanks a slot, or loses the day by changing the month.
+  claim every slot: Slot {
+    slot.is_date() or @contents.shown(slot) == (old @contents).shown(slot)
+  }
+
+  claim every slot: Slot {
+    (@contents.shown(slot) is none) == ((old @contents).shown(slot) is none)
+  }
+
+  claim if move is :months(_) { @keeps(:day, old self) }
+
   after = moved(@contents, move)
   if move.is_zero() { return }
   @finish_typing()
@@ -495,6 +521,11 @@ pub fn Field.spin(edit self, steps: Int) {
 // Whether a slot still has the number that was chosen for it, even one that its month cuts back.
 spec fn Field.keeps(self, slot: Slot, before: Field) -> Bool {
   @contents.chosen(slot) == before.contents.chosen(slot)
+}
+
+// Whether every slot shows the number that it did before.
+internal spec fn Field.shows_same(self, before: Field) -> Bool {
+  every slot: Slot { @contents.shown(slot) == before.contents.shown(slot) }
 }
 
 spec fn Field.is_filled(self) -> Bool { @contents.is_filled() }
