@@ -29,7 +29,8 @@ fn main() {
 ```
 
 demo/main.stet is a form to try in a terminal. Build it with `stet build demo/main.stet -o
-tmp/demo`. Its dates run for a year from today, by UTC.
+tmp/demo`. Its dates run for a year from today, by UTC. In the date, `]` and `[` move a day later and
+earlier, and `}` and `{` a month.
 
 ## Slots
 List any of `:year`, `:month`, `:day`, `:hour`, `:minute`, `:second` and `:period` (AM or PM), in
@@ -49,6 +50,7 @@ a unit between two others. `Field.new` also takes `Options`:
 | `type_text(text)` | Presses a key for each character, and returns false if any was refused. |
 | `paste(text)` | Fills the slots that the text mentions, or fails and changes nothing. |
 | `spin(steps)`, `focus(slot)` | For a wheel and a click. |
+| `move_date(:days(n))`, `move_date(:months(n))` | Moves the date, carrying into the month and the year, or fails and changes nothing. Negative is earlier. |
 | `finish_typing()` | Call it when the field loses focus, to show a waiting `1` as `01`. |
 | `set_limits(limits)` | Replaces the field's limits, or fails and changes nothing. |
 | `correct()` | Moves a filled field that isn't allowed to the next allowed value, or else to the last. Call it when the field loses focus. |
@@ -73,6 +75,26 @@ a date and a time in either order (`3pm Jan 6`), or one number for the active sl
 one meaning (`6 Jan 2027`, `Jan 2027`, `2027/01/06`) goes in whatever the field's order. NOTES.md has
 the finer points.
 
+## Moving the date
+`move_date` is for buttons such as "next week" and "previous month".
+
+```stet
+import you/segmented { Field }
+
+fn main() {
+  var field = Field.new([:month, :day, :year])
+  _ = field.type_text("01312027")
+  field.move_date(:months(1))  // 02/28/2027
+  field.move_date(:months(1))  // 03/31/2027, since the 31st is remembered.
+  field.move_date(:days(7)) catch e { Console.print("Can't move the date: {e}") }
+  if field.value()?.date() is some(date) { Console.print("{date}") }  // 2027-04-07
+}
+```
+
+A move by months needs a filled year and month, and one by days needs the day too. Otherwise it
+fails with `:no_slot(slot)` or `:blank(slot)`. One that would leave the years 0001 to 9999 fails
+with `:out_of_range`.
+
 ## Limits
 Any field can have an earliest value, a latest value and a minute step, each optional. They can be
 changed at any time, and `Limits {}` removes them.
@@ -95,9 +117,9 @@ fn main() {
 }
 ```
 
-Typing, pasting and setting fill the slots as they would without limits, but only an allowed value
-is reported. A spin stops at the numbers that some allowed value has, given the larger slots to its
-left. It changes only its own slot, so the result may not be allowed yet.
+Typing, pasting, setting and moving fill the slots as they would without limits, but only an allowed
+value is reported. A spin stops at the numbers that some allowed value has, given the larger slots
+to its left. It changes only its own slot, so the result may not be allowed yet.
 
 ## What's proved
 The numbers are those of the rules in NOTES.md. What's said of keys and characters is proved of
@@ -108,13 +130,13 @@ The numbers are those of the rules in NOTES.md. What's said of keys and characte
    before the day limits the day. No character moves focus by more than one slot, except that a
    letter that ends a number moves it by one or two. None moves it out of a blank slot, or over one.
    Apart from characters, only left, right, backspace in an empty slot, `focus` and `clear` move it,
-   so a paste, a `set`, a spin or a correction never does.
+   so a paste, a `set`, a spin, a correction or `move_date` never does.
 2. A date that doesn't exist is never reported.
 3. A day that its month doesn't have is shown as the month's last, and comes back when there's room.
    The chosen day is only replaced by a digit, a spin or an erasure in the day's own slot, a paste
-   that's read as having a day, a `set` of a different value, a correction that changes the date, or
-   `clear`. Without limits, an arrow moves a slot that has a number to the next one up or down, and
-   wraps at the ends.
+   that's read as having a day, a `set` of a different value, a correction that changes the date, a
+   move by days other than 0, or `clear`. Without limits, an arrow moves a slot that has a number to
+   the next one up or down, and wraps at the ends.
 4. `segments()` has each slot in order, and a segment's text reads as its `number` if it has one,
    even while a digit is waiting. There's a value exactly when every segment has a number and the
    limits allow them, and its parts, its `date()` and its `time()` are made of those numbers.
@@ -142,6 +164,13 @@ The numbers are those of the rules in NOTES.md. What's said of keys and characte
     changes. Any other field is left exactly as it was.
 12. Spinning the month or the year of an allowed value away and back restores it, whatever the
     limits, by `spin` or by one arrow each way.
+13. A move goes in exactly when the slots that it needs are filled and it stays in the years 0001 to
+    9999, whatever the limits. The date on show then goes exactly that many days, or its month that
+    many months, and typing ends. A move of 0 changes nothing. Nor does one that's refused, and it
+    gives a true reason.
+14. A move never changes the time or the active slot, and never fills or blanks a slot.
+15. After a move by days or by months, the move back is accepted, and every slot has the number that
+    it started with.
 
 These are proved of limits too:
 - They compare values from the largest part down. They're refused exactly when `set` would refuse an
@@ -163,5 +192,6 @@ These are proved of limits too:
   model, with the other calls and random limits mixed in.
 - That limits make no difference to typing, beyond what's proved above for every field, and which
   error a refusal of limits gives.
-- That a spin of any size is quick. The search for an allowed value is only proved to end.
+- Which reason a refused move gives, if several are true.
+- That a spin or a move of any size is quick. The search for an allowed value is only proved to end.
 - Which durations `set` refuses, and the `Value.of_` functions.
