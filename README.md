@@ -123,14 +123,14 @@ to its left. It changes only its own slot, so the result may not be allowed yet.
 
 ## What's proved
 The numbers are those of the rules in NOTES.md. What's said of keys and characters is proved of
-`press`.
+`press`. What's said of limits is proved of those that the field holds. That it holds the earliest
+and the latest that you gave is only tested.
 
-1. When a digit is pressed, focus moves to the next slot, if there is one, exactly when no number
-   that the slot can take starts with its digits and has more. Only a month or a year that comes
-   before the day limits the day. No character moves focus by more than one slot, except that a
-   letter that ends a number moves it by one or two. None moves it out of a blank slot, or over one.
-   Apart from characters, only left, right, backspace in an empty slot, `focus` and `clear` move it,
-   so a paste, a `set`, a spin, a correction or `move_date` never does.
+1. When a digit is pressed, focus moves to the next slot, if there is one, exactly when no further
+   digit could be valid. Only a month or a year that comes before the day limits the day. No
+   character moves focus by more than one slot, except that a letter that ends a number, as in
+   `3Feb`, moves it by one or two. No character moves it past a slot that's still blank. Apart from
+   characters, only left, right, backspace in an empty slot, `focus` and `clear` move it.
 2. A date that doesn't exist is never reported.
 3. A day that its month doesn't have is shown as the month's last, and comes back when there's room.
    The chosen day is only replaced by a digit, a spin or an erasure in the day's own slot, a paste
@@ -157,8 +157,9 @@ The numbers are those of the rules in NOTES.md. What's said of keys and characte
    waiting, only the period refuses a digit.
 9. A letter that ends a number is accepted, and leaves the field exactly as any separator and then
    that letter would. Which letters start a slot's names is only tested.
-10. If a date or a time can be read into parts in the field's own order, those are the parts that
-    are used.
+10. A paste that can be read in the field's own order is never read in another. All that's proved
+    is that a second order is tried only if the first fails. That the first is the field's own is
+    only tested, like the rest of reading a paste.
 11. Correcting a filled field that isn't allowed gives the first allowed value after it, or the last
     allowed value if none is later, and ends typing. The remembered day is kept unless the date
     changes. Any other field is left exactly as it was.
@@ -169,27 +170,32 @@ The numbers are those of the rules in NOTES.md. What's said of keys and characte
     many months, and typing ends. A move of 0 changes nothing. Nor does one that's refused, and it
     gives a true reason.
 14. A move never changes the time or the active slot, and never fills or blanks a slot.
-15. After a move by days or by months, the move back is accepted, and every slot has the number that
-    it started with.
+15. After a move by days or by months, the move back is accepted, and every slot shows the number
+    that it started with. A move by days does forget a remembered day, as in 3.
 
 These are proved of limits too:
-- They compare values from the largest part down. They're refused exactly when `set` would refuse an
-  end, the step is bad or has no slot, or no value is allowed, and then nothing changes.
+- They compare values from the largest part down.
+- Once the earliest and the latest have been read, limits are refused exactly when the step is bad
+  or has no slot, or no value is allowed. A refusal changes nothing.
 - Only `set_limits` changes them, and it changes no slot, focus or waiting digit.
-- An arrow lands on a stop, as NOTES.md defines them, and skips none on the way. From a blank slot
-  that's the lowest or the highest, or for a year the one nearest the starting year.
+- An up or down arrow lands on a stop, which is a number that the limits leave for its slot, and
+  skips none on the way. From a blank slot that's the lowest or the highest, or for a year the one
+  nearest the starting year. That the larger slots to the left narrow the stops is only tested.
 
 ## What's only tested
 - **Reading a paste,** which is how a text becomes parts, and whether it's refused as unreadable.
   That includes finding the order of a date that isn't in the field's.
   tests/orders.tests pastes the common forms into all 1,956 choices and orders of the date and time
-  slots, on both clocks, and into every order of a duration's.
+  slots, on both clocks, and into every order of a duration's. REVIEWS.md has texts that were
+  misread.
 - **The slots themselves:** that they're in the order that you gave, and each one's range and width.
   The proofs take those as given, apart from the length of each month.
 - **The rest of typing:** which number a letter gives a slot, whether a separator or a letter that
   ends no number moves focus, which other keys are refused, where a spin lands if it has several
   steps, and that `type_text` is the same as its keys. tests/model.tests compares these with a slow
   model, with the other calls and random limits mixed in.
+- **Reading an earliest or a latest:** that it loses the parts that there's no slot for, as in `set`,
+  and is refused where `set` would refuse it.
 - That limits make no difference to typing, beyond what's proved above for every field, and which
   error a refusal of limits gives.
 - Which reason a refused move gives, if several are true.
