@@ -79,3 +79,74 @@ These look deliberate, but could hurt a user.
   `set`, it's March 28. This bears on the open question in NOTES.md.
 - **`spin(0)` ends typing, though a move of 0 doesn't.** So a wheel event of no steps blanks a year
   that had got as far as `202`. The tests expect typing to end, but no page says so.
+
+## 2027-01-06, second review, of 932137f
+Five more bugs, again all pastes that succeed with a wrong value. Their texts are less usual than
+those of the six above, which are still open. None was found in typing, reading limits or the demo.
+
+### What was tried
+Through a caller that isn't committed:
+- 1,200,000 digits, letters, separators, erasures, clicks and echoed values, in 20,000 random
+  layouts, against a model in Python. Each field had an earliest and a latest, most with parts to
+  drop. Every key's result, slot's text, focus and reason agreed.
+- 38,989 ways to write a field's own text, each typed and pasted over another value. All were typed
+  correctly. The only pastes that were misread are bug 3's and the year, day, month ones below.
+- About 300 odd texts in several layouts each: partial dates, stray marks, lists, ranges of months,
+  and durations with odd units.
+- Limited spins on February 29 across 9,999 years, with the year last. They answered at once.
+- The built demo in a pseudo-terminal: a paste in two pieces, bad UTF-8, tiny windows, Esc and Ctrl-C.
+
+### Bugs, worst first
+Each date or time field is on the twenty-four-hour clock, and holds 2027-01-06 15:45:00, as far as it
+has the slots.
+
+7. **A colon between a date and its time turns the day into the hour.** Each of these should give
+   March 7 at the time that's written, or be refused. The first does with spaces around that colon.
+   NOTES.md says that a marked date's numbers "fill only the date's slots".
+
+   | Field | Paste | Gives |
+   |-|-|-|
+   | year, month, day, hour, minute, second | `2027-03-07:09:30`, `2027/03/07:09:30` | March 6, 07:09:30 |
+   | month, day, year, hour, minute | `2027-03-07:09:00` | March 6, 07:09 |
+   | the same | `2027-03-07:9pm`, `Mar 7:9pm` | March 6, 19:09 |
+
+8. **A field with no date takes a date as its time.** In an hour, minute, second field, `7.3. 4pm`
+   and `7.3 4pm` give 19:03:04. They should be refused, as `7.3. 16:00` and `7/3 4pm` are, since the
+   date has no slot. A field that has a date reads both as a date and 4 PM.
+
+9. **The end of a range of years or months becomes the day.** In a month, day, year field,
+   `Dec 2026-27` and `Dec 2026/27` give December 27, 2026. `2027-03/04`, which is ISO's March to
+   April, and `2027-03 - 04` give March 4. They should be refused. NOTES.md says that "a text whose
+   day could be part of a range or a time isn't tried in another order".
+
+10. **After a month and a year, an hour becomes the day.** In a month, day, year, hour, minute field,
+    `Mar 2027 3 : 10 pm` gives March 3 at 22:00. It should give March 6 at 15:10, or be refused, as
+    `Mar 2027 15 : 10` is. `Mar 2027 3 / 4pm` gives March 3 at 16:00, and `Mar 2027 9/10:30` March 9
+    at 10:30. Those should be refused, as `Mar 2027 3/4pm` is. None is in the field's own order, so
+    the rule in 9 applies.
+
+11. **A duration with an empty part shifts its units.** In an hours, minutes field, `:05:30` and
+    `--:05:30` give 5 hours 30 minutes, though they mean 5 minutes 30 seconds. They should be refused,
+    as `00:05:30` and `:30` are, since the seconds have no slot.
+
+### For the owner to decide
+These follow the rules or look deliberate, but could hurt a user.
+- **Typing past the last slot replaces it, with every key accepted.** So `type_text` returns true and
+  there's a value. Year first, `2027-02-31` gives February 1, though `2027-04-31` has a key refused.
+  In an hour, minute field, `9:30:15` gives 09:15, and `9:75` gives 09:05. In a month, day field,
+  `1/6/2027` gives January 27.
+- **A typed duration loses a sign or a point,** where a paste is refused. In hours and minutes, `-1:30`
+  gives 1:30, `1.5` gives 1:05, and `100:30` gives 10:30, with every key accepted.
+- **A year, day, month field that's drawn with dashes can't take its own text back.** Holding June 1,
+  a paste of `2027-06-01` gives January 6. The tests expect ISO's order to win, but rule 10 has no
+  such exception.
+- **A date's zone can become its time.** In a date and time field, XML's `2027-03-07-05:00` gives
+  March 7 at 05:00. With a plus it's refused.
+- **A lone number beside a time goes to the date's first slot.** Month first, `9, 10:30` sets
+  September, and `9:30, 11` November. In a month, day, hour, minute field, `9:30 1030` sets October 30.
+- **Four digits that weren't meant as a year become one.** `Mar 7 0930` gives the year 930, even in a
+  field with a time. Day first, ISO's `20110301` gives November 20 of the year 301.
+- **Units are read as a program would write them.** `1y 6m` is 365 days and 6 minutes, and `1hr.30min`
+  is 1 hour and 18 seconds, in fields that can hold those.
+- **Limits narrow when their larger parts are dropped.** In a month, day field, 2027-01-06 to
+  2028-01-06 allows only January 6, and March 15 is corrected to that.
