@@ -1,0 +1,49 @@
+// Pastes texts that look like one thing and say another, into a field that's already filled.
+
+import segmented { Field, Options, Slot, Value }
+import ./helpers { drawn, twelve_hour }
+
+const refused = "refused"
+
+const month_first: List<Slot> = [:month, :day, :year, :hour, :minute]
+const day_first: List<Slot> = [:day, :month, :year, :hour, :minute]
+
+fn filled(slots: [Slot], options: Options = Options {}) -> Field {
+  var field = Field.new(slots, options)
+  field.set(Value { year: 2027, month: 1, day: 6, hour: 15, minute: 45, second: 0 })
+  field
+}
+
+// Returns what a field shows after a paste, unless the paste is refused.
+fn pasted(field: Field, text: Str) -> Text {
+  var after = field
+  after.paste(text) catch _ {
+    expect drawn(after) == drawn(field)
+    return refused
+  }
+
+  after.segments().map(segment => segment.text).join(" ")
+}
+
+test "a range of times isn't a date and a time" {
+  expect pasted(filled(month_first, twelve_hour), each("9.30 - 10.30am", "9am - 10.30")) == refused
+  expect pasted(filled(day_first, twelve_hour), "2.10 - 3.30pm") == refused
+
+  without_year = filled([:month, :day, :hour, :minute], twelve_hour)
+  expect pasted(without_year, each("9.30-10.30am", "9.30-10.30")) == refused
+}
+
+fn day_first_on_12_hours(text: Str) -> Text { pasted(filled(day_first, twelve_hour), text) }
+
+// None of these is only two possible times and a dash.
+test day_first_on_12_hours {
+  "2.10 3.30pm"        => "02 10 2027 03 30 PM"
+  "2/10 - 3.30pm"      => "02 10 2027 03 30 PM"
+  "2.10.2027 - 3.30pm" => "02 10 2027 03 30 PM"
+  "02.10 - 15:30"      => "02 10 2027 03 30 PM"
+  "2.10. - 3.30pm"     => "02 10 2027 03 30 PM"
+  "2 Oct - 3.30pm"     => "02 10 2027 03 30 PM"
+  "2.9 - 3.30pm"       => "02 09 2027 03 30 PM"
+  "24.12 - 3.30pm"     => "24 12 2027 03 30 PM"
+  "25.12 - 3.30pm"     => "25 12 2027 03 30 PM"
+}
