@@ -344,3 +344,34 @@ test "an hour with AM or PM is refused beside another time" {
     for text in ["3pm 4:10", "3pm, 4:10", "3:10 4pm", "3:10/4 pm"] { check_refused(field, text) }
   }
 }
+
+// Writes a time in each way that needs no colon. Most of these would also do as a date.
+fn possible_times(hour: Int, minute: Int) -> List<Text> {
+  dotted = "{hour}.{minute.zero_pad(2)}"
+  [dotted, "{dotted}pm", "{dotted} p.m.", "PM {dotted}", "{hour}pm", "{hour} PM", "pm{hour}"]
+}
+
+test "two possible times with only a dash between are refused by every field" {
+  clock = each(Clockface.twenty_four, :period_by_default, :period_before_hour)
+  dash = each("-", " - ")
+  for order in orders(date_slots + time_slots) {
+    field = field_of(order, clock)
+    for time in possible_times(3, 10) {
+      check_refused(field, "{time}{dash}11.07")
+      check_refused(field, "11.07{dash}{time}")
+    }
+  }
+}
+
+test "a range is refused whatever its hours and minutes are" {
+  field = field_of(each([Slot.month, :day], [:day, :month])[..] + time_slots, each(Clockface.all))
+  dash = each("-", " - ", "- ", " -")
+  for hour in 0..=23 {
+    for minute in [0, 1, 12, 30, 59] {
+      for time in possible_times(hour, minute) {
+        check_refused(field, "{time}{dash}11.07")
+        check_refused(field, " 11.07{dash}{time}\n")
+      }
+    }
+  }
+}
