@@ -27,6 +27,7 @@
 13. A move goes in whole, or is refused and changes nothing.
 14. A move never changes the time, or the slot that I'm in.
 15. Moving by some days, and then back by as many, shows the date that I started from.
+16. A paste that's only two possible times with a dash between never changes the field.
 
 ## Other rules
 - A typed number counts at once, so a day of 1 is in the value while it waits for a second digit.
@@ -79,8 +80,11 @@
   or "Jan 6 15 30". "Jan 6 15:30" and "Jan 6 15.30" go in.
 - "3 : 15" is a time, and "1 / 6" a date. In a longer paste, a colon or a slash with spaces around it
   can also stand between the date and the time.
-- A pasted range of times is refused if it has a colon or AM or PM, as in "9-10:30" or "3-4pm". So
-  is any lone number that a dash or a slash joins to a time, as in "7 - 15:10".
+- In rule 16, a possible time is an hour with AM or PM, or an hour up to 23, a full stop and two
+  digits up to 59, with or without AM or PM. So "2.10 - 3.30pm" is refused, though it could start
+  with a date. "2.10. - 3.30pm", "25.12 - 3.30pm" and "02.10 - 15:30" are each a date and a time.
+- A pasted range is also refused if both of its times have colons, or if one is a lone number that a
+  dash or a slash joins to the other, as in "9-10:30", "3-4pm" or "7 - 15:10".
 - A pasted time zeroes the smaller slots that it leaves out, unless it's just an hour's number. One
   that could be AM or PM leaves the period as it was, unless it comes with an ISO date.
 - A paste is refused if part of it would be lost: a zone, a sign, a fraction of a second, a word

@@ -16,6 +16,15 @@ pub fn is_in_clock(numeral: Numeral) -> Bool { numeral.before == ':' or numeral.
 
 pub fn has_slash(numeral: Numeral) -> Bool { numeral.before == '/' or numeral.after == '/' }
 
+// Whether two numerals are written as an hour and its minutes could be, as in "9.30".
+pub fn is_dotted_time(hour: Numeral, minute: Numeral) -> Bool {
+  hour.is_up_to(23)
+    and hour.after == '.'
+    and minute.before == '.'
+    and minute.digits.size == 2
+    and minute.is_up_to(59)
+}
+
 pub fn has_word(scanned: Scanned, slot: Slot) -> Bool {
   scanned.words.any(word => names(word, slot))
 }

@@ -12,6 +12,7 @@ import ./hours { hour_of_day, on_twelve_hours }
 import ./in_order { can_fill_in_order }
 import ./layout { Layout, Range, Slot }
 import ./scan { Numeral, Scanned, plain_text, scan }
+import ./time_range { is_time_range }
 import ./value { Value, day_exists }
 
 // The number that a text gives for each slot that it mentions.
@@ -66,6 +67,7 @@ pub spec fn has_room(contents: Contents, parts: Parts) -> Bool {
 pub fn read_parts(layout: Layout, active: Slot, text: Str) -> Parts fails InputError {
   plain = plain_text(text)
   scanned = scan(plain) else fail :unreadable
+  if is_time_range(plain) { fail :unreadable }
   if not layout.is_duration() { return read_in_any_order(layout, active, close_up(scanned)) }
   if scanned.words.is_empty() { return read_duration(layout, active, scanned.numerals) }
   read_units(layout, plain, scanned)

@@ -9,6 +9,15 @@ import ./separators { is_separator }
 // a space.
 pub data Numeral { digits: List<Digit>, before: Char, after: Char, mark: Char }
 
+// Whether it has one or two digits, and their number is no higher than this.
+pub fn Numeral.is_up_to(self, high: Int) -> Bool {
+  match @digits {
+    [ones] => ones <= high
+    [tens, ones] => 10 * tens + ones <= high
+    else => false
+  }
+}
+
 // A run of letters. Its position is the count of the numerals that come before it.
 pub data Word { letters: Text, position: Size }
 
