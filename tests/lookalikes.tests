@@ -47,3 +47,20 @@ test day_first_on_12_hours {
   "24.12 - 3.30pm"     => "24 12 2027 03 30 PM"
   "25.12 - 3.30pm"     => "25 12 2027 03 30 PM"
 }
+
+fn focused(slots: [Slot], active: Slot) -> Field {
+  var field = filled(slots, twelve_hour)
+  expect field.focus(active)
+  field
+}
+
+test "one number is refused while AM or PM is active" {
+  expect pasted(focused(day_first, :period), "30") == refused
+  expect pasted(focused([:hour, :minute], :period), "10") == refused
+}
+
+test "a whole time, or an hour with its AM or PM, still goes in there" {
+  expect pasted(focused([:hour, :minute], :period), "1030") == "10 30 PM"
+  expect pasted(focused([:hour, :minute], :period), "10am") == "10 00 AM"
+  expect pasted(focused([:hour, :minute], :minute), "10") == "03 10 PM"
+}
