@@ -202,6 +202,12 @@ fn read_clock(edit parts: Parts, layout: Layout, clock: [Numeral], has_colons: B
 // Gives the numerals to the slots that are still open, in order.
 fn read_numerals(edit parts: Parts, layout: Layout, open: [Slot], active: Slot, numerals: [Numeral])
     fails InputError {
+  // A number by itself goes only to the active slot, unless it's as wide as all the open ones.
+  claim if succeeds and (old parts).is_empty() and numerals is [only] {
+    only.digits.size == open.sum(slot => layout.range(slot).width)
+      or every slot: Slot { parts.has(slot) == (slot == active) }
+  }
+
   if numerals is [only] {
     if read_unseparated(edit parts, layout, open, only.digits) { return }
     if parts.is_empty() and open.has(active) {

@@ -375,3 +375,28 @@ test "a range is refused whatever its hours and minutes are" {
     }
   }
 }
+
+test "one number changes only the active slot, unless it fills every numeric one" {
+  clock = each(Clockface.twenty_four, :period_by_default, :period_first)
+  digits = each("7", "11", "15", "1107", "110710")
+  for order in orders(date_slots + time_slots) {
+    var field = field_of(order, clock)
+    fills_all = digits.size == order.sum(slot => if slot == :year { 4 } else { 2 })
+    if fills_all { continue }
+
+    was = field.segments()
+    for active in was.map(segment => segment.slot) {
+      expect field.focus(active)
+      for text in [digits[..], " {digits}. ", "{digits}-"] {
+        var after = copy field
+        after.paste(text) catch _ { continue }
+        for index, now in after.segments() {
+          may_change = now.slot == active or (now.slot == :period and active == :hour)
+          if not may_change and now.text != was[index].text {
+            panic("{text} in the {active} of {order} gave {drawn(after)}")
+          }
+        }
+      }
+    }
+  }
+}
