@@ -28,6 +28,8 @@
 14. A move never changes the time, or the slot that I'm in.
 15. Moving by some days, and then back by as many, shows the date that I started from.
 16. A paste that's only two possible times with a dash between never changes the field.
+17. One number that I paste by itself changes only the slot that I'm in, unless it fills every
+    numeric slot. An hour may still set AM or PM, and the day is still fitted to its month.
 
 ## Other rules
 - A typed number counts at once, so a day of 1 is in the value while it waits for a second digit.
@@ -57,6 +59,8 @@
 - A paste never moves focus. Several unmarked numbers fill the slots in the field's order, from the
   first, wherever focus is. So "1.6" is 01:06 in a field that starts with its time. A duration's
   numbers always do, even with colons.
+- One pasted number is refused while AM or PM is active, unless it fills every numeric slot. One with
+  a slash, as in "7/", is a date's, so in a time's slot it has to fill all of the date's.
 - In a date or a time, pasted numbers that are joined by colons start with the hour. So do those
   just before AM or PM, as in "3pm" or "3.45 pm".
 - A month's name or a slash marks a pasted date, whose numbers then fill only the date's slots. A

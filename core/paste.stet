@@ -210,7 +210,8 @@ fn read_numerals(edit parts: Parts, layout: Layout, open: [Slot], active: Slot, 
 
   if numerals is [only] {
     if read_unseparated(edit parts, layout, open, only.digits) { return }
-    if parts.is_empty() and open.has(active) {
+    if parts.is_empty() {
+      if not open.has(active) { fail :unreadable }
       return add_digits(edit parts, layout, active, only.digits)
     }
   }
