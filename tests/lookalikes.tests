@@ -64,3 +64,44 @@ test "a whole time, or an hour with its AM or PM, still goes in there" {
   expect pasted(focused([:hour, :minute], :period), "10am") == "10 00 AM"
   expect pasted(focused([:hour, :minute], :minute), "10") == "03 10 PM"
 }
+
+fn on_12_hours(slots: [Slot], text: Str) -> Text { pasted(filled(slots, twelve_hour), text) }
+
+test "AM or PM before the hour doesn't take the day for its hour" {
+  expect on_12_hours([:year, :month, :day, :period, :hour], "2027. 11. 07. PM 03")
+    == "2027 11 07 PM 03"
+  expect on_12_hours([:month, :day, :period, :hour, :minute], "11.07 PM 03.10") == "11 07 PM 03 10"
+  expect on_12_hours([:month, :day, :period, :hour], each("Nov 7, PM 3", "Nov 7, 3 PM"))
+    == "11 07 PM 03"
+}
+
+test "nor does it if the date is in another order, or lacks its year" {
+  expect on_12_hours([:day, :month, :period, :hour], "Nov 7, PM 3") == "07 11 PM 03"
+  expect on_12_hours([:month, :day, :year, :period, :hour], each("Nov 7, PM 3", "11. 07. PM 03"))
+    == refused
+}
+
+fn period_before_hour(text: Str) -> Text {
+  on_12_hours([:month, :day, :period, :hour, :minute], text)
+}
+
+// A time still comes first if the text can't be in the field's order.
+test period_before_hour {
+  "11.7 pm 3.10"  => "11 07 PM 03 10"
+  "11.07 PM 3"    => "11 07 PM 03 00"
+  "3.10pm 11.07"  => "11 07 PM 03 10"
+  "3.10 PM 11/07" => "11 07 PM 03 10"
+  "3.10 PM 11-07" => "11 07 PM 03 10"
+  "3.10 PM 11.7"  => "11 07 PM 03 10"
+  "3.10 PM Nov 7" => "11 07 PM 03 10"
+  "3.45 PM 11.07" => "11 07 PM 03 45"
+  "2.30 PM 11.07" => "11 07 PM 02 30"
+  "3, PM, 11/7"   => "11 07 PM 03 00"
+  "Nov 7, PM 25"  => refused
+}
+
+test "a field that has its minute first takes its own text, and any other time hour first" {
+  expect on_12_hours([:minute, :hour], "10.03 PM") == "10 03 PM"
+  expect on_12_hours([:minute, :hour], each("3.10 PM", "03.10pm", "03.10 pm")) == "10 03 PM"
+  expect on_12_hours([:minute, :hour], "10.30 PM") == "30 10 PM"
+}
