@@ -1,6 +1,7 @@
 // Pastes into every order of the slots, and checks that each part lands in the slot that it names.
 // All the numbers differ, and most would fit any slot, so one that strays isn't refused by luck.
 
+import random
 import segmented { Field, Options, Slot, Value }
 import ./helpers { drawn, twelve_hour }
 
@@ -398,5 +399,86 @@ test "one number changes only the active slot, unless it fills every numeric one
         }
       }
     }
+  }
+}
+
+// Pastes a field's text over another value. `gaps` has what follows each slot's text.
+fn check_own_text(field: Field, gaps: [Text], may_refuse: Bool) {
+  var text = ""
+  for index, segment in field.segments() { text += segment.text + gaps[index] }
+
+  label = "{text} in {field.segments().map(segment => segment.slot)}"
+  var after = field
+  after.set(before)
+  after.paste(text) catch e {
+    if may_refuse { return }
+    panic("{label} was refused: {e}")
+  }
+
+  if after.value() != field.value() { panic("{label} gave {drawn(after)}") }
+}
+
+const all_gaps: List<Text> = [" ", ",", ", ", ".", ". ", " . "]
+
+test "a field takes back its own text, wherever its AM or PM is" {
+  gap = each(all_gaps)
+  place = each(0..=6)
+  for order in orders(date_slots + time_slots) {
+    if not order.has(:hour) or place > order.size { continue }
+    var field = Field.new(order[..place] + [Slot.period] + order[place..], twelve_hour)
+    field.set(pasted)
+    check_own_text(field, List.filled(order.size, gap) + [""], false)
+  }
+}
+
+// Its numbers are mostly low enough to fit one another's slots.
+fn random_field(edit rng: random.Rng) -> Field {
+  var slots = date_slots + time_slots + [Slot.period]
+  rng.shuffle(edit slots)
+  slots.truncate(2 + rng.below(6))
+  if not slots.has(:hour) { slots.retain(slot => slot != :period) }
+
+  var field = Field.new(slots, if slots.has(:period) { twelve_hour } else { Options {} })
+  field.set(Value {
+    year: [7, 1111, 2027][rng.below(3)],
+    month: 1 + rng.below(12),
+    day: 1 + rng.below([12, 28][rng.below(2)]),
+    hour: rng.below(24),
+    minute: rng.below([1, 13, 60][rng.below(3)]),
+    second: rng.below([1, 13, 60][rng.below(3)]),
+  })
+
+  field
+}
+
+fn random_gaps(edit rng: random.Rng) -> List<Text> {
+  List.filled_by(7, _ => all_gaps[rng.below(all_gaps.size)])
+}
+
+test "it does so with any mix of spaces, commas and full stops" (seed: u32) {
+  var rng = random.new(seed)
+  for _ in 0..200 {
+    field = random_field(edit rng)
+    check_own_text(field, random_gaps(edit rng), false)
+  }
+}
+
+test "its text isn't misread while a digit is waiting" (seed: u32) {
+  var rng = random.new(seed)
+  for _ in 0..200 {
+    var field = random_field(edit rng)
+    segments = field.segments()
+    expect field.focus(segments[rng.below(segments.size)].slot)
+    _ = field.type_text("{rng.below(6)}")
+    if field.value() is none { continue }
+
+    // "3.10 PM" is a time in every field, even one whose minute of 3 is waiting. See NOTES.md.
+    gaps = random_gaps(edit rng)
+    slots = segments.map(segment => segment.slot)
+    if slots.find(:period) is some(period) and slots[..period].has(:hour) {
+      if field.active() != :hour and gaps[period - 1].starts_with(" ") { continue }
+    }
+
+    check_own_text(field, gaps, true)
   }
 }
