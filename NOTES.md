@@ -1,6 +1,10 @@
 # Notes
 
 ## Open questions
+- **Is "3.10 PM" a time, even in a minute, hour field whose minute of 3 is waiting for a second
+  digit?** Rule 18 would make it 10:03 PM there, but a paste that gives what it says has to go on
+  doing so. So it stays 3:10 PM, as does any such time with an hour of one digit and a space before
+  its AM or PM. That field's finished text, "03.10 PM", comes back as 10:03 PM.
 - **Does a move by months keep the day on show, or the remembered one?** The ticket says that a move
   starts from the date on show, but rule 3 says that changing the month never loses the chosen day.
   So it keeps the remembered one: January 31 moves to February 28, and then to March 31, not 28.
@@ -30,6 +34,8 @@
 16. A paste that's only two possible times with a dash between never changes the field.
 17. One number that I paste by itself changes only the slot that I'm in, unless it fills every
     numeric slot. An hour may still set AM or PM, and the day is still fitted to its month.
+18. What a filled field shows, with spaces, commas or full stops between its slots, never pastes
+    back as another value.
 
 ## Other rules
 - A typed number counts at once, so a day of 1 is in the value while it waits for a second digit.
@@ -62,7 +68,11 @@
 - One pasted number is refused while AM or PM is active, unless it fills every numeric slot. One with
   a slash, as in "7/", is a date's, so in a time's slot it has to fill all of the date's.
 - In a date or a time, pasted numbers that are joined by colons start with the hour. So do those
-  just before AM or PM, as in "3pm" or "3.45 pm".
+  just before AM or PM, as in "3pm" or "3.45 pm", unless the text is just what the field could
+  show, with AM or PM in capitals.
+- In a field with AM or PM before its hour, a text in the field's order is read that way, as
+  "Nov 7, PM 3" and "11.07 pm 3.10" are. A time still comes first if it's plainly one, as in
+  "3.10pm 11.07" or "3.10 PM 11/7". Such a field never takes the 7 of "Nov 7, PM 3" for its hour.
 - A month's name or a slash marks a pasted date, whose numbers then fill only the date's slots. A
   text that puts a marked number in the wrong kind of slot is refused, and so is one that has
   numbers and AM or PM but no hour.

@@ -11,6 +11,7 @@ import ./digits { Digit, no_digits }
 import ./hours { hour_of_day, on_twelve_hours }
 import ./in_order { can_fill_in_order }
 import ./layout { Layout, Range, Slot }
+import ./own_order { is_in_own_order, swaps_hour }
 import ./scan { Numeral, Scanned, plain_text, scan }
 import ./time_range { is_time_range }
 import ./value { Value, day_exists }
@@ -143,7 +144,8 @@ fn read_in_any_order(layout: Layout, active: Slot, scanned: Scanned) -> Parts fa
 
 fn read_date_and_time(layout: Layout, active: Slot, scanned: Scanned) -> Parts fails InputError {
   // A time is known wherever it is in the text, so that 3:15 is never taken for March 15.
-  span = find_time(layout, scanned) else Span { start: 0, end: 0 }
+  is_own = is_in_own_order(layout, scanned)
+  span = (if is_own { none } else { find_time(layout, scanned) }) else Span { start: 0, end: 0 }
   clock = scanned.numerals[span.start..span.end]
   others = scanned.numerals[..span.start] + scanned.numerals[span.end..]
   has_colons = clock.any(numeral => is_in_clock(numeral))
@@ -167,8 +169,9 @@ fn read_date_and_time(layout: Layout, active: Slot, scanned: Scanned) -> Parts f
   open = open_slots(layout, scanned)
   iso_order = [Slot.year, :month, :day].filter(slot => not parts.has(slot))
   date = if is_iso { iso_order } else { open.filter(slot => slot.is_date()) }
-  is_marked = not clock.is_empty() or has_date(scanned)
+  is_marked = not is_own and (not clock.is_empty() or has_date(scanned))
   if has_colons or is_iso or (is_marked and others.size <= date.size) {
+    if swaps_hour(layout, scanned, span) { fail :unreadable }
     read_clock(edit parts, layout, clock, has_colons)
     read_numerals(edit parts, layout, date, active, others)
   } else if can_fill_in_order(layout, scanned) {

@@ -87,17 +87,19 @@ fn period_before_hour(text: Str) -> Text {
 
 // A time still comes first if the text can't be in the field's order.
 test period_before_hour {
-  "11.7 pm 3.10"  => "11 07 PM 03 10"
-  "11.07 PM 3"    => "11 07 PM 03 00"
-  "3.10pm 11.07"  => "11 07 PM 03 10"
-  "3.10 PM 11/07" => "11 07 PM 03 10"
-  "3.10 PM 11-07" => "11 07 PM 03 10"
-  "3.10 PM 11.7"  => "11 07 PM 03 10"
-  "3.10 PM Nov 7" => "11 07 PM 03 10"
-  "3.45 PM 11.07" => "11 07 PM 03 45"
-  "2.30 PM 11.07" => "11 07 PM 02 30"
-  "3, PM, 11/7"   => "11 07 PM 03 00"
-  "Nov 7, PM 25"  => refused
+  "11.7 pm 3.10"   => "11 07 PM 03 10"
+  "11.07 PM 3"     => "11 07 PM 03 00"
+  "3.10pm 11.07"   => "11 07 PM 03 10"
+  "3.10 PM 11/07"  => "11 07 PM 03 10"
+  "3.10 PM 11-07"  => "11 07 PM 03 10"
+  "3.10 PM 11.7"   => "11 07 PM 03 10"
+  "3.10 pm, 11.07" => "11 07 PM 03 10"
+  "3.10 pm 11 17"  => "11 17 PM 03 10"
+  "3.10 PM Nov 7"  => "11 07 PM 03 10"
+  "3.45 PM 11.07"  => "11 07 PM 03 45"
+  "2.30 PM 11.07"  => "11 07 PM 02 30"
+  "3, PM, 11/7"    => "11 07 PM 03 00"
+  "Nov 7, PM 25"   => refused
 }
 
 test "a field that has its minute first takes its own text, and any other time hour first" {

@@ -416,6 +416,7 @@ fn check_own_text(field: Field, gaps: [Text], may_refuse: Bool) {
   }
 
   if after.value() != field.value() { panic("{label} gave {drawn(after)}") }
+  expect after.active() == field.active()
 }
 
 const all_gaps: List<Text> = [" ", ",", ", ", ".", ". ", " . "]
