@@ -107,3 +107,22 @@ test "a field that has its minute first takes its own text, and any other time h
   expect on_12_hours([:minute, :hour], each("3.10 PM", "03.10pm", "03.10 pm")) == "10 03 PM"
   expect on_12_hours([:minute, :hour], "10.30 PM") == "30 10 PM"
 }
+
+fn minute_and_second(text: Str) -> Text { pasted(filled([:minute, :second]), text) }
+
+test minute_and_second {
+  "12:30"    => "12 30"
+  "45:07"    => "45 07"
+  "5 : 07"   => "05 07"
+  "12:60"    => refused
+  "12:30 pm" => refused
+  "1:12:30"  => refused
+  ":30"      => refused
+  "12:"      => refused
+}
+
+test "a colon still follows an hour in any other field that has none" {
+  slots = each([Slot.second, :minute], [:day, :minute], [:minute, :day])
+  expect pasted(filled(slots), "12:30") == refused
+  expect pasted(filled([:day, :minute, :second]), "12:30") == refused
+}
