@@ -483,3 +483,14 @@ test "its text isn't misread while a digit is waiting" (seed: u32) {
     check_own_text(field, gaps, true)
   }
 }
+
+test "a time that runs from its largest slot down takes back its text with colons" {
+  first = each(0..2)
+  slots = time_slots[first..=each(first + 1..3)]
+  colon: Text = each(":", " : ")
+  var field = field_of(slots, :twenty_four)
+  for number in 0..60 {
+    field.set(Value { hour: number % 24, minute: number, second: 59 - number })
+    check_own_text(field, List.filled(slots.size - 1, colon) + [""], false)
+  }
+}
