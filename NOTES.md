@@ -70,6 +70,8 @@
 - In a date or a time, pasted numbers that are joined by colons start with the hour. So do those
   just before AM or PM, as in "3pm" or "3.45 pm", unless the text is just what the field could
   show, with AM or PM in capitals.
+- In a field that's just a minute and then a second, two numbers that are joined by a colon are
+  those two. Any other field with no hour refuses them.
 - In a field with AM or PM before its hour, a text in the field's order is read that way, as
   "Nov 7, PM 3" and "11.07 pm 3.10" are. A time still comes first if it's plainly one, as in
   "3.10pm 11.07" or "3.10 PM 11/7". Such a field never takes the 7 of "Nov 7, PM 3" for its hour.

@@ -188,11 +188,12 @@ fn read_date_and_time(layout: Layout, active: Slot, scanned: Scanned) -> Parts f
   parts
 }
 
-// Reads an hour, and perhaps minutes and seconds. If colons join any of them, they have to join
-// all.
+// Reads an hour, and perhaps minutes and seconds, or else both slots of a minute, second field. If
+// colons join any of them, they have to join all.
 fn read_clock(edit parts: Parts, layout: Layout, clock: [Numeral], has_colons: Bool)
     fails InputError {
-  slots: [Slot; 3] = [:hour, :minute, :second]
+  lacks_hour = layout.slots is [:minute, :second] and clock.size == 2 and parts.is_empty()
+  slots: List<Slot> = if lacks_hour { [:minute, :second] } else { [:hour, :minute, :second] }
   if clock.size > slots.size { fail :unreadable }
   for index, numeral in clock {
     is_joined =

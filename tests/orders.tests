@@ -109,6 +109,14 @@ test "a lone number goes in the active slot" {
   }
 }
 
+// 15 and 10 with a colon between are an hour and a minute, except in a minute, second field.
+fn check_colon(field: Field, order: [Slot], text: Str) {
+  if order is not [:minute, :second] { return check(field, text, [:hour, :minute]) }
+  var after = field
+  after.paste(text)
+  expect drawn(after) == "[15] 10"
+}
+
 test "ISO's order and a time with colons mean the same in every field" {
   clock = each(Clockface.all)
   for order in orders(date_slots + time_slots) {
@@ -116,7 +124,7 @@ test "ISO's order and a time with colons mean the same in every field" {
     check(field, "2027-11", [:year, :month])
     check(field, "2027-11-07", date_slots)
     check(field, "2027-11-07T15:10:09", date_slots + time_slots)
-    check(field, "15:10", [:hour, :minute])
+    check_colon(field, order, "15:10")
     check(field, "3:10:09 PM", time_slots)
     check(field, "3pm", [:hour])
     check(field, "November", [:month])
@@ -228,7 +236,7 @@ test "a spaced colon marks a time, and a spaced slash a date" {
   clock = each(Clockface.all)
   for order in orders(date_slots + time_slots) {
     field = field_of(order, clock)
-    check(field, "15 : 10", [:hour, :minute])
+    check_colon(field, order, "15 : 10")
     check(field, "3 : 10 : 09 PM", time_slots)
     in_date = order.filter(slot => date_slots.has(slot))
     if in_date.size > 1 {
