@@ -126,3 +126,35 @@ test "a colon still follows an hour in any other field that has none" {
   expect pasted(filled(slots), "12:30") == refused
   expect pasted(filled([:day, :minute, :second]), "12:30") == refused
 }
+
+fn without_year(text: Str) -> Text { pasted(filled([:day, :month, :hour, :minute]), text) }
+
+// A year of two digits isn't an hour.
+test without_year {
+  "6.1.21 3pm"     => refused
+  "6-1-21 3pm"     => refused
+  "6 / 1 / 21 3pm" => refused
+  "6/1/ 21"        => refused
+  "6/1/21 3pm"     => refused
+  "6.1.21"         => refused
+  "6 1 21 3pm"     => refused
+  "6. 1. 09. 3pm"  => refused
+  "6 Jan 21. 3pm"  => refused
+  "06.01.09 03 PM" => refused
+}
+
+// But an hour can still follow a day and a month.
+test without_year {
+  "7.3 3pm"         => "07 03 15 00"
+  "7.3. 21.03"      => "07 03 21 03"
+  "07.03.21.03"     => "07 03 21 03"
+  "07.03.21 03"     => "07 03 21 03"
+  "7-3-21-03"       => "07 03 21 03"
+  "7-3-21.03"       => "07 03 21 03"
+  "7.3. 21"         => "07 03 21 45"
+  "7. 3. 21 30"     => "07 03 21 30"
+  "7. 3. 10 15 pm"  => "07 03 22 15"
+  "7 3 10 5 pm"     => "07 03 22 05"
+  "7/3 / 21 03"     => "07 03 21 03"
+  "7 / 3 / 21 : 03" => "07 03 21 03"
+}
