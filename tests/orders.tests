@@ -502,3 +502,31 @@ test "a time that runs from its largest slot down takes back its text with colon
     check_own_text(field, List.filled(slots.size - 1, colon) + [""], false)
   }
 }
+
+test "a field that starts with a day and a month, and has no year, refuses a date that has one" {
+  clock = each(Clockface.all)
+  (left, right) = each(
+    (".", "."),
+    (". ", ". "),
+    (" . ", " . "),
+    ("-", "-"),
+    (" - ", " - "),
+    ("-", "- "),
+    ("-", " - "),
+    ("/", "/"),
+    (" / ", " / "),
+    ("/", "/ "),
+    ("/", " / "),
+    (" / ", "/ "),
+  )
+
+  for order in orders([Slot.month, :day][..] + time_slots) {
+    if order.first_items(2).count(slot => date_slots.has(slot)) < 2 { continue }
+    field = field_of(order, clock)
+    for year in ["00", "09", "12", "21", "99"] {
+      for time in ["", " 3pm", " 10 PM", ", 11am", " 3.10pm", " 15.10", " 15:10"] {
+        check_refused(field, "7{left}11{right}{year}{time}")
+      }
+    }
+  }
+}
