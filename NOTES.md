@@ -92,8 +92,9 @@
 - A time can come with a date in any of those orders. One that has neither colons nor AM or PM, as
   in "Jan 6, 2027 15.30", has to be where the field has it, and the date has to be whole. It can't
   come with a date that starts as ISO's does, such as "2027-Jan-06".
-- A field with no year refuses a pasted date whose next number could be its year, as in "6-Jan-21"
-  or "Jan 6 15 30". "Jan 6 15:30" and "Jan 6 15.30" go in.
+- A field with no year refuses a pasted date whose next number could be its year, as in "6-Jan-21",
+  "Jan 6 15 30", "6.1.21" or "6 1 21 3pm". "Jan 6 15:30", "Jan 6 15.30", "7.3. 21" and
+  "7.3.21.03" go in. So does "06.01.21 03", if that's just what the field could show.
 - "3 : 15" is a time, and "1 / 6" a date. In a longer paste, a colon or a slash with spaces around it
   can also stand between the date and the time.
 - In rule 16, a possible time is an hour with AM or PM, or an hour up to 23, a full stop and two

@@ -3,6 +3,7 @@
 import ./layout { Layout, Slot }
 import ./names { Spelling }
 import ./scan { Numeral, Scanned, Word }
+import ./separators { is_separator }
 
 // A month needs three letters, which tells it from every other month and from AM and PM.
 pub fn read_word(word: Word) -> (Slot, Int)? {
@@ -23,6 +24,22 @@ pub fn is_dotted_time(hour: Numeral, minute: Numeral) -> Bool {
     and minute.before == '.'
     and minute.digits.size == 2
     and minute.is_up_to(59)
+}
+
+pub fn is_on_twelve_hours(numeral: Numeral) -> Bool {
+  numeral.is_up_to(12) and not numeral.is_up_to(0)
+}
+
+// Whether a numeral on the twelve-hour clock is an hour, and not the minutes of the one before it.
+// That's so for the 3 of "09 3pm" and the 10 of "21 10 pm".
+pub fn is_plainly_hour(numeral: Numeral, earlier: Numeral) -> Bool {
+  is_short = numeral.digits.size == 1 and not is_separator(numeral.after)
+  is_on_twelve_hours(numeral) and (is_short or not earlier.is_up_to(12))
+}
+
+// What stands between two numerals: a mark, and the character that touches each of them.
+pub fn link(left: Numeral, right: Numeral) -> (Char, Char, Char) {
+  (left.after, right.mark, right.before)
 }
 
 pub fn has_word(scanned: Scanned, slot: Slot) -> Bool {

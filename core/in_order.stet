@@ -1,10 +1,11 @@
 // Checks that nothing in a pasted text contradicts reading its numbers in the field's order.
 
 import ./clues {
-  has_date, has_slash, has_word, is_after_number, is_before_number, names, open_slots,
-  words_are_in_place,
+  has_date, has_slash, has_word, is_after_number, is_before_number, is_dotted_time,
+  is_on_twelve_hours, is_plainly_hour, link, names, open_slots, words_are_in_place,
 }
 import ./layout { Layout, Slot }
+import ./own_order { is_as_shown }
 import ./scan { Numeral, Scanned, Word }
 
 // Whether a text's numbers can fill the open slots from the first, without a slash or a word that
@@ -21,7 +22,7 @@ pub fn can_fill_in_order(layout: Layout, scanned: Scanned) -> Bool {
     if is_inside and numeral.mark == (if is_date == true { ':' } else { '/' }) { return false }
   }
 
-  if loses_date_part(scanned, filled) or splits_range(scanned, filled) { return false }
+  if loses_date_part(layout, scanned, filled) or splits_range(scanned, filled) { return false }
   scanned.numerals.size <= 1
     or words_are_in_place(layout, scanned)
     or scanned.words.all(word => is_with_its_numbers(word, filled))
@@ -29,13 +30,19 @@ pub fn can_fill_in_order(layout: Layout, scanned: Scanned) -> Bool {
 
 // Whether filling these slots would put what may be a date's day or year into the time, as with
 // the 6 of "Jan 6" or the 21 of "6-Jan-21".
-fn loses_date_part(scanned: Scanned, filled: [Slot]) -> Bool {
+fn loses_date_part(layout: Layout, scanned: Scanned, filled: [Slot]) -> Bool {
   if has_later_iso_date(scanned.numerals) or strands_month(scanned, filled) { return true }
-  if not has_date(scanned) or filled.has(:year) { return false }
+  if filled.has(:year) { return false }
+
+  // The 21 of "06.01.21" is the hour of a field that shows just that.
+  is_padded = scanned.numerals.all(numeral => numeral.digits.size > 1)
+  if is_padded and is_as_shown(layout, scanned) { return false }
 
   for index, slot in filled {
     if index == 0 or slot.is_date() or not filled[index - 1].is_date() { continue }
-    if could_be_year(scanned, index) { return true }
+    if has_date(scanned) and could_be_year(scanned, index) { return true }
+    follows_two = filled.get(index - 2)?.is_date() == true
+    if precedes_hour(scanned, index) or (follows_two and ends_date(scanned, index)) { return true }
   }
 
   false
@@ -75,6 +82,41 @@ fn could_be_year(scanned: Scanned, index: Size) -> Bool {
   has_minutes = scanned.numerals.get(index + 1)?.mark is some('.' | ':')
   numeral.before != ' '
     or (has_word(scanned, :month) and numeral.digits.size > 1 and not has_minutes)
+}
+
+// Whether two digits are followed by what can only be an hour, as the 21 is in "6 1 21 3pm".
+fn precedes_hour(scanned: Scanned, index: Size) -> Bool {
+  [numeral, next] = scanned.numerals.slice(index, index + 2) else return false
+  numeral.digits.size == 2
+    and not is_dotted_time(numeral, next)
+    and has_later_period(scanned, index + 1)
+    and is_plainly_hour(next, numeral)
+}
+
+// Whether two digits are joined to a day and a month as those are to each other, and don't run on
+// into their minutes or their AM or PM. That holds for the 21 of "6.1.21 15", but not for that of
+// "7.3. 21" or "7.3.21.03".
+fn ends_date(scanned: Scanned, index: Size) -> Bool {
+  [first, second, third] = scanned.numerals.slice(index - 2, index + 1) else return false
+  if third.digits.size != 2 or third.mark != second.mark { return false }
+  is_alike = link(second, third) == link(first, second)
+  if not (third.mark is '/' | '-' or (third.mark == '.' and is_alike)) { return false }
+
+  has_period = has_later_period(scanned, index)
+  next = scanned.numerals.get(index + 1) else return not has_period
+  is_minute = not (if has_period { is_on_twelve_hours(next) } else { next.is_up_to(23) })
+    or is_dotted_time(third, next)
+    or next.mark == ':'
+    or link(third, next) == link(second, third)
+  if is_minute { return false }
+
+  // A mark with spaces around it may part the date from its time, as in "7/3 / 21 03".
+  is_spaced = second.after == ' ' and third.before == ' '
+  is_alike or not is_spaced or has_period or next.after == '.'
+}
+
+fn has_later_period(scanned: Scanned, index: Int) -> Bool {
+  scanned.words.any(word => word.position > index and names(word, :period))
 }
 
 // A month's name belongs next to a part of the date, and AM or PM at one end of the time.

@@ -154,6 +154,8 @@ test without_year {
   "7.3. 21"         => "07 03 21 45"
   "7. 3. 21 30"     => "07 03 21 30"
   "7. 3. 10 15 pm"  => "07 03 22 15"
+  "7-3-10 pm"       => "07 03 22 00"
+  "7. 3. 10 00 pm"  => "07 03 22 00"
   "7 3 10 5 pm"     => "07 03 22 05"
   "7/3 / 21 03"     => "07 03 21 03"
   "7 / 3 / 21 : 03" => "07 03 21 03"
