@@ -160,3 +160,29 @@ test without_year {
   "7/3 / 21 03"     => "07 03 21 03"
   "7 / 3 / 21 : 03" => "07 03 21 03"
 }
+
+fn year_first(text: Str) -> Text {
+  pasted(filled([:year, :month, :day, :hour, :minute, :second]), text)
+}
+
+// A colon can't join a date to its time, unless it has spaces around it.
+test year_first {
+  "2027-03-07:09:30"    => refused
+  "2027/03/07:09:30"    => refused
+  "2027.03.07:09:30"    => refused
+  "2027-Mar-07:09:30"   => refused
+  "2027-03-07 : 09:30"  => "2027 03 07 09 30 00"
+  "2027-03-07T09:30"    => "2027 03 07 09 30 00"
+  "2027-03-07-09:10:15" => "2027 03 07 09 10 15"
+  "2027-03 07:09:30"    => "2027 03 06 07 09 30"
+}
+
+test "the day isn't an hour if the time has no seconds either" {
+  expect pasted(filled(month_first), each("2027-03-07:09:00", "2027-03-07:9pm")) == refused
+}
+
+test "a time can still follow a day and a month closely" {
+  expect without_year(each("7.3.21:03", "7/3/21:03", "7-3-9:03pm", "7. 3. 21:03:00"))
+    == "07 03 21 03"
+  expect without_year(each("7.3.21:09:00", "7/3/21:9pm")) == refused
+}
