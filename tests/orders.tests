@@ -530,3 +530,17 @@ test "a field that starts with a day and a month, and has no year, refuses a dat
     }
   }
 }
+
+test "every field refuses a time that a colon joins to a date of three numbers" {
+  clock = each(Clockface.twenty_four, :period_by_default)
+  mark = each("-", "/", ".")
+  written = [["2027", "11", "07"], ["2027", "Nov", "7"], ["11", "7", "2027"], ["7", "11", "12"]]
+  for order in orders(date_slots + time_slots) {
+    field = field_of(order, clock)
+    for date in written.map(parts => parts.join(mark)) {
+      for time in ["15:10", "09:00", "3pm", "3:10 pm"] { check_refused(field, "{date}:{time}") }
+
+      check_refused(field, "15:10:{date}")
+    }
+  }
+}
