@@ -97,6 +97,9 @@
   "7.3.21.03" go in. So does "06.01.21 03", if that's just what the field could show.
 - "3 : 15" is a time, and "1 / 6" a date. In a longer paste, a colon or a slash with spaces around it
   can also stand between the date and the time.
+- A text is refused if a colon joins a time directly to a date of three parts, as in
+  "2027-03-07:09:30", "2027-Mar-07:9pm" or "7/3/21:09:30". "7.3.21:09" and "7. 3. 21:09:30" are a
+  day and a month, and then a time.
 - In rule 16, a possible time is an hour with AM or PM, or an hour up to 23, a full stop and two
   digits up to 59, with or without AM or PM. So "2.10 - 3.30pm" is refused, though it could start
   with a date. "2.10. - 3.30pm", "25.12 - 3.30pm" and "02.10 - 15:30" are each a date and a time.

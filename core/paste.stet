@@ -10,6 +10,7 @@ import ./date_order { reordered }
 import ./digits { Digit, no_digits }
 import ./hours { hour_of_day, on_twelve_hours }
 import ./in_order { can_fill_in_order }
+import ./joined_date { has_joined_date }
 import ./layout { Layout, Range, Slot }
 import ./own_order { is_in_own_order, swaps_hour }
 import ./scan { Numeral, Scanned, plain_text, scan }
@@ -164,6 +165,8 @@ fn read_date_and_time(layout: Layout, active: Slot, scanned: Scanned) -> Parts f
   if clock.last() is some(last) and last.after is '.' | ',' | '-' {
     if scanned.numerals.get(span.end)?.before == last.after { fail :unreadable }
   }
+
+  if has_joined_date(layout, scanned, span) { fail :unreadable }
 
   // A text that marks its date or its time keeps the two apart, whatever the field's order.
   open = open_slots(layout, scanned)

@@ -167,14 +167,16 @@ fn year_first(text: Str) -> Text {
 
 // A colon can't join a date to its time, unless it has spaces around it.
 test year_first {
-  "2027-03-07:09:30"    => refused
-  "2027/03/07:09:30"    => refused
-  "2027.03.07:09:30"    => refused
-  "2027-Mar-07:09:30"   => refused
-  "2027-03-07 : 09:30"  => "2027 03 07 09 30 00"
-  "2027-03-07T09:30"    => "2027 03 07 09 30 00"
-  "2027-03-07-09:10:15" => "2027 03 07 09 10 15"
-  "2027-03 07:09:30"    => "2027 03 06 07 09 30"
+  "2027-03-07:09:30"       => refused
+  "2027/03/07:09:30"       => refused
+  "2027.03.07:09:30"       => refused
+  "2027-Mar-07:09:30"      => refused
+  "2027-03-07 : 09:30"     => "2027 03 07 09 30 00"
+  "2027-03-07T09:30"       => "2027 03 07 09 30 00"
+  "2027-03-07-09:10:15"    => "2027 03 07 09 10 15"
+  "2027. Mar. 7. 09:10:15" => "2027 03 07 09 10 15"
+  "Mar. 7. 2027. 09:10:15" => "2027 03 07 09 10 15"
+  "2027-03 07:09:30"       => "2027 03 06 07 09 30"
 }
 
 test "the day isn't an hour if the time has no seconds either" {
