@@ -5,9 +5,6 @@
   digit?** Rule 18 would make it 10:03 PM there, but a paste that gives what it says has to go on
   doing so. So it stays 3:10 PM, as does any such time with an hour of one digit and a space before
   its AM or PM. That field's finished text, "03.10 PM", comes back as 10:03 PM.
-- **Does a move by months keep the day on show, or the remembered one?** The ticket says that a move
-  starts from the date on show, but rule 3 says that changing the month never loses the chosen day.
-  So it keeps the remembered one: January 31 moves to February 28, and then to March 31, not 28.
 
 ## Rules that must always hold
 1. Focus moves on by itself when no further digit could be valid, and never sooner. No character
@@ -24,7 +21,8 @@
 8. A digit never throws away digits that are waiting: it joins them, or is refused and changes
    nothing.
 9. A letter that ends a number leaves the field exactly as a separator and then that letter would.
-10. A paste that can be read in the field's own order is never read in another.
+10. A paste that can be read in the field's own order is never read in another. ISO's order is the
+    exception: "2027-06-01" is June 1 even in a year, day, month field.
 11. Correcting a filled field always leaves an allowed value, and never alters one that was allowed.
 12. Spinning the month or the year of an allowed value away and back restores it, whatever the
     limits are.
@@ -59,14 +57,16 @@
   nearest the starting year. Without limits, every number that a slot can show is a stop.
 - A twelve-hour slot's lowest stop is its lowest number, not its earliest hour. So from 9 AM to
   5 PM, a blank hour spins up to 1 and down to 12.
+- A spin of no steps ends typing, so it blanks a year that had got as far as 202.
 - Spinning the hour from 11 to 12 doesn't change AM or PM.
 - Setting the value that a field already shows changes nothing, not even the remembered day, whether
   or not it's allowed.
 - A paste never moves focus. Several unmarked numbers fill the slots in the field's order, from the
   first, wherever focus is. So "1.6" is 01:06 in a field that starts with its time. A duration's
   numbers always do, even with colons.
-- One pasted number is refused while AM or PM is active, unless it fills every numeric slot. One with
-  a slash, as in "7/", is a date's, so in a time's slot it has to fill all of the date's.
+- One pasted number is refused while AM or PM is active, unless it fills every numeric slot.
+  One with a slash, as in "7/", is a date's, so while a time's slot is active it's refused unless
+  it fills all of the date's.
 - In a date or a time, pasted numbers that are joined by colons start with the hour. So do those
   just before AM or PM, as in "3pm" or "3.45 pm", unless the text is just what the field could
   show, with AM or PM in capitals.
@@ -128,8 +128,8 @@
 - Correcting shows the first allowed value after the one on show, or else the last allowed value.
   Focus stays, typing ends, and the remembered day is kept unless the date changes. With a blank
   slot or an allowed value it changes nothing, not even a waiting digit.
-- A move by months keeps the chosen day, and shows the month's last if the month is too short. A
-  blank day stays blank.
+- A move by months keeps the remembered day, and shows the month's last if the month is too short.
+  So January 31 moves to February 28, and then to March 31. A blank day stays blank.
 - A move by days needs a year, a month and a day, and one by months needs a year and a month. A
   move, even of 0, is refused for the first of these: the largest of those slots that the field
   lacks, the leftmost that's blank, and leaving the years 0001 to 9999. Limits make no difference.

@@ -75,6 +75,21 @@ a date and a time in either order (`3pm Jan 6`), or one number for the active sl
 one meaning (`6 Jan 2027`, `Jan 2027`, `2027/01/06`) goes in whatever the field's order. NOTES.md has
 the finer points.
 
+**An unusual paste can still be misread,** with no warning, so show the field to the user before you
+use its value. For example:
+
+| Field | Paste | Is read as |
+|-|-|-|
+| hour, minute | `9-5` | 09:05 |
+| month, day, year | `Dec 2026-27` | December 27, 2026 |
+| month, day, year, hour, minute | `9.30 - 10:30am` | September 30, at 10:30 |
+| the same | `Mar 7:9pm` | March, at 19:09 |
+| hour, minute, second | `7.3. 4pm` | 19:03:04 |
+
+**Typing past the last slot starts that slot again,** and the keys are accepted. In an hour, minute
+field, typing `9:30:15` gives 09:15, though pasting it is refused. So give a whole text to `paste`,
+and not to `type_text`.
+
 ## Moving the date
 `move_date` is for buttons such as "next week" and "previous month".
 
@@ -186,8 +201,10 @@ These are proved of limits too:
 - **Reading a paste,** which is how a text becomes parts, and whether it's refused as unreadable.
   That includes finding the order of a date that isn't in the field's.
   tests/orders.tests pastes the common forms into all 1,956 choices and orders of the date and time
-  slots, on both clocks, and into every order of a duration's. REVIEWS.md has texts that were
-  misread.
+  slots, on both clocks, and into every order of a duration's. It does the same for rules 16 to 18:
+  a range of times, one number by itself, and a field's own text. Of those, all that's proved is the
+  step that gives one number to the active slot. REVIEWS.md has texts that were misread, and some
+  still are.
 - **The slots themselves:** that they're in the order that you gave, and each one's range and width.
   The proofs take those as given, apart from the length of each month.
 - **The rest of typing:** which number a letter gives a slot, whether a separator or a letter that

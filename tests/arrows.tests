@@ -63,6 +63,12 @@ test "the remembered day outlasts whatever doesn't edit the day" {
   expect drawn(field) == "31 [03] 2027"
 }
 
+test "a spin of no steps ends typing" {
+  var field = typed([:year, :month], "202")
+  field.spin(0)
+  expect drawn(field) == "[yyyy] mm"
+}
+
 test "spinning a day that was cut back chooses a new one" {
   var field = Field.new([:day, :month])
   press(edit field, [:down, :right, :up, :up, :left, :down, :right, :down])

@@ -1,7 +1,7 @@
 // Pastes texts that look like one thing and say another, into a field that's already filled.
 
 import segmented { Field, Options, Slot, Value }
-import ./helpers { drawn, twelve_hour }
+import ./helpers { drawn, twelve_hour, typed }
 
 const refused = "refused"
 
@@ -187,4 +187,13 @@ test "a time can still follow a day and a month closely" {
   expect without_year(each("7.3.21:03", "7/3/21:03", "7-3-9:03pm", "7. 3. 21:03:00"))
     == "07 03 21 03"
   expect without_year(each("7.3.21:09:00", "7/3/21:9pm")) == refused
+}
+
+test "ISO's order wins in a year, day, month field" {
+  expect pasted(filled([:year, :day, :month]), "2027-06-01") == "2027 01 06"
+}
+
+test "a text that's too long is refused if it's pasted, but starts the last slot again if typed" {
+  expect pasted(filled([:hour, :minute]), "9:30:15") == refused
+  expect drawn(typed([:hour, :minute], "9:30:15")) == "09 [15]"
 }
