@@ -172,9 +172,9 @@ and the latest that you gave is only tested.
    waiting, only the period refuses a digit.
 9. A letter that ends a number is accepted, and leaves the field exactly as any separator and then
    that letter would. Which letters start a slot's names is only tested.
-10. A paste that can be read in the field's own order is never read in another. All that's proved
-    is that a second order is tried only if the first fails. That the first is the field's own is
-    only tested, like the rest of reading a paste.
+10. A paste that can be read in the field's own order is never read in another, apart from ISO's.
+    All that's proved is that a second order is tried only if the first fails. That the first is the
+    field's own is only tested, like the rest of reading a paste.
 11. Correcting a filled field that isn't allowed gives the first allowed value after it, or the last
     allowed value if none is later, and ends typing. The remembered day is kept unless the date
     changes. Any other field is left exactly as it was.
@@ -201,10 +201,10 @@ These are proved of limits too:
 - **Reading a paste,** which is how a text becomes parts, and whether it's refused as unreadable.
   That includes finding the order of a date that isn't in the field's.
   tests/orders.tests pastes the common forms into all 1,956 choices and orders of the date and time
-  slots, on both clocks, and into every order of a duration's. It does the same for rules 16 to 18:
-  a range of times, one number by itself, and a field's own text. Of those, all that's proved is the
-  step that gives one number to the active slot. REVIEWS.md has texts that were misread, and some
-  still are.
+  slots, on both clocks, and into every order of a duration's. It tries rules 16 to 18 in the date
+  and time orders too: a range of times, one number by itself, and a field's own text. Of those, all
+  that's proved is the step that gives one number to the active slot. REVIEWS.md has texts that were
+  misread, and some still are.
 - **The slots themselves:** that they're in the order that you gave, and each one's range and width.
   The proofs take those as given, apart from the length of each month.
 - **The rest of typing:** which number a letter gives a slot, whether a separator or a letter that
