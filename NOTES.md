@@ -3,8 +3,9 @@
 ## Open questions
 - **Is "3.10 PM" a time, even in a minute, hour field whose minute of 3 is waiting for a second
   digit?** Rule 18 would make it 10:03 PM there, but a paste that gives what it says has to go on
-  doing so. So it stays 3:10 PM, as does any such time with an hour of one digit and a space before
-  its AM or PM. That field's finished text, "03.10 PM", comes back as 10:03 PM.
+  doing so. So it stays 3:10 PM. That goes for any time with a space before its AM or PM, whose hour
+  could be a digit that's waiting in another slot. That field's finished text, "03.10 PM", comes
+  back as 10:03 PM.
 
 ## Rules that must always hold
 1. Focus moves on by itself when no further digit could be valid, and never sooner. No character

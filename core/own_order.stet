@@ -71,7 +71,8 @@ fn leads_to_time(layout: Layout, scanned: Scanned, period: Word) -> Bool {
 fn has_short_hour(layout: Layout, scanned: Scanned) -> Bool {
   span = find_time(layout, scanned) else return false
   clock = scanned.numerals[span.start..span.end]
-  clock.first()?.digits.size == 1 and clock.last()?.after == ' '
+  is_hour_slot = open_slots(layout, scanned).get(span.start) == :hour
+  not is_hour_slot and clock.first()?.digits.size == 1 and clock.last()?.after == ' '
 }
 
 // Whether a field that has AM or PM before its hour would take a date's number for the time, and

@@ -108,6 +108,10 @@ test "a field that has its minute first takes its own text, and any other time h
   expect on_12_hours([:minute, :hour], "10.30 PM") == "30 10 PM"
 }
 
+test "a field takes its own text while its hour is waiting for a second digit" {
+  expect on_12_hours([:hour, :second, :minute], "1.08.00 PM") == "01 08 00 PM"
+}
+
 fn minute_and_second(text: Str) -> Text { pasted(filled([:minute, :second]), text) }
 
 test minute_and_second {
