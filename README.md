@@ -35,7 +35,8 @@ earlier, and `}` and `{` a month.
 ## Slots
 List any of `:year`, `:month`, `:day`, `:hour`, `:minute`, `:second` and `:period` (AM or PM), in
 any order. For a duration, list `:days`, `:hours`, `:minutes` or `:seconds` instead, without skipping
-a unit between two others. `Field.new` also takes `Options`:
+a unit between two others. A year runs from 0001 to 9999, and needs all four digits, whether it's
+typed or pasted. `Field.new` also takes `Options`:
 
 | Option | Default | What it does |
 |-|-|-|
@@ -48,25 +49,25 @@ a unit between two others. `Field.new` also takes `Options`:
 |-|-|
 | `press(key)` | Takes a key, and returns false if it had no use for it, so that you can pass it on. |
 | `type_text(text)` | Presses a key for each character, and returns false if any was refused. |
-| `paste(text)` | Fills the slots that the text mentions, or fails and changes nothing. |
-| `spin(steps)`, `focus(slot)` | For a wheel and a click. |
+| `paste(text)` | Fills the slots that the text mentions, or fails and changes nothing. Focus stays where it is. |
+| `spin(steps)`, `focus(slot)` | These are for a wheel and a click. |
 | `move_date(:days(n))`, `move_date(:months(n))` | Moves the date, carrying into the month and the year, or fails and changes nothing. Negative is earlier. |
 | `finish_typing()` | Call it when the field loses focus, to show a waiting `1` as `01`. |
 | `set_limits(limits)` | Replaces the field's limits, or fails and changes nothing. |
-| `correct()` | Moves a filled field that isn't allowed to the next allowed value, or else to the last. Call it when the field loses focus. |
-| `set(value)`, `clear()` | Fill or blank the field. Make a value with `Value.of_date`, `of_time`, `of_date_time` or `Value { duration: 90m }`. `set` drops what there's no slot for. |
-| `segments()` | Each slot's `text`, its `number` and whether it `is_active`. You draw the separators. |
-| `active()` | The active slot. |
-| `value()` | None while a slot is blank, or what's shown isn't allowed. Otherwise it has `date()`, `time()`, `duration`, and each part by itself. |
-| `why_no_value()` | The first that applies of `:blank(slot)`, `:too_early`, `:too_late` and `:off_step`, or none if there's a value. |
+| `correct()` | Moves a filled field that isn't allowed to the next allowed value, or else to the last. Focus stays where it is. Call it when the field loses focus. |
+| `set(value)`, `clear()` | Fill or blank the field. Make a value with `Value.of_date`, `of_time`, `of_date_time` or `Value { duration: 90m }`. `set` drops what there's no slot for, and `clear` keeps the limits. |
+| `segments()` | Returns each slot's `text`, its `number` and whether it `is_active`. You draw the separators. |
+| `active()` | Returns the active slot. |
+| `value()` | Returns none while a slot is blank, or what's shown isn't allowed. Otherwise the value has `date()`, `time()`, `duration`, and each part by itself. |
+| `why_no_value()` | Returns the first that applies of `:blank(slot)` for the leftmost blank slot, `:too_early`, `:too_late` and `:off_step`, or none if there's a value. |
 
 | Key | What it does |
 |-|-|
-| `:char` with a digit, in any script | Adds to the active slot. Focus advances once no other digit could follow. One that doesn't fit the waiting digits is refused, as the 1 of `4/31` is. |
+| `:char` with a digit, in any script | Adds to the active slot. Focus advances once no other digit could follow. A digit is refused if no number that the slot can take starts with the waiting digits and it, as with the 1 of `4/31`. |
 | `:char` with a letter | Picks the active month or period by its English name. Focus advances once one name is left. It also ends a waiting number if it's meant for the very next slot, as in `1Jan` or `1pm`. |
 | `:char` with a space or one of `/ - . : ,` | Ends a slot that was waiting for more, as in `1/3/2027`. |
 | `:left`, `:right` | Move focus. They return false at the ends. |
-| `:up`, `:down` | Spin the active slot through what the limits allow, wrapping around without carrying. |
+| `:up`, `:down` | Spin the active slot through what the limits allow, wrapping around without carrying, so 11 AM goes up to 12 AM. |
 | `:backspace`, `:delete` | Remove the slot's last digit, or all of it. In a blank slot, backspace goes back one. |
 
 A paste can be in the field's own order (`1/6/2027`, `01062027`, `Jan 6, 2027`), in ISO's
@@ -106,13 +107,18 @@ fn main() {
 }
 ```
 
+A move by months keeps the remembered day, and leaves a blank day blank. A move by days counts from
+the day on show, and forgets the remembered one. So does typing, spinning or erasing in the day.
+
 A move by months needs a filled year and month, and one by days needs the day too. Otherwise it
 fails with `:no_slot(slot)` or `:blank(slot)`. One that would leave the years 0001 to 9999 fails
 with `:out_of_range`.
 
 ## Limits
-Any field can have an earliest value, a latest value and a minute step, each optional. They can be
-changed at any time, and `Limits {}` removes them.
+Any field can have an earliest value, a latest value and a minute step, each optional. A value is
+allowed if it's from the earliest to the latest, both included, and its minutes are a multiple of the
+step. The earliest and the latest lose the parts that the field has no slot for. Limits can be
+changed at any time without disturbing the slots or the typing, and `Limits {}` removes them.
 
 ```stet
 import you/segmented { Field, Limits, Value }
@@ -134,7 +140,8 @@ fn main() {
 
 Typing, pasting, setting and moving fill the slots as they would without limits, but only an allowed
 value is reported. A spin stops at the numbers that some allowed value has, given the larger slots
-to its left. It changes only its own slot, so the result may not be allowed yet.
+to its left. It changes only its own slot, so the result may not be allowed yet. A correction keeps
+the remembered day unless it changes the date.
 
 ## What's proved
 The numbers are those of the rules in NOTES.md. What's said of keys and characters is proved of
