@@ -1,9 +1,14 @@
 # segmented
-A Stet package for entering a date, a time or a duration as a row of small slots, which are typed
-into or spun. It draws nothing and reads no keyboard or clock. You send it keys and pastes, and it
-reports each slot's text, the active slot and the complete value.
+This Stet package is the logic of a date, time or duration field in which each part has a small slot
+of its own, as in `mm/dd/yyyy`. A user types into the slots, spins them with the arrows or pastes a
+text. Focus moves on as soon as a slot is complete, and you're never given a date that doesn't exist.
 
-Add it with `stet add DIR you/segmented`, where DIR is this folder.
+The package draws nothing, and reads no keyboard or clock, so it suits any kind of screen.
+
+## Using a field
+Add the package with `stet add DIR you/segmented`, where DIR is this folder. Make a `Field` with the
+slots that you want, and pass it each key and paste. After each one, draw its `segments()`, and ask
+for its `value()`.
 
 ```stet
 import you/segmented { Field }
@@ -15,18 +20,31 @@ fn show(field: Field) {
 fn main() {
   var field = Field.new([:month, :day, :year])
   _ = field.type_text("01312027")  // Focus moves on by itself.
-  show(field)                      // 01/31/2027
+  show(field)
 
   _ = field.focus(:month)
   _ = field.press(:up)
-  show(field)                      // 02/28/2027
+  show(field)
   _ = field.press(:down)
-  show(field)                      // 01/31/2027
+  show(field)
 
   field.paste("Feb 30, 2027") catch e { Console.print("Can't paste that: {e}") }
-  if field.value()?.date() is some(date) { Console.print("{date}") }  // 2027-01-31
+  if field.value()?.date() is some(date) { Console.print("{date}") }
 }
 ```
+
+It prints:
+
+```text
+01/31/2027
+02/28/2027
+01/31/2027
+Can't paste that: the day slot can't hold that number
+2027-01-31
+```
+
+February has no 31st, so the field shows the 28th. But it remembers the day that was chosen, and
+brings it back when there's room.
 
 demo/main.stet is a form to try in a terminal. Build it with `stet build demo/main.stet -o
 tmp/demo`. Its dates run for a year from today, by UTC. In the date, `]` and `[` move a day later and
@@ -70,6 +88,11 @@ typed or pasted. `Field.new` also takes `Options`:
 | `:up`, `:down` | Spin the active slot through what the limits allow, wrapping around without carrying, so 11 AM goes up to 12 AM. |
 | `:backspace`, `:delete` | Remove the slot's last digit, or all of it. In a blank slot, backspace goes back one. |
 
+**Typing past the last slot starts that slot again,** and the keys are accepted. In an hour, minute
+field, typing `9:30:15` gives 09:15, though pasting it is refused. So give a whole text to `paste`,
+and not to `type_text`.
+
+## Pasting
 A paste can be in the field's own order (`1/6/2027`, `01062027`, `Jan 6, 2027`), in ISO's
 (`2027-01-06T09:30`), a time on either clock (`3:45 PM`, `15:45`), a duration (`1:30:00`, `1h 30m`),
 a date and a time in either order (`3pm Jan 6`), or one number for the active slot. A date with only
@@ -85,11 +108,11 @@ use its value. For example:
 | month, day, year | `Dec 2026-27` | December 27, 2026 |
 | month, day, year, hour, minute | `9.30 - 10:30am` | September 30, at 10:30 |
 | the same | `Mar 7:9pm` | March, at 19:09 |
+| the same | `Mar 2027 3 : 10 pm` | March 3, 2027, at 22:00 |
 | hour, minute, second | `7.3. 4pm` | 19:03:04 |
-
-**Typing past the last slot starts that slot again,** and the keys are accepted. In an hour, minute
-field, typing `9:30:15` gives 09:15, though pasting it is refused. So give a whole text to `paste`,
-and not to `type_text`.
+| hour, minute, second, year, month, day | `15.10 07-Nov-2027` | November 2027, at 15:10:07 |
+| month, day, year, hour, minute, second | `Jan 6, 2027 15.30-05` | January 6, 2027, at 15:30:05 |
+| hours, minutes | `:05:30` | 5 hours and 30 minutes |
 
 ## Moving the date
 `move_date` is for buttons such as "next week" and "previous month".
@@ -144,84 +167,63 @@ to its left. It changes only its own slot, so the result may not be allowed yet.
 the remembered day unless it changes the date.
 
 ## What's proved
-The numbers are those of the rules in NOTES.md. What's said of keys and characters is proved of
-`press`. What's said of limits is proved of those that the field holds. That it holds the earliest
-and the latest that you gave is only tested.
+The compiler proves these for every field and every input.
 
-1. When a digit is pressed, focus moves to the next slot, if there is one, exactly when no further
-   digit could be valid. Only a month or a year that comes before the day limits the day. No
-   character moves focus by more than one slot, except that a letter that ends a number, as in
-   `3Feb`, moves it by one or two. No character moves it past a slot that's still blank. Apart from
-   characters, only left, right, backspace in an empty slot, `focus` and `clear` move it.
-2. A date that doesn't exist is never reported.
-3. A day that its month doesn't have is shown as the month's last, and comes back when there's room.
-   The chosen day is only replaced by a digit, a spin or an erasure in the day's own slot, a paste
-   that's read as having a day, a `set` of a different value, a correction that changes the date, a
-   move by days other than 0, or `clear`. Without limits, an arrow moves a slot that has a number to
-   the next one up or down, and wraps at the ends.
-4. `segments()` has each slot in order, and a segment's text reads as its `number` if it has one,
-   even while a digit is waiting. There's a value exactly when every segment has a number and the
-   limits allow them, and its parts, its `date()` and its `time()` are made of those numbers.
-   Otherwise `why_no_value` gives the first reason that applies. Backspace takes the last digit off
-   what's shown.
-5. A key or a spin never changes the number that was chosen for another slot, except that a letter
-   that ends a number changes the next slot instead. A key that's refused changes nothing.
-   `type_text` changes only the slots that focus passes through.
-6. Once a paste has been read into parts, either they all go in and the other slots keep what was
-   chosen, or it fails and nothing changes. They go in exactly when each fits a slot and any day
-   among them exists. A `set` is shown as it was given, less what there's no slot for, or fails
-   and changes nothing. It takes any date or time that has the field's parts, unless the year is 0.
-7. No call panics. But writing an impossible `Value` or `Options` yourself does, as in
-   `Value { month: 2, day: 30 }`, so make a value from outside data with `time.Date.of` and
-   `Value.of_date`.
-8. A digit joins those that are waiting if some number that the slot can take starts that way, and
-   the slot takes the number that they make. Otherwise it's refused, and changes nothing. With none
-   waiting, only the period refuses a digit.
-9. A letter that ends a number is accepted, and leaves the field exactly as any separator and then
-   that letter would. Which letters start a slot's names is only tested.
-10. A paste that can be read in the field's own order is never read in another, apart from ISO's.
-    All that's proved is that a second order is tried only if the first fails. That the first is the
-    field's own is only tested, like the rest of reading a paste.
-11. Correcting a filled field that isn't allowed gives the first allowed value after it, or the last
-    allowed value if none is later, and ends typing. The remembered day is kept unless the date
-    changes. Any other field is left exactly as it was.
-12. Spinning the month or the year of an allowed value away and back restores it, whatever the
-    limits, by `spin` or by one arrow each way.
-13. A move goes in exactly when the slots that it needs are filled and it stays in the years 0001 to
-    9999, whatever the limits. The date on show then goes exactly that many days, or its month that
-    many months, and typing ends. A move of 0 changes nothing. Nor does one that's refused, and it
-    gives a true reason.
-14. A move never changes the time or the active slot, and never fills or blanks a slot.
-15. After a move by days or by months, the move back is accepted, and every slot shows the number
-    that it started with. A move by days does forget a remembered day, as in 3.
+**Nothing crashes.** No call panics. Writing an impossible `Value` or `Options` yourself does, as in
+`Value { month: 2, day: 30 }`, so make a value from outside data with `time.Date.of` and
+`Value.of_date`.
 
-These are proved of limits too:
-- They compare values from the largest part down.
-- Once the earliest and the latest have been read, limits are refused exactly when the step is bad
-  or has no slot, or no value is allowed. A refusal changes nothing.
-- Only `set_limits` changes them, and it changes no slot, focus or waiting digit.
-- An up or down arrow lands on a stop, which is a number that the limits leave for its slot, and
-  skips none on the way. From a blank slot that's the lowest or the highest, or for a year the one
-  nearest the starting year. That the larger slots to the left narrow the stops is only tested.
+**The value is what the slots show.** You get a value exactly when every slot has a number and the
+limits allow them, and it's made of those numbers. Otherwise you get the first reason that applies. A
+date that doesn't exist is never reported.
+
+**The chosen day isn't lost.** A day that its month doesn't have is shown as the month's last, and
+comes back when there's room. Spinning the month or the year of an allowed value away and back
+restores that value, whatever the limits are.
+
+**Focus moves on at the right time.** A digit moves it to the next slot exactly when no further digit
+could be valid. Typing never moves it past a blank slot, or by more than one slot, except that a
+letter that ends a number, as in `3Feb`, can move it by two. Such a letter does just what a separator
+and then that letter would.
+
+**A key does only its own job.** It changes what was chosen only in the active slot, or in the next
+one if it's a letter that ends a number. A key that's refused changes nothing. A digit joins those
+that are waiting if it fits, and is otherwise refused. Backspace takes off the last digit on show. An
+arrow goes to the next number that the limits leave for the slot, skips none, and wraps at the ends.
+
+**A paste or a `set` goes in whole, or changes nothing.** Once a text has been read, its parts go in
+exactly when each fits its slot and any day among them exists, and the other slots keep what was
+chosen. A `set` shows the value that you gave, less what there's no slot for.
+
+**A move goes exactly as far as you ask.** It's accepted exactly when the slots that it needs are
+filled and it stays in the years 0001 to 9999. Otherwise it changes nothing, and gives a true reason.
+It never changes the time or the active slot, and the move back shows the date that you started from.
+
+**A correction gives the right value.** A filled field that isn't allowed goes to the first allowed
+value after it, or to the last if none is later. Any other field is left as it was. Only `set_limits`
+changes the limits, and it never accepts ones that allow no value.
 
 ## What's only tested
-- **Reading a paste,** which is how a text becomes parts, and whether it's refused as unreadable.
-  That includes finding the order of a date that isn't in the field's.
-  tests/orders.tests pastes the common forms into all 1,956 choices and orders of the date and time
-  slots, on both clocks, and into every order of a duration's. It tries rules 16 to 18 in the date
-  and time orders too: a range of times, one number by itself, and a field's own text. Of those, all
-  that's proved is the step that gives one number to the active slot. REVIEWS.md has texts that were
-  misread, and some still are.
-- **The slots themselves:** that they're in the order that you gave, and each one's range and width.
-  The proofs take those as given, apart from the length of each month.
-- **The rest of typing:** which number a letter gives a slot, whether a separator or a letter that
-  ends no number moves focus, which other keys are refused, where a spin lands if it has several
-  steps, and that `type_text` is the same as its keys. tests/model.tests compares these with a slow
-  model, with the other calls and random limits mixed in.
-- **Reading an earliest or a latest:** that it loses the parts that there's no slot for, as in `set`,
-  and is refused where `set` would refuse it.
-- That limits make no difference to typing, beyond what's proved above for every field, and which
-  error a refusal of limits gives.
-- Which reason a refused move gives, if several are true.
-- That a spin or a move of any size is quick. The search for an allowed value is only proved to end.
-- Which durations `set` refuses, and the `Value.of_` functions.
+**How a pasted text is read** is only tested: which number goes to which slot, and which texts are
+refused. The tests paste the common forms into all 1,956 choices and orders of the date and time
+slots, on both clocks, and into every order of a duration's. Just two small steps are proved: that a
+second order of the date is tried only if the first fails, and the step that gives one number to the
+active slot.
+
+**Some of typing and spinning** is only tested, against a slow model that's given random calls and
+limits. That covers:
+- which number a letter gives a slot, and which letters start a name
+- whether a separator, or a letter that ends no number, moves focus
+- which keys other than digits are refused
+- where a spin of several steps lands, and how the larger slots to its left narrow a spin
+- that `type_text` is the same as its keys, and that limits make no difference to typing
+
+**The slots themselves** are only tested: that they're in the order that you gave, and each one's
+range and width. The proofs take those as given, apart from the length of each month.
+
+**Reading your earliest and latest** is only tested. What's proved of limits is proved of the ones
+that the field then holds.
+
+The tests alone also cover the `Value.of_` functions, which durations `set` refuses, which error you
+get for refused limits or for a move that has several things wrong, and that a spin or a move of any
+size is quick.
