@@ -1,4 +1,4 @@
-import segmented { Field, Key, Limits, Options, Slot, Value }
+import segmented { Field, InputError, Key, Limits, Options, Slot, Value }
 
 pub const twelve_hour = Options { clock: :twelve_hour }
 
@@ -19,18 +19,45 @@ pub fn press(edit field: Field, keys: [Key]) {
   for key in keys { expect field.press(key) }
 }
 
-// Returns a blank field as it's drawn after a paste, or else why the paste was refused.
-pub fn after_paste(slots: [Slot], text: Str, options: Options = Options {}) -> Text {
+// Returns a new field that has been set to a value.
+pub fn holding(slots: [Slot], value: Value, options: Options = Options {}) -> Field {
   var field = Field.new(slots, options)
+  field.set(value)
+  field
+}
+
+// Returns why a paste was refused, if it was, after checking that it then changed nothing.
+pub fn try_paste(edit field: Field, text: Str) -> InputError? {
+  before = copy field
   field.paste(text) catch e {
-    expect drawn(field) == drawn(Field.new(slots, options))
-    return "{e}"
+    expect field.segments() == before.segments()
+    return e
   }
 
-  drawn(field)
+  none
+}
+
+// Returns a field as it's drawn after a paste, or else why the paste was refused.
+pub fn after_paste(take field: Field, text: Str) -> Text {
+  if try_paste(edit field, text) is some(why) { "{why}" } else { drawn(field) }
+}
+
+// Any reason will do.
+pub fn expect_refused(take field: Field, text: Str) {
+  if try_paste(edit field, text) is none {
+    panic("{text} in {field.segments().map(segment => segment.slot)} gave {drawn(field)}")
+  }
 }
 
 pub const unreadable = "the text isn't in a form that this field reads"
+pub const too_precise = "the duration isn't a whole number of the field's smallest unit"
+pub const bad_year = "the year slot can't hold that number"
+pub const bad_month = "the month slot can't hold that number"
+pub const bad_day = "the day slot can't hold that number"
+pub const bad_hour = "the hour slot can't hold that number"
+pub const bad_minute = "the minute slot can't hold that number"
+
+pub const january_6 = Value { year: 2027, month: 1, day: 6, hour: 15, minute: 45, second: 0 }
 
 pub fn date(year: Int, month: Int, day: Int) -> Value { Value { year, month, day } }
 

@@ -1,203 +1,210 @@
 // Pastes texts that look like one thing and say another, into a field that's already filled.
 
 import segmented { Field, Options, Slot, Value }
-import ./helpers { drawn, twelve_hour, typed }
-
-const refused = "refused"
+import ./helpers {
+  after_paste, drawn, expect_refused, holding, january_6, twelve_hour, typed, unreadable,
+}
 
 const month_first: List<Slot> = [:month, :day, :year, :hour, :minute]
 const day_first: List<Slot> = [:day, :month, :year, :hour, :minute]
 
-fn filled(slots: [Slot], options: Options = Options {}) -> Field {
-  var field = Field.new(slots, options)
-  field.set(Value { year: 2027, month: 1, day: 6, hour: 15, minute: 45, second: 0 })
-  field
-}
-
-// Returns what a field shows after a paste, unless the paste is refused.
-fn pasted(field: Field, text: Str) -> Text {
-  var after = field
-  after.paste(text) catch _ {
-    expect drawn(after) == drawn(field)
-    return refused
-  }
-
-  after.segments().map(segment => segment.text).join(" ")
-}
-
 test "a range of times isn't a date and a time" {
-  expect pasted(filled(month_first, twelve_hour), each("9.30 - 10.30am", "9am - 10.30")) == refused
-  expect pasted(filled(day_first, twelve_hour), "2.10 - 3.30pm") == refused
+  expect_refused(
+    holding(month_first, january_6, twelve_hour),
+    each("9.30 - 10.30am", "9am - 10.30"),
+  )
+  expect_refused(holding(day_first, january_6, twelve_hour), "2.10 - 3.30pm")
 
-  without_year = filled([:month, :day, :hour, :minute], twelve_hour)
-  expect pasted(without_year, each("9.30-10.30am", "9.30-10.30")) == refused
+  without_year = holding([:month, :day, :hour, :minute], january_6, twelve_hour)
+  expect_refused(without_year, each("9.30-10.30am", "9.30-10.30"))
 }
 
-fn day_first_on_12_hours(text: Str) -> Text { pasted(filled(day_first, twelve_hour), text) }
+fn day_first_on_12_hours(text: Str) -> Text {
+  after_paste(holding(day_first, january_6, twelve_hour), text)
+}
 
 // None of these is only two possible times and a dash.
 test day_first_on_12_hours {
-  "2.10 3.30pm"        => "02 10 2027 03 30 PM"
-  "2/10 - 3.30pm"      => "02 10 2027 03 30 PM"
-  "2.10.2027 - 3.30pm" => "02 10 2027 03 30 PM"
-  "02.10 - 15:30"      => "02 10 2027 03 30 PM"
-  "2.10. - 3.30pm"     => "02 10 2027 03 30 PM"
-  "2 Oct - 3.30pm"     => "02 10 2027 03 30 PM"
-  "2.9 - 3.30pm"       => "02 09 2027 03 30 PM"
-  "24.12 - 3.30pm"     => "24 12 2027 03 30 PM"
-  "25.12 - 3.30pm"     => "25 12 2027 03 30 PM"
+  "2.10 3.30pm"        => "[02] 10 2027 03 30 PM"
+  "2/10 - 3.30pm"      => "[02] 10 2027 03 30 PM"
+  "2.10.2027 - 3.30pm" => "[02] 10 2027 03 30 PM"
+  "02.10 - 15:30"      => "[02] 10 2027 03 30 PM"
+  "2.10. - 3.30pm"     => "[02] 10 2027 03 30 PM"
+  "2 Oct - 3.30pm"     => "[02] 10 2027 03 30 PM"
+  "2.9 - 3.30pm"       => "[02] 09 2027 03 30 PM"
+  "24.12 - 3.30pm"     => "[24] 12 2027 03 30 PM"
+  "25.12 - 3.30pm"     => "[25] 12 2027 03 30 PM"
 }
 
 fn focused(slots: [Slot], active: Slot) -> Field {
-  var field = filled(slots, twelve_hour)
+  var field = holding(slots, january_6, twelve_hour)
   expect field.focus(active)
   field
 }
 
 test "one number is refused while AM or PM is active" {
-  expect pasted(focused(day_first, :period), "30") == refused
-  expect pasted(focused([:hour, :minute], :period), "10") == refused
+  expect_refused(focused(day_first, :period), "30")
+  expect_refused(focused([:hour, :minute], :period), "10")
 }
 
 test "a whole time, or an hour with its AM or PM, still goes in there" {
-  expect pasted(focused([:hour, :minute], :period), "1030") == "10 30 PM"
-  expect pasted(focused([:hour, :minute], :period), "10am") == "10 00 AM"
-  expect pasted(focused([:hour, :minute], :minute), "10") == "03 10 PM"
+  expect after_paste(focused([:hour, :minute], :period), "1030") == "10 30 [PM]"
+  expect after_paste(focused([:hour, :minute], :period), "10am") == "10 00 [AM]"
+  expect after_paste(focused([:hour, :minute], :minute), "10") == "03 [10] PM"
 }
 
-fn on_12_hours(slots: [Slot], text: Str) -> Text { pasted(filled(slots, twelve_hour), text) }
-
 test "AM or PM before the hour doesn't take the day for its hour" {
-  expect on_12_hours([:year, :month, :day, :period, :hour], "2027. 11. 07. PM 03")
-    == "2027 11 07 PM 03"
-  expect on_12_hours([:month, :day, :period, :hour, :minute], "11.07 PM 03.10") == "11 07 PM 03 10"
-  expect on_12_hours([:month, :day, :period, :hour], each("Nov 7, PM 3", "Nov 7, 3 PM"))
-    == "11 07 PM 03"
+  expect after_paste(
+    holding([:year, :month, :day, :period, :hour], january_6, twelve_hour),
+    "2027. 11. 07. PM 03",
+  ) == "[2027] 11 07 PM 03"
+  expect after_paste(
+    holding([:month, :day, :period, :hour, :minute], january_6, twelve_hour),
+    "11.07 PM 03.10",
+  ) == "[11] 07 PM 03 10"
+  expect after_paste(
+    holding([:month, :day, :period, :hour], january_6, twelve_hour),
+    each("Nov 7, PM 3", "Nov 7, 3 PM"),
+  ) == "[11] 07 PM 03"
 }
 
 test "nor does it if the date is in another order, or lacks its year" {
-  expect on_12_hours([:day, :month, :period, :hour], "Nov 7, PM 3") == "07 11 PM 03"
-  expect on_12_hours([:month, :day, :year, :period, :hour], each("Nov 7, PM 3", "11. 07. PM 03"))
-    == refused
+  expect after_paste(holding([:day, :month, :period, :hour], january_6, twelve_hour), "Nov 7, PM 3")
+    == "[07] 11 PM 03"
+  expect_refused(
+    holding([:month, :day, :year, :period, :hour], january_6, twelve_hour),
+    each("Nov 7, PM 3", "11. 07. PM 03"),
+  )
 }
 
 fn period_before_hour(text: Str) -> Text {
-  on_12_hours([:month, :day, :period, :hour, :minute], text)
+  after_paste(holding([:month, :day, :period, :hour, :minute], january_6, twelve_hour), text)
 }
 
 // A time still comes first if the text can't be in the field's order.
 test period_before_hour {
-  "11.7 pm 3.10"   => "11 07 PM 03 10"
-  "11.07 PM 3"     => "11 07 PM 03 00"
-  "3.10pm 11.07"   => "11 07 PM 03 10"
-  "3.10 PM 11/07"  => "11 07 PM 03 10"
-  "3.10 PM 11-07"  => "11 07 PM 03 10"
-  "3.10 PM 11.7"   => "11 07 PM 03 10"
-  "3.10 pm, 11.07" => "11 07 PM 03 10"
-  "3.10 pm 11 17"  => "11 17 PM 03 10"
-  "3.10 PM Nov 7"  => "11 07 PM 03 10"
-  "3.45 PM 11.07"  => "11 07 PM 03 45"
-  "2.30 PM 11.07"  => "11 07 PM 02 30"
-  "3, PM, 11/7"    => "11 07 PM 03 00"
-  "Nov 7, PM 25"   => refused
+  "11.7 pm 3.10"   => "[11] 07 PM 03 10"
+  "11.07 PM 3"     => "[11] 07 PM 03 00"
+  "3.10pm 11.07"   => "[11] 07 PM 03 10"
+  "3.10 PM 11/07"  => "[11] 07 PM 03 10"
+  "3.10 PM 11-07"  => "[11] 07 PM 03 10"
+  "3.10 PM 11.7"   => "[11] 07 PM 03 10"
+  "3.10 pm, 11.07" => "[11] 07 PM 03 10"
+  "3.10 pm 11 17"  => "[11] 17 PM 03 10"
+  "3.10 PM Nov 7"  => "[11] 07 PM 03 10"
+  "3.45 PM 11.07"  => "[11] 07 PM 03 45"
+  "2.30 PM 11.07"  => "[11] 07 PM 02 30"
+  "3, PM, 11/7"    => "[11] 07 PM 03 00"
+  "Nov 7, PM 25"   => unreadable
 }
 
 test "a field that has its minute first takes its own text, and any other time hour first" {
-  expect on_12_hours([:minute, :hour], "10.03 PM") == "10 03 PM"
-  expect on_12_hours([:minute, :hour], each("3.10 PM", "03.10pm", "03.10 pm")) == "10 03 PM"
-  expect on_12_hours([:minute, :hour], "10.30 PM") == "30 10 PM"
+  expect after_paste(holding([:minute, :hour], january_6, twelve_hour), "10.03 PM") == "[10] 03 PM"
+  expect after_paste(
+    holding([:minute, :hour], january_6, twelve_hour),
+    each("3.10 PM", "03.10pm", "03.10 pm"),
+  ) == "[10] 03 PM"
+  expect after_paste(holding([:minute, :hour], january_6, twelve_hour), "10.30 PM") == "[30] 10 PM"
 }
 
 test "a field takes its own text while its hour is waiting for a second digit" {
-  expect on_12_hours([:hour, :second, :minute], "1.08.00 PM") == "01 08 00 PM"
+  expect after_paste(holding([:hour, :second, :minute], january_6, twelve_hour), "1.08.00 PM")
+    == "[01] 08 00 PM"
 }
 
-fn minute_and_second(text: Str) -> Text { pasted(filled([:minute, :second]), text) }
+fn minute_and_second(text: Str) -> Text {
+  after_paste(holding([:minute, :second], january_6), text)
+}
 
 test minute_and_second {
-  "12:30"    => "12 30"
-  "45:07"    => "45 07"
-  "5 : 07"   => "05 07"
-  "12:60"    => refused
-  "12:30 pm" => refused
-  "1:12:30"  => refused
-  ":30"      => refused
-  "12:"      => refused
+  "12:30"    => "[12] 30"
+  "45:07"    => "[45] 07"
+  "5 : 07"   => "[05] 07"
+  "12:60"    => "the second slot can't hold that number"
+  "12:30 pm" => "the field has no hour slot"
+  "1:12:30"  => "the field has no hour slot"
+  ":30"      => unreadable
+  "12:"      => unreadable
 }
 
 test "a colon still follows an hour in any other field that has none" {
   slots = each([Slot.second, :minute], [:day, :minute], [:minute, :day])
-  expect pasted(filled(slots), "12:30") == refused
-  expect pasted(filled([:day, :minute, :second]), "12:30") == refused
+  expect_refused(holding(slots, january_6), "12:30")
+  expect_refused(holding([:day, :minute, :second], january_6), "12:30")
 }
 
-fn without_year(text: Str) -> Text { pasted(filled([:day, :month, :hour, :minute]), text) }
+fn without_year(text: Str) -> Text {
+  after_paste(holding([:day, :month, :hour, :minute], january_6), text)
+}
 
 // A year of two digits isn't an hour.
 test without_year {
-  "6.1.21 3pm"     => refused
-  "6-1-21 3pm"     => refused
-  "6 / 1 / 21 3pm" => refused
-  "6/1/ 21"        => refused
-  "6/1/21 3pm"     => refused
-  "6.1.21"         => refused
-  "6 1 21 3pm"     => refused
-  "6. 1. 09. 3pm"  => refused
-  "6 Jan 21. 3pm"  => refused
-  "06.01.09 03 PM" => refused
+  "6.1.21 3pm"     => unreadable
+  "6-1-21 3pm"     => unreadable
+  "6 / 1 / 21 3pm" => unreadable
+  "6/1/ 21"        => unreadable
+  "6/1/21 3pm"     => unreadable
+  "6.1.21"         => unreadable
+  "6 1 21 3pm"     => unreadable
+  "6. 1. 09. 3pm"  => unreadable
+  "6 Jan 21. 3pm"  => unreadable
+  "06.01.09 03 PM" => unreadable
 }
 
 // But an hour can still follow a day and a month.
 test without_year {
-  "7.3 3pm"         => "07 03 15 00"
-  "7.3. 21.03"      => "07 03 21 03"
-  "07.03.21.03"     => "07 03 21 03"
-  "07.03.21 03"     => "07 03 21 03"
-  "7-3-21-03"       => "07 03 21 03"
-  "7-3-21.03"       => "07 03 21 03"
-  "7.3. 21"         => "07 03 21 45"
-  "7. 3. 21 30"     => "07 03 21 30"
-  "7. 3. 10 15 pm"  => "07 03 22 15"
-  "7-3-10 pm"       => "07 03 22 00"
-  "7. 3. 10 00 pm"  => "07 03 22 00"
-  "7 3 10 5 pm"     => "07 03 22 05"
-  "7/3 / 21 03"     => "07 03 21 03"
-  "7 / 3 / 21 : 03" => "07 03 21 03"
+  "7.3 3pm"         => "[07] 03 15 00"
+  "7.3. 21.03"      => "[07] 03 21 03"
+  "07.03.21.03"     => "[07] 03 21 03"
+  "07.03.21 03"     => "[07] 03 21 03"
+  "7-3-21-03"       => "[07] 03 21 03"
+  "7-3-21.03"       => "[07] 03 21 03"
+  "7.3. 21"         => "[07] 03 21 45"
+  "7. 3. 21 30"     => "[07] 03 21 30"
+  "7. 3. 10 15 pm"  => "[07] 03 22 15"
+  "7-3-10 pm"       => "[07] 03 22 00"
+  "7. 3. 10 00 pm"  => "[07] 03 22 00"
+  "7 3 10 5 pm"     => "[07] 03 22 05"
+  "7/3 / 21 03"     => "[07] 03 21 03"
+  "7 / 3 / 21 : 03" => "[07] 03 21 03"
 }
 
 fn year_first(text: Str) -> Text {
-  pasted(filled([:year, :month, :day, :hour, :minute, :second]), text)
+  after_paste(holding([:year, :month, :day, :hour, :minute, :second], january_6), text)
 }
 
 // A colon can't join a date to its time, unless it has spaces around it.
 test year_first {
-  "2027-03-07:09:30"       => refused
-  "2027/03/07:09:30"       => refused
-  "2027.03.07:09:30"       => refused
-  "2027-Mar-07:09:30"      => refused
-  "2027-03-07 : 09:30"     => "2027 03 07 09 30 00"
-  "2027-03-07T09:30"       => "2027 03 07 09 30 00"
-  "2027-03-07-09:10:15"    => "2027 03 07 09 10 15"
-  "2027. Mar. 7. 09:10:15" => "2027 03 07 09 10 15"
-  "Mar. 7. 2027. 09:10:15" => "2027 03 07 09 10 15"
-  "2027-03 07:09:30"       => "2027 03 06 07 09 30"
+  "2027-03-07:09:30"       => unreadable
+  "2027/03/07:09:30"       => unreadable
+  "2027.03.07:09:30"       => unreadable
+  "2027-Mar-07:09:30"      => unreadable
+  "2027-03-07 : 09:30"     => "[2027] 03 07 09 30 00"
+  "2027-03-07T09:30"       => "[2027] 03 07 09 30 00"
+  "2027-03-07-09:10:15"    => "[2027] 03 07 09 10 15"
+  "2027. Mar. 7. 09:10:15" => "[2027] 03 07 09 10 15"
+  "Mar. 7. 2027. 09:10:15" => "[2027] 03 07 09 10 15"
+  "2027-03 07:09:30"       => "[2027] 03 06 07 09 30"
 }
 
 test "the day isn't an hour if the time has no seconds either" {
-  expect pasted(filled(month_first), each("2027-03-07:09:00", "2027-03-07:9pm")) == refused
+  expect_refused(holding(month_first, january_6), each("2027-03-07:09:00", "2027-03-07:9pm"))
 }
 
 test "a time can still follow a day and a month closely" {
   expect without_year(each("7.3.21:03", "7/3/21:03", "7-3-9:03pm", "7. 3. 21:03:00"))
-    == "07 03 21 03"
-  expect without_year(each("7.3.21:09:00", "7/3/21:9pm")) == refused
+    == "[07] 03 21 03"
+  expect_refused(
+    holding([:day, :month, :hour, :minute], january_6),
+    each("7.3.21:09:00", "7/3/21:9pm"),
+  )
 }
 
 test "ISO's order wins in a year, day, month field" {
-  expect pasted(filled([:year, :day, :month]), "2027-06-01") == "2027 01 06"
+  expect after_paste(holding([:year, :day, :month], january_6), "2027-06-01") == "[2027] 01 06"
 }
 
 test "a text that's too long is refused if it's pasted, but starts the last slot again if typed" {
-  expect pasted(filled([:hour, :minute]), "9:30:15") == refused
+  expect_refused(holding([:hour, :minute], january_6), "9:30:15")
   expect drawn(typed([:hour, :minute], "9:30:15")) == "09 [15]"
 }

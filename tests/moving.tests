@@ -1,11 +1,5 @@
-import segmented { Field, Move, Slot, Value }
-import ./helpers { date, drawn, first_quarter, judged, limited, press, twelve_hour, typed }
-
-fn holding(slots: [Slot], value: Value) -> Field {
-  var field = Field.new(slots)
-  field.set(value)
-  field
-}
+import segmented { Field, Move }
+import ./helpers { date, drawn, first_quarter, holding, judged, limited, press, twelve_hour, typed }
 
 // Draws a field after a move that it has to accept.
 fn after(edit field: Field, move: Move) -> Text {

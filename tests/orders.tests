@@ -3,7 +3,7 @@
 
 import random
 import segmented { Field, Options, Slot, Value }
-import ./helpers { drawn, twelve_hour }
+import ./helpers { drawn, expect_refused, holding, try_paste, twelve_hour }
 
 const before = Value { year: 1999, month: 1, day: 2, hour: 4, minute: 5, second: 6 }
 const pasted = Value { year: 2027, month: 11, day: 7, hour: 15, minute: 10, second: 9 }
@@ -37,10 +37,11 @@ fn orders(slots: [Slot]) -> List<List<Slot>> {
 
 type Clockface = twenty_four | period_by_default | period_first | period_before_hour | period_last
 
-fn field_of(order: [Slot], clock: Clockface) -> Field {
+// Returns a field on this clock that has these slots, and holds `before`.
+fn Clockface.field(self, order: [Slot]) -> Field {
   var slots = copy order
   if order.find(:hour) is some(hour) {
-    match clock {
+    match self {
       :twenty_four | :period_by_default => {}
       :period_first => slots.insert(0, :period)
       :period_before_hour => slots.insert(hour, :period)
@@ -48,9 +49,7 @@ fn field_of(order: [Slot], clock: Clockface) -> Field {
     }
   }
 
-  var field = Field.new(slots, if clock == :twenty_four { Options {} } else { twelve_hour })
-  field.set(before)
-  field
+  holding(slots, before, if self == :twenty_four { Options {} } else { twelve_hour })
 }
 
 // A text gives the named slots their parts of `pasted`. If the field lacks one, it's refused.
@@ -69,9 +68,8 @@ fn check(field: Field, text: Str, named: [Slot]) {
   // The label says which case failed.
   label = "{text} in {slots}"
   var after = field
-  after.paste(text) catch e {
-    if named.all(slot => slots.has(slot)) { panic("{label} was refused: {e}") }
-    expect drawn(after) == drawn(field)
+  if try_paste(edit after, text) is some(why) {
+    if named.all(slot => slots.has(slot)) { panic("{label} was refused: {why}") }
     return
   }
 
@@ -85,7 +83,7 @@ test "there are 1956 orders" { expect orders(date_slots + time_slots).size == 19
 test "what a field shows can be pasted back" {
   clock = each(Clockface.all)
   for order in orders(date_slots + time_slots) {
-    field = field_of(order, clock)
+    field = clock.field(order)
     var shown = copy field
     shown.set(pasted)
     check(field, shown.segments().map(segment => segment.text).join(" "), order)
@@ -97,7 +95,7 @@ test "what a field shows can be pasted back" {
 
 test "a lone number goes in the active slot" {
   for order in orders(date_slots + time_slots) {
-    var field = field_of(order, :twenty_four)
+    var field = Clockface.twenty_four.field(order)
     for slot in order {
       expect field.focus(slot)
       var after = copy field
@@ -120,7 +118,7 @@ fn check_colon(field: Field, order: [Slot], text: Str) {
 test "ISO's order and a time with colons mean the same in every field" {
   clock = each(Clockface.all)
   for order in orders(date_slots + time_slots) {
-    field = field_of(order, clock)
+    field = clock.field(order)
     check(field, "2027-11", [:year, :month])
     check(field, "2027-11-07", date_slots)
     check(field, "2027-11-07T15:10:09", date_slots + time_slots)
@@ -150,7 +148,7 @@ test "a date's numbers stay out of the time, and a time's out of the date" {
   clock = each(Clockface.all)
   for order in orders(date_slots + time_slots) {
     if not order.has(:month) or not order.has(:day) { continue }
-    field = field_of(order, clock)
+    field = clock.field(order)
     date_order = order.filter(slot => date_slots.has(slot))
     for date in dates(date_order) + ["2027-11-07"] {
       in_date = if date.contains("-") { date_slots } else { date_order }
@@ -177,7 +175,7 @@ test "a date with a month's name means the same in every field" {
     lacks_day = in_date.size == 3 and not order.has(:day)
     if lacks_day and order.any(slot => time_slots.has(slot)) { continue }
 
-    field = field_of(order, clock)
+    field = clock.field(order)
     check(field, date, in_date)
     for (time, in_time) in times {
       if not in_time.all(slot => order.has(slot)) { continue }
@@ -200,7 +198,7 @@ test "three numbers that start with a year are a date in every field that has on
   clock = each(Clockface.all)
   mark = each("/", ".")
   for order in orders(date_slots + time_slots) {
-    field = field_of(order, clock)
+    field = clock.field(order)
     is_day_first = order.filter(slot => date_slots.has(slot)) == [:year, :day, :month]
     date = (if is_day_first { ["2027", "07", "11"] } else { ["2027", "11", "07"] }).join(mark)
 
@@ -235,7 +233,7 @@ test "a duration lands in its units, in every order" {
 test "a spaced colon marks a time, and a spaced slash a date" {
   clock = each(Clockface.all)
   for order in orders(date_slots + time_slots) {
-    field = field_of(order, clock)
+    field = clock.field(order)
     check_colon(field, order, "15 : 10")
     check(field, "3 : 10 : 09 PM", time_slots)
     in_date = order.filter(slot => date_slots.has(slot))
@@ -250,7 +248,7 @@ test "a spaced date and a spaced time are refused if they're in the other order 
   date = each([Slot.month, :day], [:day, :month])
   time = [Slot.hour, :minute]
   (order, text) = each((date[..] + time, "3 : 10 11 / 7"), (time[..] + date, "11 / 7 3 : 10"))
-  var field = field_of(order, each(Clockface.all))
+  var field = each(Clockface.all).field(order)
   expect field.paste(text) fails :unreadable
 }
 
@@ -258,7 +256,7 @@ test "any spaced mark can stand between a date and its time" {
   mark = each(" : ", " / ", " - ", ", ")
   for order in orders(date_slots + time_slots) {
     if not (time_slots + [Slot.month, :day]).all(slot => order.has(slot)) { continue }
-    field = field_of(order, :twenty_four)
+    field = Clockface.twenty_four.field(order)
     in_date = order.filter(slot => date_slots.has(slot))
     for date in dates(in_date) {
       for (time, in_time) in times {
@@ -269,20 +267,10 @@ test "any spaced mark can stand between a date and its time" {
   }
 }
 
-fn check_refused(field: Field, text: Str) {
-  var after = field
-  after.paste(text) catch _ {
-    expect drawn(after) == drawn(field)
-    return
-  }
-
-  panic("{text} in {field.segments().map(segment => segment.slot)} gave {drawn(after)}")
-}
-
 test "a date that has more parts than the field's is refused" {
   clock = each(Clockface.all)
   for order in orders(date_slots + time_slots) {
-    field = field_of(order, clock)
+    field = clock.field(order)
     room = order.count(slot => date_slots.has(slot))
     for (size, date) in [
       (1, "11/"),
@@ -298,7 +286,7 @@ test "a date that has more parts than the field's is refused" {
       (3, "11/7-12"),
     ] {
       if size <= room { continue }
-      for text in [date[..], "{date} 3pm", "{date} 15:10"] { check_refused(field, text) }
+      for text in [date[..], "{date} 3pm", "{date} 15:10"] { expect_refused(field, text) }
     }
   }
 }
@@ -306,16 +294,16 @@ test "a date that has more parts than the field's is refused" {
 test "an ISO date is refused after a time that isn't marked" {
   time = each("3", "3.10", "3 10 9")
   for order in orders(date_slots + time_slots) {
-    check_refused(field_of(order, :twenty_four), "{time} 2027-11-07")
+    expect_refused(Clockface.twenty_four.field(order), "{time} 2027-11-07")
   }
 }
 
 test "a date with AM or PM and no hour is refused" {
   clock = each(Clockface.all)
   for order in orders(date_slots + time_slots) {
-    field = field_of(order, clock)
+    field = clock.field(order)
     for text in ["7 Nov pm", "pm Nov 7", "Nov/7 pm", "Nov-7 pm", "11/7 pm", "pm 11/7"] {
-      check_refused(field, text)
+      expect_refused(field, text)
     }
   }
 }
@@ -336,11 +324,11 @@ test "a range of times is refused" {
 
   clock = each(Clockface.twenty_four, :period_by_default)
   for order in orders(date_slots + time_slots) {
-    field = field_of(order, clock)
+    field = clock.field(order)
     for dash in ["-", " - ", "- ", " -"] {
-      check_refused(field, "{start}{dash}{end}")
+      expect_refused(field, "{start}{dash}{end}")
       for date in ["11/7/2027", "2027/11/07", "Nov 7, 2027"] {
-        check_refused(field, "{date} {start}{dash}{end}")
+        expect_refused(field, "{date} {start}{dash}{end}")
       }
     }
   }
@@ -349,8 +337,8 @@ test "a range of times is refused" {
 test "an hour with AM or PM is refused beside another time" {
   clock = each(Clockface.all)
   for order in orders(date_slots + time_slots) {
-    field = field_of(order, clock)
-    for text in ["3pm 4:10", "3pm, 4:10", "3:10 4pm", "3:10/4 pm"] { check_refused(field, text) }
+    field = clock.field(order)
+    for text in ["3pm 4:10", "3pm, 4:10", "3:10 4pm", "3:10/4 pm"] { expect_refused(field, text) }
   }
 }
 
@@ -364,22 +352,23 @@ test "two possible times with only a dash between are refused by every field" {
   clock = each(Clockface.twenty_four, :period_by_default, :period_before_hour)
   dash = each("-", " - ")
   for order in orders(date_slots + time_slots) {
-    field = field_of(order, clock)
+    field = clock.field(order)
     for time in possible_times(3, 10) {
-      check_refused(field, "{time}{dash}11.07")
-      check_refused(field, "11.07{dash}{time}")
+      expect_refused(field, "{time}{dash}11.07")
+      expect_refused(field, "11.07{dash}{time}")
     }
   }
 }
 
 test "a range is refused whatever its hours and minutes are" {
-  field = field_of(each([Slot.month, :day], [:day, :month])[..] + time_slots, each(Clockface.all))
+  order = each([Slot.month, :day], [:day, :month])[..] + time_slots
+  field = each(Clockface.all).field(order)
   dash = each("-", " - ", "- ", " -")
   for hour in 0..=23 {
     for minute in [0, 1, 12, 30, 59] {
       for time in possible_times(hour, minute) {
-        check_refused(field, "{time}{dash}11.07")
-        check_refused(field, " 11.07{dash}{time}\n")
+        expect_refused(field, "{time}{dash}11.07")
+        expect_refused(field, " 11.07{dash}{time}\n")
       }
     }
   }
@@ -389,7 +378,7 @@ test "one number changes only the active slot, unless it fills every numeric one
   clock = each(Clockface.twenty_four, :period_by_default, :period_first)
   digits = each("7", "11", "15", "1107", "110710")
   for order in orders(date_slots + time_slots) {
-    var field = field_of(order, clock)
+    var field = clock.field(order)
     fills_all = digits.size == order.sum(slot => if slot == :year { 4 } else { 2 })
     if fills_all { continue }
 
@@ -496,7 +485,7 @@ test "a time that runs from its largest slot down takes back its text with colon
   first = each(0..2)
   slots = time_slots[first..=each(first + 1..3)]
   colon: Text = each(":", " : ")
-  var field = field_of(slots, :twenty_four)
+  var field = Clockface.twenty_four.field(slots)
   for number in 0..60 {
     field.set(Value { hour: number % 24, minute: number, second: 59 - number })
     check_own_text(field, List.filled(slots.size - 1, colon) + [""], false)
@@ -522,10 +511,10 @@ test "a field that starts with a day and a month, and has no year, refuses a dat
 
   for order in orders([Slot.month, :day][..] + time_slots) {
     if order.first_items(2).count(slot => date_slots.has(slot)) < 2 { continue }
-    field = field_of(order, clock)
+    field = clock.field(order)
     for year in ["00", "09", "12", "21", "99"] {
       for time in ["", " 3pm", " 10 PM", ", 11am", " 3.10pm", " 15.10", " 15:10"] {
-        check_refused(field, "7{left}11{right}{year}{time}")
+        expect_refused(field, "7{left}11{right}{year}{time}")
       }
     }
   }
@@ -536,11 +525,11 @@ test "every field refuses a time that a colon joins to a date of three numbers" 
   mark = each("-", "/", ".")
   written = [["2027", "11", "07"], ["2027", "Nov", "7"], ["11", "7", "2027"], ["7", "11", "12"]]
   for order in orders(date_slots + time_slots) {
-    field = field_of(order, clock)
+    field = clock.field(order)
     for date in written.map(parts => parts.join(mark)) {
-      for time in ["15:10", "09:00", "3pm", "3:10 pm"] { check_refused(field, "{date}:{time}") }
+      for time in ["15:10", "09:00", "3pm", "3:10 pm"] { expect_refused(field, "{date}:{time}") }
 
-      check_refused(field, "15:10:{date}")
+      expect_refused(field, "15:10:{date}")
     }
   }
 }

@@ -1,12 +1,12 @@
 // Pastes dates that aren't in the field's order.
 
 import segmented { Field, Slot, Value }
-import ./helpers { after_paste, drawn, press, twelve_hour, typed, unreadable }
+import ./helpers {
+  after_paste, bad_day, bad_month, bad_year, drawn, expect_refused, press, twelve_hour, typed,
+  unreadable,
+}
 
-const bad_year = "the year slot can't hold that number"
-const bad_day = "the day slot can't hold that number"
-
-fn year_first(text: Str) -> Text { after_paste([:year, :month, :day], text) }
+fn year_first(text: Str) -> Text { after_paste(Field.new([:year, :month, :day]), text) }
 
 test year_first {
   "Jan 6, 2027"   => "[2027] 01 06"
@@ -25,11 +25,11 @@ test year_first {
   "Jan 2027 2028" => bad_day
 }
 
-fn month_first(text: Str) -> Text { after_paste([:month, :day, :year], text) }
+fn month_first(text: Str) -> Text { after_paste(Field.new([:month, :day, :year]), text) }
 
 test "a year can come before a month's name" {
   expect month_first("2027 Jan 6") == "[01] 06 2027"
-  expect after_paste([:day, :month, :year], "2027 Jan 6") == "[06] 01 2027"
+  expect after_paste(Field.new([:day, :month, :year]), "2027 Jan 6") == "[06] 01 2027"
 }
 
 test "digits that run together aren't tried in another order" {
@@ -52,7 +52,7 @@ test "a day that's left out is kept in mind" {
 }
 
 fn year_first_with_time(text: Str) -> Text {
-  after_paste([:year, :month, :day, :hour, :minute], text, twelve_hour)
+  after_paste(Field.new([:year, :month, :day, :hour, :minute], twelve_hour), text)
 }
 
 test year_first_with_time {
@@ -75,7 +75,7 @@ test year_first_with_time {
 }
 
 fn month_first_with_time(text: Str) -> Text {
-  after_paste([:month, :day, :year, :hour, :minute], text, twelve_hour)
+  after_paste(Field.new([:month, :day, :year, :hour, :minute], twelve_hour), text)
 }
 
 test month_first_with_time {
@@ -91,23 +91,24 @@ test month_first_with_time {
 }
 
 test "a range of days isn't an hour and a day" {
-  expect after_paste([:hour, :year, :month, :day], each("6-7 Jan 2027", "6 - 7 Jan 2027"))
-    == bad_year
+  expect after_paste(
+    Field.new([:hour, :year, :month, :day]),
+    each("6-7 Jan 2027", "6 - 7 Jan 2027"),
+  ) == bad_year
 }
 
 test "the field's own order comes first" {
-  expect after_paste([:month, :year, :day], "Jan 202706") == "[01] 2027 06"
-  expect after_paste([:month, :year, :hour], "Jan 2027 6") == "[01] 2027 06"
-  expect after_paste([:year, :hour, :minute, :month, :day], "2027.1.6") == "[2027] 01 06 mm dd"
+  expect after_paste(Field.new([:month, :year, :day]), "Jan 202706") == "[01] 2027 06"
+  expect after_paste(Field.new([:month, :year, :hour]), "Jan 2027 6") == "[01] 2027 06"
+  expect after_paste(Field.new([:year, :hour, :minute, :month, :day]), "2027.1.6")
+    == "[2027] 01 06 mm dd"
 }
 
 test "three numbers that start with a year go in month first and day first" {
   text = each("2027/01/06", "2027.1.6", "2027 / 1 / 6", "2027. 1. 6.")
   expect month_first(text) == "[01] 06 2027"
-  expect after_paste([:day, :month, :year], text) == "[06] 01 2027"
+  expect after_paste(Field.new([:day, :month, :year]), text) == "[06] 01 2027"
 }
-
-const bad_month = "the month slot can't hold that number"
 
 test month_first {
   "2027/02/30"  => bad_day
@@ -126,37 +127,36 @@ test month_first {
 test "a year, day, month field reads three numbers its own way, or not at all" {
   slots = [Slot.year, :day, :month]
   mark = each("/", ".")
-  expect after_paste(slots, "2027{mark}01{mark}06") == "[2027] 01 06"
-  expect after_paste(slots, "2027{mark}01{mark}13") == bad_month
+  expect after_paste(Field.new(slots), "2027{mark}01{mark}06") == "[2027] 01 06"
+  expect after_paste(Field.new(slots), "2027{mark}01{mark}13") == bad_month
 }
 
 test "a year is refused by a field that has no slot for it" {
-  expect after_paste([:month, :day], each("2027/01/06", "2027.1.6", "2027 Jan 6")) == unreadable
-}
-
-fn is_refused(slots: [Slot], text: Str) -> Bool {
-  var field = Field.new(slots)
-  field.paste(text) catch _ { return true }
-  false
+  expect after_paste(Field.new([:month, :day]), each("2027/01/06", "2027.1.6", "2027 Jan 6"))
+    == unreadable
 }
 
 test "a time can come with three numbers that start with a year" {
   date = each("2027/01/06", "2027.1.6")
   time = each(" 15:45", " 3:45 PM", " - 15:45", " 15.45", ", 3 45 pm")
   expect month_first_with_time(date + time) == "[01] 06 2027 03 45 PM"
-  expect after_paste([:hour, :minute, :month, :day, :year], "15.45 {date}") == "[15] 45 01 06 2027"
+  expect after_paste(Field.new([:hour, :minute, :month, :day, :year]), "15.45 {date}")
+    == "[15] 45 01 06 2027"
 }
 
 test "a range or a zone can't come with them" {
   date = each("2027/01/06", "2027.1.6")
   rest =
     each("-07", " - 07", "-07 3pm", " 3-4pm", " 9-10:30", " 15:45-05", " 15:45 - 0500", " 15:45Z")
-  expect is_refused([:month, :day, :year, :hour, :minute], date + rest)
-  expect is_refused([:month, :day, :year, :hour, :minute], "2027.1.6 - 1.7")
+  expect_refused(Field.new([:month, :day, :year, :hour, :minute]), date + rest)
+  expect_refused(Field.new([:month, :day, :year, :hour, :minute]), "2027.1.6 - 1.7")
 }
 
 test "a year that ends one date doesn't start another" {
-  expect is_refused([:hour, :minute, :month, :day, :year], each("1.6.2027.3.10", "1.6.2027. 3.10"))
+  expect_refused(
+    Field.new([:hour, :minute, :month, :day, :year]),
+    each("1.6.2027.3.10", "1.6.2027. 3.10"),
+  )
 }
 
 test "a time that isn't marked can't come with a date that starts as ISO's does" {

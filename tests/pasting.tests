@@ -1,8 +1,11 @@
 import segmented { Field, Options, Slot }
 import time { Date, TimeOfDay }
-import ./helpers { after_paste, drawn, press, twelve_hour, typed, unreadable }
+import ./helpers {
+  after_paste, bad_day, bad_hour, bad_minute, bad_month, bad_year, drawn, press, too_precise,
+  twelve_hour, typed, unreadable,
+}
 
-fn month_first(text: Str) -> Text { after_paste([:month, :day, :year], text) }
+fn month_first(text: Str) -> Text { after_paste(Field.new([:month, :day, :year]), text) }
 
 test month_first {
   "1/6/2027"                             => "[01] 06 2027"
@@ -14,10 +17,10 @@ test month_first {
   "\u{200e}1/\u{200e}6/\u{200e}２０２７" => "[01] 06 2027"
   "1/6"                                  => "[01] 06 yyyy"
   "Feb 29"                               => "[02] 29 yyyy"
-  "2/29/2027"                            => "the day slot can't hold that number"
-  "13/6/2027"                            => "the month slot can't hold that number"
-  "1/6/27"                               => "the year slot can't hold that number"
-  "1/6/0000"                             => "the year slot can't hold that number"
+  "2/29/2027"                            => bad_day
+  "13/6/2027"                            => bad_month
+  "1/6/27"                               => bad_year
+  "1/6/0000"                             => bad_year
   "1/6/2027/4"                           => unreadable
   "Jan Feb"                              => unreadable
   "ju 6"                                 => unreadable
@@ -30,9 +33,9 @@ test month_first {
 }
 
 test "numbers follow the field's order, unless they're in ISO's form" {
-  expect after_paste([:day, :month, :year], "1/6/2027") == "[01] 06 2027"
-  expect after_paste([:day, :month, :year], "2027-01-06") == "[06] 01 2027"
-  expect after_paste([:month, :year], "2027-01-06") == "the field has no day slot"
+  expect after_paste(Field.new([:day, :month, :year]), "1/6/2027") == "[01] 06 2027"
+  expect after_paste(Field.new([:day, :month, :year]), "2027-01-06") == "[06] 01 2027"
+  expect after_paste(Field.new([:month, :year]), "2027-01-06") == "the field has no day slot"
 }
 
 test "a lone number goes in the active slot, in place of what was being typed" {
@@ -71,7 +74,7 @@ test "any date can be pasted as it's printed, or as it's shown" (date: Date) {
   expect field.value()?.date() == date
 }
 
-fn on_12_hours(text: Str) -> Text { after_paste([:hour, :minute], text, twelve_hour) }
+fn on_12_hours(text: Str) -> Text { after_paste(Field.new([:hour, :minute], twelve_hour), text) }
 
 test on_12_hours {
   "3:45 PM"          => "[03] 45 PM"
@@ -86,17 +89,17 @@ test on_12_hours {
   "3:45:00 PM"       => "[03] 45 PM"
   "pm"               => "[hh] mm PM"
   "3:45:10 PM"       => "the field has no second slot"
-  "15:45 AM"         => "the hour slot can't hold that number"
-  "0:45 PM"          => "the hour slot can't hold that number"
-  "24:00"            => "the hour slot can't hold that number"
-  "3:60"             => "the minute slot can't hold that number"
+  "15:45 AM"         => bad_hour
+  "0:45 PM"          => bad_hour
+  "24:00"            => bad_hour
+  "3:60"             => bad_minute
   "3:45 AM PM"       => unreadable
   ":45"              => unreadable
   "3:4 5:6"          => unreadable
 }
 
 fn date_and_time(text: Str) -> Text {
-  after_paste([:month, :day, :year, :hour, :minute, :second], text)
+  after_paste(Field.new([:month, :day, :year, :hour, :minute, :second]), text)
 }
 
 test date_and_time {
@@ -124,12 +127,12 @@ test date_and_time {
 }
 
 test "a time isn't taken for a date, nor a date for a time" {
-  expect after_paste([:month, :day], "3:15") == "the field has no hour slot"
-  expect after_paste([:hour, :minute], "3/15") == unreadable
+  expect after_paste(Field.new([:month, :day]), "3:15") == "the field has no hour slot"
+  expect after_paste(Field.new([:hour, :minute]), "3/15") == unreadable
 }
 
 fn time_first(text: Str) -> Text {
-  after_paste([:hour, :minute, :month, :day], text, twelve_hour)
+  after_paste(Field.new([:hour, :minute, :month, :day], twelve_hour), text)
 }
 
 test time_first {
@@ -149,7 +152,7 @@ test time_first {
 }
 
 fn date_first(text: Str) -> Text {
-  after_paste([:month, :day, :year, :hour, :minute], text, twelve_hour)
+  after_paste(Field.new([:month, :day, :year, :hour, :minute], twelve_hour), text)
 }
 
 test date_first {
@@ -169,8 +172,8 @@ test date_first {
 
 test "an ISO time is on the twenty-four-hour clock" {
   slots = [Slot.year, :month, :day, :hour, :minute]
-  expect after_paste(slots, "2027-01-06 09:30", twelve_hour) == "[2027] 01 06 09 30 AM"
-  expect after_paste(slots, "2027-01-06 12:30", twelve_hour) == "[2027] 01 06 12 30 PM"
+  expect after_paste(Field.new(slots, twelve_hour), "2027-01-06 09:30") == "[2027] 01 06 09 30 AM"
+  expect after_paste(Field.new(slots, twelve_hour), "2027-01-06 12:30") == "[2027] 01 06 12 30 PM"
 }
 
 test "every hour can be pasted from either clock into either" {
@@ -182,7 +185,7 @@ test "every hour can be pasted from either clock into either" {
   expect field.value()?.time() == TimeOfDay.of(hour, 45, 0)
 }
 
-fn duration(text: Str) -> Text { after_paste([:hours, :minutes, :seconds], text) }
+fn duration(text: Str) -> Text { after_paste(Field.new([:hours, :minutes, :seconds]), text) }
 
 test duration {
   "36:05:09"            => "[36] 05 09"
@@ -216,8 +219,8 @@ test "a huge paste is refused" {
 
 test "a minus sign isn't dropped" {
   expect duration("- 1:30:00") == unreadable
-  expect after_paste([:hours, :minutes], "1 - 2") == unreadable
-  expect after_paste([:day, :month], "--01-06") == unreadable
+  expect after_paste(Field.new([:hours, :minutes]), "1 - 2") == unreadable
+  expect after_paste(Field.new([:day, :month]), "--01-06") == unreadable
   expect month_first("1.-6.2027") == unreadable
 }
 
@@ -240,12 +243,12 @@ test "spaces don't hide a colon or a slash" {
 }
 
 test "a date's day or year isn't taken for an hour" {
-  expect after_paste([:day, :month, :hour, :minute], "6-Jan-21") == unreadable
-  expect after_paste([:month, :hour, :minute], each("Jan 6", "Jan 2027")) == unreadable
+  expect after_paste(Field.new([:day, :month, :hour, :minute]), "6-Jan-21") == unreadable
+  expect after_paste(Field.new([:month, :hour, :minute]), each("Jan 6", "Jan 2027")) == unreadable
   expect date_and_time(each("6 Jan pm", "3.10 2027-11-07")) == unreadable
 }
 
-fn without_year(text: Str) -> Text { after_paste([:month, :day, :hour, :minute], text) }
+fn without_year(text: Str) -> Text { after_paste(Field.new([:month, :day, :hour, :minute]), text) }
 
 test without_year {
   "Jan 6 15.30"   => "[01] 06 15 30"
@@ -323,10 +326,9 @@ test "the kind of space, the digits' script and direction marks make no differen
 }
 
 test "a zero in front doesn't make a duration too long" {
-  expect after_paste([:hours, :minutes], "01:30", Options { leading_digits: 1 }) == "[1] 30"
+  expect after_paste(Field.new([:hours, :minutes], Options { leading_digits: 1 }), "01:30")
+    == "[1] 30"
 }
-
-const too_precise = "the duration isn't a whole number of the field's smallest unit"
 
 test "a fraction of a nanosecond isn't dropped" { expect duration("1.0000000001s") == too_precise }
 
