@@ -2,7 +2,7 @@ import segmented { Field, Limits, Slot, Value }
 import ./helpers { at, date, first_quarter, judged, limited, office_hours, press, twelve_hour }
 
 const quarter_hours = Limits { minute_step: 15 }
-const date_and_time: List<Slot> = [:year, :month, :day, :hour, :minute]
+const year_to_minute: List<Slot> = [:year, :month, :day, :hour, :minute]
 
 // Draws a field after a text has been pasted into it and corrected.
 fn corrected(take field: Field, text: Str) -> Text {
@@ -25,10 +25,10 @@ test "a correction carries into whatever larger slots there are" {
     ([:hour, :minute], "23:50", "[23] 45"),
     ([:hour, :minute, :second], "09:07:30", "[09] 15 00"),
     ([:hour, :minute, :second], "23:50:30", "[23] 45 59"),
-    (date_and_time, "2027-12-31 23:50", "[2028] 01 01 00 00"),
-    (date_and_time, "2027-02-28 23:50", "[2027] 03 01 00 00"),
-    (date_and_time, "2028-02-28 23:50", "[2028] 02 29 00 00"),
-    (date_and_time, "9999-12-31 23:50", "[9999] 12 31 23 45"),
+    (year_to_minute, "2027-12-31 23:50", "[2028] 01 01 00 00"),
+    (year_to_minute, "2027-02-28 23:50", "[2027] 03 01 00 00"),
+    (year_to_minute, "2028-02-28 23:50", "[2028] 02 29 00 00"),
+    (year_to_minute, "9999-12-31 23:50", "[9999] 12 31 23 45"),
     ([:month, :day, :hour, :minute], "Feb 28 23:50", "[02] 29 00 00"),
     ([:year, :minute], "2027 50", "[2028] 00"),
     ([:minutes, :seconds], "61:01", "[75] 00"),
@@ -46,7 +46,7 @@ test "an earliest or a latest that's off the step isn't a correction" {
 }
 
 test "correcting only the time keeps the remembered day" {
-  var field = limited(date_and_time, quarter_hours)
+  var field = limited(year_to_minute, quarter_hours)
   field.paste("2027-01-31 09:07")
   expect field.focus(:month)
   press(edit field, [:up])

@@ -2,9 +2,9 @@ import segmented { Slot, Value }
 import time { Date }
 import ./helpers { drawn, press, twelve_hour, typed }
 
-fn month_first(text: Str) -> Text { drawn(typed([:month, :day, :year], text)) }
+fn digits_in_month_day_year(text: Str) -> Text { drawn(typed([:month, :day, :year], text)) }
 
-test month_first {
+test digits_in_month_day_year {
   "0"       => "[0] dd yyyy"
   "00"      => "[0] dd yyyy"
   "1"       => "[1] dd yyyy"
@@ -24,9 +24,9 @@ test month_first {
   "１２٢٥"  => "12 25 [yyyy]"
 }
 
-fn on_24_hours(text: Str) -> Text { drawn(typed([:hour, :minute, :second], text)) }
+fn digits_on_twenty_four_hours(text: Str) -> Text { drawn(typed([:hour, :minute, :second], text)) }
 
-test on_24_hours {
+test digits_on_twenty_four_hours {
   "2"      => "[2] mm ss"
   "3"      => "03 [mm] ss"
   "24"     => "[2] mm ss"
@@ -35,9 +35,9 @@ test on_24_hours {
   "235959" => "23 59 [59]"
 }
 
-fn on_12_hours(text: Str) -> Text { drawn(typed([:hour, :minute], text, twelve_hour)) }
+fn digits_on_twelve_hours(text: Str) -> Text { drawn(typed([:hour, :minute], text, twelve_hour)) }
 
-test on_12_hours {
+test digits_on_twelve_hours {
   "1"    => "[1] mm --"
   "2"    => "02 [mm] --"
   "00"   => "[0] mm --"
@@ -78,14 +78,14 @@ test "a zero is refused if it would make a month or a year of 0" {
   expect drawn(field) == expected
 }
 
-test "the digits that backspace leaves are waiting too" {
+test "the digits that backspace leaves are waiting for another" {
   var field = typed([:month, :day], "430")
   press(edit field, [:backspace])
   expect not field.press(:char('1'))
   expect drawn(field) == "04 [3]"
 }
 
-test "a year that comes first limits the day too" {
+test "a year that comes before the day limits it" {
   expect drawn(typed([:year, :month, :day], "2027229")) == "2027 02 [2]"
   expect drawn(typed([:year, :month, :day], "2028229")) == "2028 02 [29]"
 }

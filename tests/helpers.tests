@@ -49,6 +49,11 @@ pub fn expect_refused(take field: Field, text: Str) {
   }
 }
 
+pub const blank_date = Field.new([:month, :day, :year])
+pub const blank_time = Field.new([:hour, :minute], twelve_hour)
+pub const blank_date_and_time = Field.new([:month, :day, :year, :hour, :minute, :second])
+pub const blank_duration = Field.new([:hours, :minutes, :seconds])
+
 pub const unreadable = "the text isn't in a form that this field reads"
 pub const too_precise = "the duration isn't a whole number of the field's smallest unit"
 pub const bad_year = "the year slot can't hold that number"

@@ -2,9 +2,11 @@ import segmented { Field, Slot, Value }
 import time
 import ./helpers { drawn, press, twelve_hour, typed }
 
-fn time_first(text: Str) -> Text { drawn(typed([:hour, :minute, :month], text, twelve_hour)) }
+fn letters_in_period_then_month(text: Str) -> Text {
+  drawn(typed([:hour, :minute, :month], text, twelve_hour))
+}
 
-test time_first {
+test letters_in_period_then_month {
   "930a"       => "09 30 AM [mm]"
   "930P"       => "09 30 PM [mm]"
   "9:30 pm"    => "09 30 PM [mm]"
@@ -15,9 +17,9 @@ test time_first {
   "9p"         => "09 [mm] -- mm"
 }
 
-fn month_first(text: Str) -> Text { drawn(typed([:month, :day], text)) }
+fn letters_in_month_day(text: Str) -> Text { drawn(typed([:month, :day], text)) }
 
-test month_first {
+test letters_in_month_day {
   "j"      => "[01] dd"
   "ju"     => "[06] dd"
   "jul"    => "07 [dd]"

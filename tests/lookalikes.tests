@@ -5,26 +5,26 @@ import ./helpers {
   after_paste, drawn, expect_refused, holding, january_6, twelve_hour, typed, unreadable,
 }
 
-const month_first: List<Slot> = [:month, :day, :year, :hour, :minute]
-const day_first: List<Slot> = [:day, :month, :year, :hour, :minute]
-
 test "a range of times isn't a date and a time" {
   expect_refused(
-    holding(month_first, january_6, twelve_hour),
+    holding([:month, :day, :year, :hour, :minute], january_6, twelve_hour),
     each("9.30 - 10.30am", "9am - 10.30"),
   )
-  expect_refused(holding(day_first, january_6, twelve_hour), "2.10 - 3.30pm")
+  expect_refused(
+    holding([:day, :month, :year, :hour, :minute], january_6, twelve_hour),
+    "2.10 - 3.30pm",
+  )
 
-  without_year = holding([:month, :day, :hour, :minute], january_6, twelve_hour)
-  expect_refused(without_year, each("9.30-10.30am", "9.30-10.30"))
+  no_year = holding([:month, :day, :hour, :minute], january_6, twelve_hour)
+  expect_refused(no_year, each("9.30-10.30am", "9.30-10.30"))
 }
 
-fn day_first_on_12_hours(text: Str) -> Text {
-  after_paste(holding(day_first, january_6, twelve_hour), text)
+fn date_and_time_that_look_like_a_range(text: Str) -> Text {
+  after_paste(holding([:day, :month, :year, :hour, :minute], january_6, twelve_hour), text)
 }
 
 // None of these is only two possible times and a dash.
-test day_first_on_12_hours {
+test date_and_time_that_look_like_a_range {
   "2.10 3.30pm"        => "[02] 10 2027 03 30 PM"
   "2/10 - 3.30pm"      => "[02] 10 2027 03 30 PM"
   "2.10.2027 - 3.30pm" => "[02] 10 2027 03 30 PM"
@@ -43,11 +43,11 @@ fn focused(slots: [Slot], active: Slot) -> Field {
 }
 
 test "one number is refused while AM or PM is active" {
-  expect_refused(focused(day_first, :period), "30")
+  expect_refused(focused([:day, :month, :year, :hour, :minute], :period), "30")
   expect_refused(focused([:hour, :minute], :period), "10")
 }
 
-test "a whole time, or an hour with its AM or PM, still goes in there" {
+test "a whole time, or an hour with its AM or PM, goes in while AM or PM is active" {
   expect after_paste(focused([:hour, :minute], :period), "1030") == "10 30 [PM]"
   expect after_paste(focused([:hour, :minute], :period), "10am") == "10 00 [AM]"
   expect after_paste(focused([:hour, :minute], :minute), "10") == "03 [10] PM"
@@ -68,7 +68,7 @@ test "AM or PM before the hour doesn't take the day for its hour" {
   ) == "[11] 07 PM 03"
 }
 
-test "nor does it if the date is in another order, or lacks its year" {
+test "AM or PM before the hour doesn't take the day of a date that's reordered or lacks its year" {
   expect after_paste(holding([:day, :month, :period, :hour], january_6, twelve_hour), "Nov 7, PM 3")
     == "[07] 11 PM 03"
   expect_refused(
@@ -77,12 +77,12 @@ test "nor does it if the date is in another order, or lacks its year" {
   )
 }
 
-fn period_before_hour(text: Str) -> Text {
+fn field_with_period_before_hour(text: Str) -> Text {
   after_paste(holding([:month, :day, :period, :hour, :minute], january_6, twelve_hour), text)
 }
 
-// A time still comes first if the text can't be in the field's order.
-test period_before_hour {
+// A time comes first if the text can't be in the field's order.
+test field_with_period_before_hour {
   "11.7 pm 3.10"   => "[11] 07 PM 03 10"
   "11.07 PM 3"     => "[11] 07 PM 03 00"
   "3.10pm 11.07"   => "[11] 07 PM 03 10"
@@ -112,11 +112,11 @@ test "a field takes its own text while its hour is waiting for a second digit" {
     == "[01] 08 00 PM"
 }
 
-fn minute_and_second(text: Str) -> Text {
+fn time_in_minute_second(text: Str) -> Text {
   after_paste(holding([:minute, :second], january_6), text)
 }
 
-test minute_and_second {
+test time_in_minute_second {
   "12:30"    => "[12] 30"
   "45:07"    => "[45] 07"
   "5 : 07"   => "[05] 07"
@@ -127,18 +127,18 @@ test minute_and_second {
   "12:"      => unreadable
 }
 
-test "a colon still follows an hour in any other field that has none" {
+test "a time with a colon is refused by a field with no hour, unless that's just minute, second" {
   slots = each([Slot.second, :minute], [:day, :minute], [:minute, :day])
   expect_refused(holding(slots, january_6), "12:30")
   expect_refused(holding([:day, :minute, :second], january_6), "12:30")
 }
 
-fn without_year(text: Str) -> Text {
+fn third_number_after_day_and_month(text: Str) -> Text {
   after_paste(holding([:day, :month, :hour, :minute], january_6), text)
 }
 
 // A year of two digits isn't an hour.
-test without_year {
+test third_number_after_day_and_month {
   "6.1.21 3pm"     => unreadable
   "6-1-21 3pm"     => unreadable
   "6 / 1 / 21 3pm" => unreadable
@@ -151,8 +151,8 @@ test without_year {
   "06.01.09 03 PM" => unreadable
 }
 
-// But an hour can still follow a day and a month.
-test without_year {
+// An hour can follow a day and a month.
+test third_number_after_day_and_month {
   "7.3 3pm"         => "[07] 03 15 00"
   "7.3. 21.03"      => "[07] 03 21 03"
   "07.03.21.03"     => "[07] 03 21 03"
@@ -169,12 +169,12 @@ test without_year {
   "7 / 3 / 21 : 03" => "[07] 03 21 03"
 }
 
-fn year_first(text: Str) -> Text {
+fn colon_between_date_and_time(text: Str) -> Text {
   after_paste(holding([:year, :month, :day, :hour, :minute, :second], january_6), text)
 }
 
 // A colon can't join a date to its time, unless it has spaces around it.
-test year_first {
+test colon_between_date_and_time {
   "2027-03-07:09:30"       => unreadable
   "2027/03/07:09:30"       => unreadable
   "2027.03.07:09:30"       => unreadable
@@ -187,13 +187,17 @@ test year_first {
   "2027-03 07:09:30"       => "[2027] 03 06 07 09 30"
 }
 
-test "the day isn't an hour if the time has no seconds either" {
-  expect_refused(holding(month_first, january_6), each("2027-03-07:09:00", "2027-03-07:9pm"))
+test "a day that a colon joins to a time isn't its hour, even in a field with no seconds" {
+  expect_refused(
+    holding([:month, :day, :year, :hour, :minute], january_6),
+    each("2027-03-07:09:00", "2027-03-07:9pm"),
+  )
 }
 
-test "a time can still follow a day and a month closely" {
-  expect without_year(each("7.3.21:03", "7/3/21:03", "7-3-9:03pm", "7. 3. 21:03:00"))
-    == "[07] 03 21 03"
+test "a time with colons can follow a day and a month closely" {
+  expect third_number_after_day_and_month(
+    each("7.3.21:03", "7/3/21:03", "7-3-9:03pm", "7. 3. 21:03:00")
+  ) == "[07] 03 21 03"
   expect_refused(
     holding([:day, :month, :hour, :minute], january_6),
     each("7.3.21:09:00", "7/3/21:9pm"),

@@ -78,7 +78,9 @@ fn check(field: Field, text: Str, named: [Slot]) {
   expect named.all(slot => slots.has(slot)) and after.active() == field.active()
 }
 
-test "there are 1956 orders" { expect orders(date_slots + time_slots).size == 1956 }
+test "the date and time slots have 1956 choices and orders" {
+  expect orders(date_slots + time_slots).size == 1956
+}
 
 test "what a field shows can be pasted back" {
   clock = each(Clockface.all)
@@ -93,7 +95,7 @@ test "what a field shows can be pasted back" {
   }
 }
 
-test "a lone number goes in the active slot" {
+test "a lone number goes in the active slot of every field" {
   for order in orders(date_slots + time_slots) {
     var field = Clockface.twenty_four.field(order)
     for slot in order {
@@ -308,7 +310,7 @@ test "a date with AM or PM and no hour is refused" {
   }
 }
 
-test "a range of times is refused" {
+test "a range of times with a colon, or with AM or PM, is refused by every field" {
   (start, end) = each(
     ("3", "4pm"),
     ("3", "4 pm"),
@@ -453,7 +455,7 @@ fn random_gaps(edit rng: random.Rng) -> List<Text> {
   List.filled_by(7, _ => all_gaps[rng.below(all_gaps.size)])
 }
 
-test "it does so with any mix of spaces, commas and full stops" (seed: u32) {
+test "a field takes back its own text with any mix of spaces, commas and full stops" (seed: u32) {
   var rng = random.new(seed)
   for _ in 0..200 {
     field = random_field(edit rng)
@@ -461,7 +463,7 @@ test "it does so with any mix of spaces, commas and full stops" (seed: u32) {
   }
 }
 
-test "its text isn't misread while a digit is waiting" (seed: u32) {
+test "a field's own text isn't misread while a digit is waiting" (seed: u32) {
   var rng = random.new(seed)
   for _ in 0..200 {
     var field = random_field(edit rng)
@@ -470,7 +472,7 @@ test "its text isn't misread while a digit is waiting" (seed: u32) {
     _ = field.type_text("{rng.below(6)}")
     if field.value() is none { continue }
 
-    // "3.10 PM" is a time in every field, even one whose minute of 3 is waiting. See NOTES.md.
+    // "3.10 PM" is a time in every field, even one whose minute of 3 is waiting. See rule 18.
     gaps = random_gaps(edit rng)
     slots = segments.map(segment => segment.slot)
     if slots.find(:period) is some(period) and slots[..period].has(:hour) {

@@ -2,13 +2,13 @@
 
 import segmented { Field, Slot, Value }
 import ./helpers {
-  after_paste, bad_day, bad_month, bad_year, drawn, expect_refused, press, twelve_hour, typed,
-  unreadable,
+  after_paste, blank_date, bad_day, bad_month, bad_year, drawn, expect_refused, press, twelve_hour,
+  typed, unreadable,
 }
 
-fn year_first(text: Str) -> Text { after_paste(Field.new([:year, :month, :day]), text) }
+fn date_in_year_month_day(text: Str) -> Text { after_paste(Field.new([:year, :month, :day]), text) }
 
-test year_first {
+test date_in_year_month_day {
   "Jan 6, 2027"   => "[2027] 01 06"
   "6 Jan 2027"    => "[2027] 01 06"
   "06-JAN-2027"   => "[2027] 01 06"
@@ -25,15 +25,13 @@ test year_first {
   "Jan 2027 2028" => bad_day
 }
 
-fn month_first(text: Str) -> Text { after_paste(Field.new([:month, :day, :year]), text) }
-
 test "a year can come before a month's name" {
-  expect month_first("2027 Jan 6") == "[01] 06 2027"
+  expect after_paste(blank_date, "2027 Jan 6") == "[01] 06 2027"
   expect after_paste(Field.new([:day, :month, :year]), "2027 Jan 6") == "[06] 01 2027"
 }
 
 test "digits that run together aren't tried in another order" {
-  expect month_first("Jan 450106") == bad_day
+  expect after_paste(blank_date, "Jan 450106") == bad_day
 }
 
 test "a year that's left out keeps what was chosen" {
@@ -51,11 +49,11 @@ test "a day that's left out is kept in mind" {
   expect drawn(field) == "[03] 31 2027"
 }
 
-fn year_first_with_time(text: Str) -> Text {
+fn reordered_date_and_time_in_year_month_day(text: Str) -> Text {
   after_paste(Field.new([:year, :month, :day, :hour, :minute], twelve_hour), text)
 }
 
-test year_first_with_time {
+test reordered_date_and_time_in_year_month_day {
   "Jan 6, 2027 3:45 PM"      => "[2027] 01 06 03 45 PM"
   "Jan 6, 2027 15.45"        => "[2027] 01 06 03 45 PM"
   "Jan 6, 2027 3 45 pm"      => "[2027] 01 06 03 45 PM"
@@ -74,11 +72,11 @@ test year_first_with_time {
   "9:30 - 11 am Jan 2027"    => bad_year
 }
 
-fn month_first_with_time(text: Str) -> Text {
+fn reordered_date_and_time_in_month_day_year(text: Str) -> Text {
   after_paste(Field.new([:month, :day, :year, :hour, :minute], twelve_hour), text)
 }
 
-test month_first_with_time {
+test reordered_date_and_time_in_month_day_year {
   "Jan 2027 3pm"       => "[01] dd 2027 03 00 PM"
   "2027 Jan 6 15.45"   => "[01] 06 2027 03 45 PM"
   "Jan 6, 2027 3-4pm"  => unreadable
@@ -97,7 +95,7 @@ test "a range of days isn't an hour and a day" {
   ) == bad_year
 }
 
-test "the field's own order comes first" {
+test "the field's own order is tried before the text's" {
   expect after_paste(Field.new([:month, :year, :day]), "Jan 202706") == "[01] 2027 06"
   expect after_paste(Field.new([:month, :year, :hour]), "Jan 2027 6") == "[01] 2027 06"
   expect after_paste(Field.new([:year, :hour, :minute, :month, :day]), "2027.1.6")
@@ -106,11 +104,13 @@ test "the field's own order comes first" {
 
 test "three numbers that start with a year go in month first and day first" {
   text = each("2027/01/06", "2027.1.6", "2027 / 1 / 6", "2027. 1. 6.")
-  expect month_first(text) == "[01] 06 2027"
+  expect after_paste(blank_date, text) == "[01] 06 2027"
   expect after_paste(Field.new([:day, :month, :year]), text) == "[06] 01 2027"
 }
 
-test month_first {
+fn leading_year_in_month_day_year(text: Str) -> Text { after_paste(blank_date, text) }
+
+test leading_year_in_month_day_year {
   "2027/02/30"  => bad_day
   "2027/13/01"  => bad_month
   "13/1/2027"   => bad_month
@@ -139,12 +139,12 @@ test "a year is refused by a field that has no slot for it" {
 test "a time can come with three numbers that start with a year" {
   date = each("2027/01/06", "2027.1.6")
   time = each(" 15:45", " 3:45 PM", " - 15:45", " 15.45", ", 3 45 pm")
-  expect month_first_with_time(date + time) == "[01] 06 2027 03 45 PM"
+  expect reordered_date_and_time_in_month_day_year(date + time) == "[01] 06 2027 03 45 PM"
   expect after_paste(Field.new([:hour, :minute, :month, :day, :year]), "15.45 {date}")
     == "[15] 45 01 06 2027"
 }
 
-test "a range or a zone can't come with them" {
+test "a range or a zone can't come with three numbers that start with a year" {
   date = each("2027/01/06", "2027.1.6")
   rest =
     each("-07", " - 07", "-07 3pm", " 3-4pm", " 9-10:30", " 15:45-05", " 15:45 - 0500", " 15:45Z")
@@ -160,5 +160,5 @@ test "a year that ends one date doesn't start another" {
 }
 
 test "a time that isn't marked can't come with a date that starts as ISO's does" {
-  expect month_first_with_time("2027-Jan-06 15.30") == unreadable
+  expect reordered_date_and_time_in_month_day_year("2027-Jan-06 15.30") == unreadable
 }

@@ -1,13 +1,13 @@
 import segmented { Field, Options, Slot }
 import time { Date, TimeOfDay }
 import ./helpers {
-  after_paste, bad_day, bad_hour, bad_minute, bad_month, bad_year, drawn, press, too_precise,
-  twelve_hour, typed, unreadable,
+  after_paste, blank_date, blank_time, blank_date_and_time, blank_duration, bad_day, bad_hour,
+  bad_minute, bad_month, bad_year, drawn, press, too_precise, twelve_hour, typed, unreadable,
 }
 
-fn month_first(text: Str) -> Text { after_paste(Field.new([:month, :day, :year]), text) }
+fn date_in_month_day_year(text: Str) -> Text { after_paste(blank_date, text) }
 
-test month_first {
+test date_in_month_day_year {
   "1/6/2027"                             => "[01] 06 2027"
   "01062027"                             => "[01] 06 2027"
   "2027-01-06"                           => "[01] 06 2027"
@@ -74,9 +74,9 @@ test "any date can be pasted as it's printed, or as it's shown" (date: Date) {
   expect field.value()?.date() == date
 }
 
-fn on_12_hours(text: Str) -> Text { after_paste(Field.new([:hour, :minute], twelve_hour), text) }
+fn time_on_twelve_hours(text: Str) -> Text { after_paste(blank_time, text) }
 
-test on_12_hours {
+test time_on_twelve_hours {
   "3:45 PM"          => "[03] 45 PM"
   "3:45\u{202f}a.m." => "[03] 45 AM"
   "3.45p"            => "[03] 45 PM"
@@ -98,11 +98,9 @@ test on_12_hours {
   "3:4 5:6"          => unreadable
 }
 
-fn date_and_time(text: Str) -> Text {
-  after_paste(Field.new([:month, :day, :year, :hour, :minute, :second]), text)
-}
+fn date_and_time_with_seconds(text: Str) -> Text { after_paste(blank_date_and_time, text) }
 
-test date_and_time {
+test date_and_time_with_seconds {
   "1/6/2027 12:05:09 AM"   => "[01] 06 2027 00 05 09"
   "12:05 PM, 6 Jan 2027"   => "[01] 06 2027 12 05 00"
   "2027-01-06T09:30"       => "[01] 06 2027 09 30 00"
@@ -131,11 +129,11 @@ test "a time isn't taken for a date, nor a date for a time" {
   expect after_paste(Field.new([:hour, :minute]), "3/15") == unreadable
 }
 
-fn time_first(text: Str) -> Text {
+fn field_with_time_before_date(text: Str) -> Text {
   after_paste(Field.new([:hour, :minute, :month, :day], twelve_hour), text)
 }
 
-test time_first {
+test field_with_time_before_date {
   "Jan 6"       => "[hh] mm -- 01 06"
   "1/6"         => "[hh] mm -- 01 06"
   "Jan 6 3pm"   => "[03] 00 PM 01 06"
@@ -151,11 +149,11 @@ test time_first {
   "1 6 3 10 pm" => unreadable
 }
 
-fn date_first(text: Str) -> Text {
+fn field_with_date_before_time(text: Str) -> Text {
   after_paste(Field.new([:month, :day, :year, :hour, :minute], twelve_hour), text)
 }
 
-test date_first {
+test field_with_date_before_time {
   "3.10 pm"          => "[mm] dd yyyy 03 10 PM"
   "3pm Jan 6"        => "[01] 06 yyyy 03 00 PM"
   "6.Jan.3pm"        => "[01] 06 yyyy 03 00 PM"
@@ -185,9 +183,9 @@ test "every hour can be pasted from either clock into either" {
   expect field.value()?.time() == TimeOfDay.of(hour, 45, 0)
 }
 
-fn duration(text: Str) -> Text { after_paste(Field.new([:hours, :minutes, :seconds]), text) }
+fn duration_in_hours_minutes_seconds(text: Str) -> Text { after_paste(blank_duration, text) }
 
-test duration {
+test duration_in_hours_minutes_seconds {
   "36:05:09"            => "[36] 05 09"
   "360509"              => "[36] 05 09"
   "36"                  => "[36] mm ss"
@@ -218,39 +216,42 @@ test "a huge paste is refused" {
 }
 
 test "a minus sign isn't dropped" {
-  expect duration("- 1:30:00") == unreadable
+  expect after_paste(blank_duration, "- 1:30:00") == unreadable
   expect after_paste(Field.new([:hours, :minutes]), "1 - 2") == unreadable
   expect after_paste(Field.new([:day, :month]), "--01-06") == unreadable
-  expect month_first("1.-6.2027") == unreadable
+  expect after_paste(blank_date, "1.-6.2027") == unreadable
 }
 
 test "a sign is refused after any separator" {
   separator = each("/", "-", ".", ":", ",", " ", "\u{a0}", "\t")
-  expect month_first(each("{separator}-1/6", "1{separator}-6")) == unreadable
+  expect after_paste(blank_date, each("{separator}-1/6", "1{separator}-6")) == unreadable
 }
 
 test "only colons and spaces can come before a duration's numbers, however they're spaced" {
   var numbers: List<Text> = ["1", "30", "10"]
   at = each(0..3)
   numbers[at] = each("-", ".", ",", "/") + each("", " ", "\u{a0} ") + numbers[at]
-  expect duration(numbers.join(each(" ", ":", " : "))) == unreadable
-  expect duration(each("-", ".", ",", "/", ":") + " 5") == unreadable
+  expect after_paste(blank_duration, numbers.join(each(" ", ":", " : "))) == unreadable
+  expect after_paste(blank_duration, each("-", ".", ",", "/", ":") + " 5") == unreadable
 }
 
 test "spaces don't hide a colon or a slash" {
-  expect date_and_time("3 : 15") == "[mm] dd yyyy 03 15 00"
-  expect time_first("1 / 6") == "[hh] mm -- 01 06"
+  expect after_paste(blank_date_and_time, "3 : 15") == "[mm] dd yyyy 03 15 00"
+  expect after_paste(Field.new([:hour, :minute, :month, :day], twelve_hour), "1 / 6")
+    == "[hh] mm -- 01 06"
 }
 
 test "a date's day or year isn't taken for an hour" {
   expect after_paste(Field.new([:day, :month, :hour, :minute]), "6-Jan-21") == unreadable
   expect after_paste(Field.new([:month, :hour, :minute]), each("Jan 6", "Jan 2027")) == unreadable
-  expect date_and_time(each("6 Jan pm", "3.10 2027-11-07")) == unreadable
+  expect after_paste(blank_date_and_time, each("6 Jan pm", "3.10 2027-11-07")) == unreadable
 }
 
-fn without_year(text: Str) -> Text { after_paste(Field.new([:month, :day, :hour, :minute]), text) }
+fn time_after_month_and_day(text: Str) -> Text {
+  after_paste(Field.new([:month, :day, :hour, :minute]), text)
+}
 
-test without_year {
+test time_after_month_and_day {
   "Jan 6 15.30"   => "[01] 06 15 30"
   "Jan 6 15 : 30" => "[01] 06 15 30"
   "Jan 6 3 10 pm" => "[01] 06 15 10"
@@ -260,11 +261,14 @@ test without_year {
 }
 
 test "the other end of a range isn't a minute or a month, and a zone isn't a year" {
-  expect on_12_hours("3-4pm") == unreadable
-  expect date_and_time(each("9:30 - 11am", "9am-5:30", "Jan 6 09:30 - 0500")) == unreadable
+  expect after_paste(blank_time, "3-4pm") == unreadable
+  expect after_paste(blank_date_and_time, each("9:30 - 11am", "9am-5:30", "Jan 6 09:30 - 0500"))
+    == unreadable
 }
 
-test "the hour after a T isn't a day" { expect date_and_time("2027-01T09") == unreadable }
+test "the hour after a T isn't a day" {
+  expect after_paste(blank_date_and_time, "2027-01T09") == unreadable
+}
 
 test "a T is only read between an ISO date and its time" {
   date = each("2027-01", "2027-01-06")
@@ -274,7 +278,7 @@ test "a T is only read between an ISO date and its time" {
     var field = Field.new([:month, :day, :year, :hour, :minute, :second])
     with_t = "{text[..at]}T{text[at..]}"
     if is_between {
-      expect date_and_time(with_t) == date_and_time(text)
+      expect after_paste(blank_date_and_time, with_t) == after_paste(blank_date_and_time, text)
     } else {
       expect field.paste(with_t) fails _
     }
@@ -282,18 +286,19 @@ test "a T is only read between an ISO date and its time" {
 }
 
 test "a full stop after a time isn't a fraction" {
-  expect date_and_time("1.6.2027 09:30.") == "[01] 06 2027 09 30 00"
+  expect after_paste(blank_date_and_time, "1.6.2027 09:30.") == "[01] 06 2027 09 30 00"
 }
 
 test "a stop or a comma after a time is a fraction only if a digit follows it" {
   date = each("1/6/2027", "1.6.2027", "1-6-2027", "Jan 6,2027", "2027-01-06")
   time = "09:30:10" + each(".", ",")
-  expect date_and_time(each("{date} {time}", "{time} {date}")) == "[01] 06 2027 09 30 10"
-  expect date_and_time(each("{date} {time}5", "{time}5 {date}")) == unreadable
+  expect after_paste(blank_date_and_time, each("{date} {time}", "{time} {date}"))
+    == "[01] 06 2027 09 30 10"
+  expect after_paste(blank_date_and_time, each("{date} {time}5", "{time}5 {date}")) == unreadable
 }
 
 test "a duration's units can follow no-break spaces" {
-  expect duration("1\u{a0}h 30\u{a0}min") == "[01] 30 00"
+  expect after_paste(blank_duration, "1\u{a0}h 30\u{a0}min") == "[01] 30 00"
 }
 
 test "the kind of space, the digits' script and direction marks make no difference" {
@@ -320,8 +325,8 @@ test "the kind of space, the digits' script and direction marks make no differen
       }
     }
 
-    expect duration(dressed) == duration(text)
-    expect date_and_time(dressed) == date_and_time(text)
+    expect after_paste(blank_duration, dressed) == after_paste(blank_duration, text)
+    expect after_paste(blank_date_and_time, dressed) == after_paste(blank_date_and_time, text)
   }
 }
 
@@ -330,7 +335,9 @@ test "a zero in front doesn't make a duration too long" {
     == "[1] 30"
 }
 
-test "a fraction of a nanosecond isn't dropped" { expect duration("1.0000000001s") == too_precise }
+test "a fraction of a nanosecond isn't dropped" {
+  expect after_paste(blank_duration, "1.0000000001s") == too_precise
+}
 
 test "a fraction of any unit goes in exactly when it makes whole seconds" {
   second = 1_000_000_000
