@@ -56,16 +56,3 @@ test "a unit on its own holds any number of its width, and no more" {
   expect drawn(field) == "[{"9".repeat(leading_digits)}]"
   expect field.value() == Value { duration: too_long - unit }
 }
-
-test "a duration written at any width can be pasted exactly when it fits" {
-  leading_digits = each(1..=7)
-  hours = each(0, 1, 9, 10, 100, 9_999_999)
-  text = "{hours.zero_pad(each(1..=7))}:05"
-  var field = Field.new([:hours, :minutes], Options { leading_digits })
-  if hours < 10.pow(leading_digits) {
-    field.paste(text)
-    expect field.value() == Value { duration: 1h * hours + 5m }
-  } else {
-    expect field.paste(text) fails :out_of_range(:hours)
-  }
-}

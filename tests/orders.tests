@@ -3,83 +3,9 @@
 
 import random
 import segmented { Field, Options, Slot, Value }
-import ./helpers { drawn, expect_refused, holding, try_paste, twelve_hour }
-
-const before = Value { year: 1999, month: 1, day: 2, hour: 4, minute: 5, second: 6 }
-const pasted = Value { year: 2027, month: 11, day: 7, hour: 15, minute: 10, second: 9 }
-
-const date_slots: List<Slot> = [:year, :month, :day]
-const time_slots: List<Slot> = [:hour, :minute, :second]
-
-fn part(value: Value, slot: Slot) -> Int? {
-  match slot {
-    :year => value.year
-    :month => value.month
-    :day => value.day
-    :hour => value.hour
-    :minute => value.minute
-    :second => value.second
-    else => none
-  }
-}
-
-// Lists every order of every choice of one or more slots.
-fn orders(slots: [Slot]) -> List<List<Slot>> {
-  var found: List<List<Slot>> = [[]]
-  for slot in slots {
-    found += found.flat_map(order => {
-      List.filled_by(order.size + 1, at => order[..at] + [slot] + order[at..])
-    })
-  }
-
-  found.filter(order => not order.is_empty())
-}
-
-type Clockface = twenty_four | period_by_default | period_first | period_before_hour | period_last
-
-// Returns a field on this clock that has these slots, and holds `before`.
-fn Clockface.field(self, order: [Slot]) -> Field {
-  var slots = copy order
-  if order.find(:hour) is some(hour) {
-    match self {
-      :twenty_four | :period_by_default => {}
-      :period_first => slots.insert(0, :period)
-      :period_before_hour => slots.insert(hour, :period)
-      :period_last => slots.push(:period)
-    }
-  }
-
-  holding(slots, before, if self == :twenty_four { Options {} } else { twelve_hour })
-}
-
-// A text gives the named slots their parts of `pasted`. If the field lacks one, it's refused.
-fn check(field: Field, text: Str, named: [Slot]) {
-  slots = field.segments().map(segment => segment.slot).filter(slot => slot != :period)
-  expected = slots.map(slot => {
-    if named.has(slot) {
-      part(pasted, slot)
-    } else if named.has(:hour) and time_slots.has(slot) {
-      0
-    } else {
-      part(before, slot)
-    }
-  })
-
-  // The label says which case failed.
-  label = "{text} in {slots}"
-  var after = field
-  if try_paste(edit after, text) is some(why) {
-    if named.all(slot => slots.has(slot)) { panic("{label} was refused: {why}") }
-    return
-  }
-
-  value = after.value() else panic("{label} left a slot blank")
-  if slots.map(slot => part(value, slot)) != expected { panic("{label} gave {drawn(after)}") }
-  expect named.all(slot => slots.has(slot)) and after.active() == field.active()
-}
-
-test "the date and time slots have 1956 choices and orders" {
-  expect orders(date_slots + time_slots).size == 1956
+import ./helpers { drawn, expect_refused, twelve_hour }
+import ./paste/every_order {
+  Clockface, before, check, date_slots, dates, orders, part, pasted, time_slots, times,
 }
 
 test "what a field shows can be pasted back" {
@@ -131,20 +57,6 @@ test "ISO's order and a time with colons mean the same in every field" {
     if order.has(:hour) and order.has(:minute) { check(field, "3.10pm", [:hour, :minute]) }
   }
 }
-
-// Writes the date's slots in the field's order, in each of the ways that mark it as a date.
-fn dates(order: [Slot]) -> List<Text> {
-  numbers = order.map(slot => "{part(pasted, slot) else panic("each has a part")}")
-  named = numbers.map(number => if number == "11" { "Nov" } else { number })
-  [numbers.join("/"), named.join(" "), named.join(". ")]
-}
-
-const times: List<(Text, List<Slot>)> = [
-  ("15:10", [:hour, :minute]),
-  ("3:10:09 pm", [:hour, :minute, :second]),
-  ("3pm", [:hour]),
-  ("3.10 p.m.", [:hour, :minute]),
-]
 
 test "a date's numbers stay out of the time, and a time's out of the date" {
   clock = each(Clockface.all)
@@ -210,24 +122,6 @@ test "three numbers that start with a year are a date in every field that has on
       if not in_time.all(slot => order.has(slot)) { continue }
       check(field, "{date} {time}", date_slots + in_time)
       check(field, "{time} {date}", date_slots + in_time)
-    }
-  }
-}
-
-test "a duration lands in its units, in every order" {
-  units = [(Slot.days, 2, "d"), (:hours, 3, "h"), (:minutes, 10, "m"), (:seconds, 9, "s")]
-  first = each(0..4)
-  chosen = units[first..=each(first..4)]
-  for order in orders(chosen.map(unit => unit.0)).filter(order => order.size == chosen.size) {
-    numbers = order.filter_map(slot => chosen.first_where(unit => unit.0 == slot)?.1)
-    for text in [
-      chosen.map(((_, number, name)) => "{number}{name}").join(" "),
-      numbers.map(number => "{number}").join(":"),
-      numbers.map(number => number.zero_pad(2)).join(""),
-    ] {
-      var field = Field.new(order)
-      field.paste(text)
-      expect field.segments().filter_map(segment => segment.number) == numbers
     }
   }
 }

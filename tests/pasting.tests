@@ -1,8 +1,8 @@
 import segmented { Field, Options, Slot }
 import time { Date, TimeOfDay }
 import ./helpers {
-  after_paste, blank_date, blank_time, blank_date_and_time, blank_duration, bad_day, bad_hour,
-  bad_minute, bad_month, bad_year, drawn, press, too_precise, twelve_hour, typed, unreadable,
+  after_paste, bad_day, bad_hour, bad_minute, bad_month, bad_year, blank_date, blank_date_and_time,
+  blank_duration, blank_time, drawn, press, twelve_hour, typed, unreadable,
 }
 
 fn date_in_month_day_year(text: Str) -> Text { after_paste(blank_date, text) }
@@ -183,32 +183,6 @@ test "every hour can be pasted from either clock into either" {
   expect field.value()?.time() == TimeOfDay.of(hour, 45, 0)
 }
 
-fn duration_in_hours_minutes_seconds(text: Str) -> Text { after_paste(blank_duration, text) }
-
-test duration_in_hours_minutes_seconds {
-  "36:05:09"            => "[36] 05 09"
-  "360509"              => "[36] 05 09"
-  "36"                  => "[36] mm ss"
-  "1h 30m"              => "[01] 30 00"
-  " 90 minutes\n"       => "[01] 30 00"
-  "1.5h"                => "[01] 30 00"
-  "P2DT5S"              => "[48] 00 05"
-  "5d"                  => "the hours slot can't hold that number"
-  "1:60:00"             => "the minutes slot can't hold that number"
-  "1.5s"                => too_precise
-  "PT1.0000005S"        => too_precise
-  "1h 500ns"            => too_precise
-  "1.0000000s"          => "[00] 00 01"
-  "1 day 2 hours 3 min" => "[26] 03 00"
-  "1:30"                => unreadable
-  ":30"                 => unreadable
-  "1:30.5"              => unreadable
-  "-1:30:00"            => unreadable
-  "-1h"                 => unreadable
-  "3:30:00 PM"          => unreadable
-  ""                    => unreadable
-}
-
 test "a huge paste is refused" {
   text = each("1", "1/", "1:", "a", "Jan ").repeat(200_000)
   var field = Field.new(each([Slot.month, :day, :year], [:hours, :minutes, :seconds]))
@@ -225,14 +199,6 @@ test "a minus sign isn't dropped" {
 test "a sign is refused after any separator" {
   separator = each("/", "-", ".", ":", ",", " ", "\u{a0}", "\t")
   expect after_paste(blank_date, each("{separator}-1/6", "1{separator}-6")) == unreadable
-}
-
-test "only colons and spaces can come before a duration's numbers, however they're spaced" {
-  var numbers: List<Text> = ["1", "30", "10"]
-  at = each(0..3)
-  numbers[at] = each("-", ".", ",", "/") + each("", " ", "\u{a0} ") + numbers[at]
-  expect after_paste(blank_duration, numbers.join(each(" ", ":", " : "))) == unreadable
-  expect after_paste(blank_duration, each("-", ".", ",", "/", ":") + " 5") == unreadable
 }
 
 test "spaces don't hide a colon or a slash" {
@@ -297,10 +263,6 @@ test "a stop or a comma after a time is a fraction only if a digit follows it" {
   expect after_paste(blank_date_and_time, each("{date} {time}5", "{time}5 {date}")) == unreadable
 }
 
-test "a duration's units can follow no-break spaces" {
-  expect after_paste(blank_duration, "1\u{a0}h 30\u{a0}min") == "[01] 30 00"
-}
-
 test "the kind of space, the digits' script and direction marks make no difference" {
   space = each(" ", "\u{a0}", "\u{202f}", "\u{2009}")
   digits = each("0123456789", "０１２３４５６７８９", "٠١٢٣٤٥٦٧٨٩").char_list()
@@ -327,41 +289,5 @@ test "the kind of space, the digits' script and direction marks make no differen
 
     expect after_paste(blank_duration, dressed) == after_paste(blank_duration, text)
     expect after_paste(blank_date_and_time, dressed) == after_paste(blank_date_and_time, text)
-  }
-}
-
-test "a zero in front doesn't make a duration too long" {
-  expect after_paste(Field.new([:hours, :minutes], Options { leading_digits: 1 }), "01:30")
-    == "[1] 30"
-}
-
-test "a fraction of a nanosecond isn't dropped" {
-  expect after_paste(blank_duration, "1.0000000001s") == too_precise
-}
-
-test "a fraction of any unit goes in exactly when it makes whole seconds" {
-  second = 1_000_000_000
-  (unit, nanoseconds) = each(
-    ("ns", 1),
-    ("us", 1000),
-    ("ms", 1_000_000),
-    ("s", second),
-    (" min", 60 * second),
-    ("h", 3600 * second),
-    ("d", 86_400 * second),
-  )
-
-  for number in [0, 1, 5, 78_125] {
-    for places in "{number}".size..=18 {
-      text = "0.{number.zero_pad(places)}{unit}"
-      scaled = number * nanoseconds
-      var field = Field.new([:hours, :minutes, :seconds])
-      if scaled % 10.pow(places) == 0 and scaled / 10.pow(places) % second == 0 {
-        field.paste(text)
-        expect field.value()?.duration?.seconds() == scaled / 10.pow(places) / second
-      } else {
-        expect field.paste(text) fails :too_precise
-      }
-    }
   }
 }
