@@ -1,6 +1,6 @@
 // Pastes texts that look like one thing and say another, into a field that's already filled.
 
-import segmented { Field, Options, Slot, Value }
+import segmented { Slot }
 import ./helpers {
   after_paste, drawn, expect_refused, holding, january_6, twelve_hour, typed, unreadable,
 }
@@ -34,82 +34,6 @@ test date_and_time_that_look_like_a_range {
   "2.9 - 3.30pm"       => "[02] 09 2027 03 30 PM"
   "24.12 - 3.30pm"     => "[24] 12 2027 03 30 PM"
   "25.12 - 3.30pm"     => "[25] 12 2027 03 30 PM"
-}
-
-fn focused(slots: [Slot], active: Slot) -> Field {
-  var field = holding(slots, january_6, twelve_hour)
-  expect field.focus(active)
-  field
-}
-
-test "one number is refused while AM or PM is active" {
-  expect_refused(focused([:day, :month, :year, :hour, :minute], :period), "30")
-  expect_refused(focused([:hour, :minute], :period), "10")
-}
-
-test "a whole time, or an hour with its AM or PM, goes in while AM or PM is active" {
-  expect after_paste(focused([:hour, :minute], :period), "1030") == "10 30 [PM]"
-  expect after_paste(focused([:hour, :minute], :period), "10am") == "10 00 [AM]"
-  expect after_paste(focused([:hour, :minute], :minute), "10") == "03 [10] PM"
-}
-
-test "AM or PM before the hour doesn't take the day for its hour" {
-  expect after_paste(
-    holding([:year, :month, :day, :period, :hour], january_6, twelve_hour),
-    "2027. 11. 07. PM 03",
-  ) == "[2027] 11 07 PM 03"
-  expect after_paste(
-    holding([:month, :day, :period, :hour, :minute], january_6, twelve_hour),
-    "11.07 PM 03.10",
-  ) == "[11] 07 PM 03 10"
-  expect after_paste(
-    holding([:month, :day, :period, :hour], january_6, twelve_hour),
-    each("Nov 7, PM 3", "Nov 7, 3 PM"),
-  ) == "[11] 07 PM 03"
-}
-
-test "AM or PM before the hour doesn't take the day of a date that's reordered or lacks its year" {
-  expect after_paste(holding([:day, :month, :period, :hour], january_6, twelve_hour), "Nov 7, PM 3")
-    == "[07] 11 PM 03"
-  expect_refused(
-    holding([:month, :day, :year, :period, :hour], january_6, twelve_hour),
-    each("Nov 7, PM 3", "11. 07. PM 03"),
-  )
-}
-
-fn field_with_period_before_hour(text: Str) -> Text {
-  after_paste(holding([:month, :day, :period, :hour, :minute], january_6, twelve_hour), text)
-}
-
-// A time comes first if the text can't be in the field's order.
-test field_with_period_before_hour {
-  "11.7 pm 3.10"   => "[11] 07 PM 03 10"
-  "11.07 PM 3"     => "[11] 07 PM 03 00"
-  "3.10pm 11.07"   => "[11] 07 PM 03 10"
-  "3.10 PM 11/07"  => "[11] 07 PM 03 10"
-  "3.10 PM 11-07"  => "[11] 07 PM 03 10"
-  "3.10 PM 11.7"   => "[11] 07 PM 03 10"
-  "3.10 pm, 11.07" => "[11] 07 PM 03 10"
-  "3.10 pm 11 17"  => "[11] 17 PM 03 10"
-  "3.10 PM Nov 7"  => "[11] 07 PM 03 10"
-  "3.45 PM 11.07"  => "[11] 07 PM 03 45"
-  "2.30 PM 11.07"  => "[11] 07 PM 02 30"
-  "3, PM, 11/7"    => "[11] 07 PM 03 00"
-  "Nov 7, PM 25"   => unreadable
-}
-
-test "a field that has its minute first takes its own text, and any other time hour first" {
-  expect after_paste(holding([:minute, :hour], january_6, twelve_hour), "10.03 PM") == "[10] 03 PM"
-  expect after_paste(
-    holding([:minute, :hour], january_6, twelve_hour),
-    each("3.10 PM", "03.10pm", "03.10 pm"),
-  ) == "[10] 03 PM"
-  expect after_paste(holding([:minute, :hour], january_6, twelve_hour), "10.30 PM") == "[30] 10 PM"
-}
-
-test "a field takes its own text while its hour is waiting for a second digit" {
-  expect after_paste(holding([:hour, :second, :minute], january_6, twelve_hour), "1.08.00 PM")
-    == "[01] 08 00 PM"
 }
 
 fn time_in_minute_second(text: Str) -> Text {

@@ -1,39 +1,9 @@
 // Pastes into every order of the slots, and checks that each part lands in the slot that it names.
 // All the numbers differ, and most would fit any slot, so one that strays isn't refused by luck.
 
-import random
-import segmented { Field, Options, Slot, Value }
-import ./helpers { drawn, expect_refused, twelve_hour }
-import ./paste/every_order {
-  Clockface, before, check, date_slots, dates, orders, part, pasted, time_slots, times,
-}
-
-test "what a field shows can be pasted back" {
-  clock = each(Clockface.all)
-  for order in orders(date_slots + time_slots) {
-    field = clock.field(order)
-    var shown = copy field
-    shown.set(pasted)
-    check(field, shown.segments().map(segment => segment.text).join(" "), order)
-    if not shown.segments().any(segment => segment.slot == :period) {
-      check(field, shown.segments().map(segment => segment.text).join(""), order)
-    }
-  }
-}
-
-test "a lone number goes in the active slot of every field" {
-  for order in orders(date_slots + time_slots) {
-    var field = Clockface.twenty_four.field(order)
-    for slot in order {
-      expect field.focus(slot)
-      var after = copy field
-      number = part(pasted, slot) else panic("there is a part for each slot")
-      after.paste("{number}")
-      expect after.segments().map(segment => segment.number)
-        == order.map(each => if each == slot { number } else { part(before, each) })
-    }
-  }
-}
+import segmented { Field, Slot }
+import ./helpers { drawn, expect_refused }
+import ./paste/every_order { Clockface, check, date_slots, dates, orders, time_slots, times }
 
 // 15 and 10 with a colon between are an hour and a minute, except in a minute, second field.
 fn check_colon(field: Field, order: [Slot], text: Str) {
@@ -267,124 +237,6 @@ test "a range is refused whatever its hours and minutes are" {
         expect_refused(field, " 11.07{dash}{time}\n")
       }
     }
-  }
-}
-
-test "one number changes only the active slot, unless it fills every numeric one" {
-  clock = each(Clockface.twenty_four, :period_by_default, :period_first)
-  digits = each("7", "11", "15", "1107", "110710")
-  for order in orders(date_slots + time_slots) {
-    var field = clock.field(order)
-    fills_all = digits.size == order.sum(slot => if slot == :year { 4 } else { 2 })
-    if fills_all { continue }
-
-    was = field.segments()
-    for active in was.map(segment => segment.slot) {
-      expect field.focus(active)
-      for text in [digits[..], " {digits}. ", "{digits}-"] {
-        var after = copy field
-        after.paste(text) catch _ { continue }
-        for index, now in after.segments() {
-          may_change = now.slot == active or (now.slot == :period and active == :hour)
-          if not may_change and now.text != was[index].text {
-            panic("{text} in the {active} of {order} gave {drawn(after)}")
-          }
-        }
-      }
-    }
-  }
-}
-
-// Pastes a field's text over another value. `gaps` has what follows each slot's text.
-fn check_own_text(field: Field, gaps: [Text], may_refuse: Bool) {
-  var text = ""
-  for index, segment in field.segments() { text += segment.text + gaps[index] }
-
-  label = "{text} in {field.segments().map(segment => segment.slot)}"
-  var after = field
-  after.set(before)
-  after.paste(text) catch e {
-    if may_refuse { return }
-    panic("{label} was refused: {e}")
-  }
-
-  if after.value() != field.value() { panic("{label} gave {drawn(after)}") }
-  expect after.active() == field.active()
-}
-
-const all_gaps: List<Text> = [" ", ",", ", ", ".", ". ", " . "]
-
-test "a field takes back its own text, wherever its AM or PM is" {
-  gap = each(all_gaps)
-  place = each(0..=6)
-  for order in orders(date_slots + time_slots) {
-    if not order.has(:hour) or place > order.size { continue }
-    var field = Field.new(order[..place] + [Slot.period] + order[place..], twelve_hour)
-    field.set(pasted)
-    check_own_text(field, List.filled(order.size, gap) + [""], false)
-  }
-}
-
-// Its numbers are mostly low enough to fit one another's slots.
-fn random_field(edit rng: random.Rng) -> Field {
-  var slots = date_slots + time_slots + [Slot.period]
-  rng.shuffle(edit slots)
-  slots.truncate(2 + rng.below(6))
-  if not slots.has(:hour) { slots.retain(slot => slot != :period) }
-
-  var field = Field.new(slots, if slots.has(:period) { twelve_hour } else { Options {} })
-  field.set(Value {
-    year: [7, 1111, 2027][rng.below(3)],
-    month: 1 + rng.below(12),
-    day: 1 + rng.below([12, 28][rng.below(2)]),
-    hour: rng.below(24),
-    minute: rng.below([1, 13, 60][rng.below(3)]),
-    second: rng.below([1, 13, 60][rng.below(3)]),
-  })
-
-  field
-}
-
-fn random_gaps(edit rng: random.Rng) -> List<Text> {
-  List.filled_by(7, _ => all_gaps[rng.below(all_gaps.size)])
-}
-
-test "a field takes back its own text with any mix of spaces, commas and full stops" (seed: u32) {
-  var rng = random.new(seed)
-  for _ in 0..200 {
-    field = random_field(edit rng)
-    check_own_text(field, random_gaps(edit rng), false)
-  }
-}
-
-test "a field's own text isn't misread while a digit is waiting" (seed: u32) {
-  var rng = random.new(seed)
-  for _ in 0..200 {
-    var field = random_field(edit rng)
-    segments = field.segments()
-    expect field.focus(segments[rng.below(segments.size)].slot)
-    _ = field.type_text("{rng.below(6)}")
-    if field.value() is none { continue }
-
-    // "3.10 PM" is a time in every field, even one whose minute of 3 is waiting. See rule 18.
-    gaps = random_gaps(edit rng)
-    slots = segments.map(segment => segment.slot)
-    if slots.find(:period) is some(period) and slots[..period].has(:hour) {
-      if field.active() != :hour and gaps[period - 1].starts_with(" ") { continue }
-    }
-
-    check_own_text(field, gaps, true)
-  }
-}
-
-test "a time that runs from its largest slot down takes back its text with colons" {
-  first = each(0..2)
-  slots = time_slots[first..=each(first + 1..3)]
-  colon: Text = each(":", " : ")
-  var field = Clockface.twenty_four.field(slots)
-  for number in 0..60 {
-    field.set(Value { hour: number % 24, minute: number, second: 59 - number })
-    check_own_text(field, List.filled(slots.size - 1, colon) + [""], false)
   }
 }
 

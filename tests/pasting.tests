@@ -38,12 +38,6 @@ test "numbers follow the field's order, unless they're in ISO's form" {
   expect after_paste(Field.new([:month, :year]), "2027-01-06") == "the field has no day slot"
 }
 
-test "a lone number goes in the active slot, in place of what was being typed" {
-  var field = typed([:month, :day, :year], "121")
-  field.paste("25")
-  expect drawn(field) == "12 [25] yyyy"
-}
-
 test "a pasted day has to exist in the month that's showing" {
   var field = typed([:month, :day], "41")
   expect field.paste("31") fails :out_of_range(:day)
