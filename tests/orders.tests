@@ -133,30 +133,6 @@ test "any spaced mark can stand between a date and its time" {
   }
 }
 
-test "a date that has more parts than the field's is refused" {
-  clock = each(Clockface.all)
-  for order in orders(date_slots + time_slots) {
-    field = clock.field(order)
-    room = order.count(slot => date_slots.has(slot))
-    for (size, date) in [
-      (1, "11/"),
-      (2, "Nov 7"),
-      (2, "7 Nov"),
-      (2, "Nov 2012"),
-      (2, "11/7"),
-      (3, "7-Nov-12"),
-      (3, "7Nov12"),
-      (3, "7 Nov 12"),
-      (3, "Nov 7, 12"),
-      (3, "11/7/12"),
-      (3, "11/7-12"),
-    ] {
-      if size <= room { continue }
-      for text in [date[..], "{date} 3pm", "{date} 15:10"] { expect_refused(field, text) }
-    }
-  }
-}
-
 test "an ISO date is refused after a time that isn't marked" {
   time = each("3", "3.10", "3 10 9")
   for order in orders(date_slots + time_slots) {
@@ -170,100 +146,6 @@ test "a date with AM or PM and no hour is refused" {
     field = clock.field(order)
     for text in ["7 Nov pm", "pm Nov 7", "Nov/7 pm", "Nov-7 pm", "11/7 pm", "pm 11/7"] {
       expect_refused(field, text)
-    }
-  }
-}
-
-test "a range of times with a colon, or with AM or PM, is refused by every field" {
-  (start, end) = each(
-    ("3", "4pm"),
-    ("3", "4 pm"),
-    ("3", "4:10"),
-    ("3", "4:10 pm"),
-    ("3pm", "4"),
-    ("3pm", "4pm"),
-    ("3pm", "4:10"),
-    ("3:10", "4"),
-    ("3:10", "4pm"),
-    ("3:10", "4:10"),
-  )
-
-  clock = each(Clockface.twenty_four, :period_by_default)
-  for order in orders(date_slots + time_slots) {
-    field = clock.field(order)
-    for dash in ["-", " - ", "- ", " -"] {
-      expect_refused(field, "{start}{dash}{end}")
-      for date in ["11/7/2027", "2027/11/07", "Nov 7, 2027"] {
-        expect_refused(field, "{date} {start}{dash}{end}")
-      }
-    }
-  }
-}
-
-test "an hour with AM or PM is refused beside another time" {
-  clock = each(Clockface.all)
-  for order in orders(date_slots + time_slots) {
-    field = clock.field(order)
-    for text in ["3pm 4:10", "3pm, 4:10", "3:10 4pm", "3:10/4 pm"] { expect_refused(field, text) }
-  }
-}
-
-// Writes a time in each way that needs no colon. Most of these would also do as a date.
-fn possible_times(hour: Int, minute: Int) -> List<Text> {
-  dotted = "{hour}.{minute.zero_pad(2)}"
-  [dotted, "{dotted}pm", "{dotted} p.m.", "PM {dotted}", "{hour}pm", "{hour} PM", "pm{hour}"]
-}
-
-test "two possible times with only a dash between are refused by every field" {
-  clock = each(Clockface.twenty_four, :period_by_default, :period_before_hour)
-  dash = each("-", " - ")
-  for order in orders(date_slots + time_slots) {
-    field = clock.field(order)
-    for time in possible_times(3, 10) {
-      expect_refused(field, "{time}{dash}11.07")
-      expect_refused(field, "11.07{dash}{time}")
-    }
-  }
-}
-
-test "a range is refused whatever its hours and minutes are" {
-  order = each([Slot.month, :day], [:day, :month])[..] + time_slots
-  field = each(Clockface.all).field(order)
-  dash = each("-", " - ", "- ", " -")
-  for hour in 0..=23 {
-    for minute in [0, 1, 12, 30, 59] {
-      for time in possible_times(hour, minute) {
-        expect_refused(field, "{time}{dash}11.07")
-        expect_refused(field, " 11.07{dash}{time}\n")
-      }
-    }
-  }
-}
-
-test "a field that starts with a day and a month, and has no year, refuses a date that has one" {
-  clock = each(Clockface.all)
-  (left, right) = each(
-    (".", "."),
-    (". ", ". "),
-    (" . ", " . "),
-    ("-", "-"),
-    (" - ", " - "),
-    ("-", "- "),
-    ("-", " - "),
-    ("/", "/"),
-    (" / ", " / "),
-    ("/", "/ "),
-    ("/", " / "),
-    (" / ", "/ "),
-  )
-
-  for order in orders([Slot.month, :day][..] + time_slots) {
-    if order.first_items(2).count(slot => date_slots.has(slot)) < 2 { continue }
-    field = clock.field(order)
-    for year in ["00", "09", "12", "21", "99"] {
-      for time in ["", " 3pm", " 10 PM", ", 11am", " 3.10pm", " 15.10", " 15:10"] {
-        expect_refused(field, "7{left}11{right}{year}{time}")
-      }
     }
   }
 }

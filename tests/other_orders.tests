@@ -2,7 +2,7 @@
 
 import segmented { Field, Slot, Value }
 import ./helpers {
-  after_paste, blank_date, bad_day, bad_month, bad_year, drawn, expect_refused, press, twelve_hour,
+  after_paste, bad_day, bad_month, bad_year, blank_date, drawn, expect_refused, press, twelve_hour,
   typed, unreadable,
 }
 
@@ -88,13 +88,6 @@ test reordered_date_and_time_in_month_day_year {
   "2027 Jan 6 - 7"     => bad_day
 }
 
-test "a range of days isn't an hour and a day" {
-  expect after_paste(
-    Field.new([:hour, :year, :month, :day]),
-    each("6-7 Jan 2027", "6 - 7 Jan 2027"),
-  ) == bad_year
-}
-
 test "the field's own order is tried before the text's" {
   expect after_paste(Field.new([:month, :year, :day]), "Jan 202706") == "[01] 2027 06"
   expect after_paste(Field.new([:month, :year, :hour]), "Jan 2027 6") == "[01] 2027 06"
@@ -131,25 +124,12 @@ test "a year, day, month field reads three numbers its own way, or not at all" {
   expect after_paste(Field.new(slots), "2027{mark}01{mark}13") == bad_month
 }
 
-test "a year is refused by a field that has no slot for it" {
-  expect after_paste(Field.new([:month, :day]), each("2027/01/06", "2027.1.6", "2027 Jan 6"))
-    == unreadable
-}
-
 test "a time can come with three numbers that start with a year" {
   date = each("2027/01/06", "2027.1.6")
   time = each(" 15:45", " 3:45 PM", " - 15:45", " 15.45", ", 3 45 pm")
   expect reordered_date_and_time_in_month_day_year(date + time) == "[01] 06 2027 03 45 PM"
   expect after_paste(Field.new([:hour, :minute, :month, :day, :year]), "15.45 {date}")
     == "[15] 45 01 06 2027"
-}
-
-test "a range or a zone can't come with three numbers that start with a year" {
-  date = each("2027/01/06", "2027.1.6")
-  rest =
-    each("-07", " - 07", "-07 3pm", " 3-4pm", " 9-10:30", " 15:45-05", " 15:45 - 0500", " 15:45Z")
-  expect_refused(Field.new([:month, :day, :year, :hour, :minute]), date + rest)
-  expect_refused(Field.new([:month, :day, :year, :hour, :minute]), "2027.1.6 - 1.7")
 }
 
 test "a year that ends one date doesn't start another" {

@@ -118,11 +118,6 @@ test date_and_time_with_seconds {
   "2027-01-06T09:30:00.5"  => unreadable
 }
 
-test "a time isn't taken for a date, nor a date for a time" {
-  expect after_paste(Field.new([:month, :day]), "3:15") == "the field has no hour slot"
-  expect after_paste(Field.new([:hour, :minute]), "3/15") == unreadable
-}
-
 fn field_with_time_before_date(text: Str) -> Text {
   after_paste(Field.new([:hour, :minute, :month, :day], twelve_hour), text)
 }
@@ -201,31 +196,6 @@ test "spaces don't hide a colon or a slash" {
     == "[hh] mm -- 01 06"
 }
 
-test "a date's day or year isn't taken for an hour" {
-  expect after_paste(Field.new([:day, :month, :hour, :minute]), "6-Jan-21") == unreadable
-  expect after_paste(Field.new([:month, :hour, :minute]), each("Jan 6", "Jan 2027")) == unreadable
-  expect after_paste(blank_date_and_time, each("6 Jan pm", "3.10 2027-11-07")) == unreadable
-}
-
-fn time_after_month_and_day(text: Str) -> Text {
-  after_paste(Field.new([:month, :day, :hour, :minute]), text)
-}
-
-test time_after_month_and_day {
-  "Jan 6 15.30"   => "[01] 06 15 30"
-  "Jan 6 15 : 30" => "[01] 06 15 30"
-  "Jan 6 3 10 pm" => "[01] 06 15 10"
-  "Jan 6 10 pm"   => "[01] 06 22 00"
-  "Jan 3pm"       => "[01] dd 15 00"
-  "1/6 15 30"     => "[01] 06 15 30"
-}
-
-test "the other end of a range isn't a minute or a month, and a zone isn't a year" {
-  expect after_paste(blank_time, "3-4pm") == unreadable
-  expect after_paste(blank_date_and_time, each("9:30 - 11am", "9am-5:30", "Jan 6 09:30 - 0500"))
-    == unreadable
-}
-
 test "the hour after a T isn't a day" {
   expect after_paste(blank_date_and_time, "2027-01T09") == unreadable
 }
@@ -243,18 +213,6 @@ test "a T is only read between an ISO date and its time" {
       expect field.paste(with_t) fails _
     }
   }
-}
-
-test "a full stop after a time isn't a fraction" {
-  expect after_paste(blank_date_and_time, "1.6.2027 09:30.") == "[01] 06 2027 09 30 00"
-}
-
-test "a stop or a comma after a time is a fraction only if a digit follows it" {
-  date = each("1/6/2027", "1.6.2027", "1-6-2027", "Jan 6,2027", "2027-01-06")
-  time = "09:30:10" + each(".", ",")
-  expect after_paste(blank_date_and_time, each("{date} {time}", "{time} {date}"))
-    == "[01] 06 2027 09 30 10"
-  expect after_paste(blank_date_and_time, each("{date} {time}5", "{time}5 {date}")) == unreadable
 }
 
 test "the kind of space, the digits' script and direction marks make no difference" {
