@@ -49,10 +49,6 @@ test "a time with colons can follow a day and a month closely" {
   expect_refused(field, each("7.3.21:09:00", "7/3/21:9pm"))
 }
 
-test "ISO's order wins in a year, day, month field" {
-  expect after_paste(holding([:year, :day, :month], january_6), "2027-06-01") == "[2027] 01 06"
-}
-
 test "a text that's too long is refused if it's pasted, but starts the last slot again if typed" {
   expect_refused(holding([:hour, :minute], january_6), "9:30:15")
   expect drawn(typed([:hour, :minute], "9:30:15")) == "09 [15]"

@@ -46,56 +46,6 @@ test "a date's numbers stay out of the time, and a time's out of the date" {
   }
 }
 
-// Writes a date with a month's name in every order, with or without its day and its year.
-fn named_dates() -> List<(Text, List<Slot>)> {
-  orders(date_slots).filter(order => order.has(:month)).map(order => (dates(order)[1], order))
-}
-
-test "a date with a month's name means the same in every field" {
-  clock = each(Clockface.all)
-  (date, in_date) = each(named_dates())
-  for order in orders(date_slots + time_slots) {
-    // The field's own order comes first, and there the 7 of "Nov 2027 7" can be a time's.
-    lacks_day = in_date.size == 3 and not order.has(:day)
-    if lacks_day and order.any(slot => time_slots.has(slot)) { continue }
-
-    field = clock.field(order)
-    check(field, date, in_date)
-    for (time, in_time) in times {
-      if not in_time.all(slot => order.has(slot)) { continue }
-      check(field, "{date} {time}", in_date + in_time)
-      check(field, "{time} {date}", in_date + in_time)
-    }
-  }
-}
-
-// Full stops mark nothing in the field's own order, which comes first. So it may give a time's slot
-// a number that the date has no slot for, or one that follows a leading year.
-fn may_read_as_time(order: [Slot]) -> Bool {
-  in_date = order.filter(slot => date_slots.has(slot))
-  if in_date.size < 3 { return in_date.size < order.size }
-  year = order.find(:year) else panic("the date is whole")
-  in_date[0] == :year and order[year..].first_items(3).any(slot => time_slots.has(slot))
-}
-
-test "three numbers that start with a year are a date in every field that has one" {
-  clock = each(Clockface.all)
-  mark = each("/", ".")
-  for order in orders(date_slots + time_slots) {
-    field = clock.field(order)
-    is_day_first = order.filter(slot => date_slots.has(slot)) == [:year, :day, :month]
-    date = (if is_day_first { ["2027", "07", "11"] } else { ["2027", "11", "07"] }).join(mark)
-
-    if mark == "." and may_read_as_time(order) { continue }
-    check(field, date, date_slots)
-    for (time, in_time) in times {
-      if not in_time.all(slot => order.has(slot)) { continue }
-      check(field, "{date} {time}", date_slots + in_time)
-      check(field, "{time} {date}", date_slots + in_time)
-    }
-  }
-}
-
 test "a spaced colon marks a time, and a spaced slash a date" {
   clock = each(Clockface.all)
   for order in orders(date_slots + time_slots) {

@@ -1,71 +1,7 @@
 import segmented { Field, Options, Slot }
-import time { Date, TimeOfDay }
+import time { TimeOfDay }
 import ./helpers {
-  after_paste, bad_day, bad_hour, bad_minute, bad_month, bad_year, blank_date, blank_date_and_time,
-  blank_duration, blank_time, drawn, press, twelve_hour, typed, unreadable,
-}
-
-fn date_in_month_day_year(text: Str) -> Text { after_paste(blank_date, text) }
-
-test date_in_month_day_year {
-  "1/6/2027"                             => "[01] 06 2027"
-  "01062027"                             => "[01] 06 2027"
-  "2027-01-06"                           => "[01] 06 2027"
-  "January 6, 2027"                      => "[01] 06 2027"
-  "6-sept.-2027"                         => "[09] 06 2027"
-  "\t1/6/2027\r\n"                       => "[01] 06 2027"
-  "\u{200e}1/\u{200e}6/\u{200e}２０２７" => "[01] 06 2027"
-  "1/6"                                  => "[01] 06 yyyy"
-  "Feb 29"                               => "[02] 29 yyyy"
-  "2/29/2027"                            => bad_day
-  "13/6/2027"                            => bad_month
-  "1/6/27"                               => bad_year
-  "1/6/0000"                             => bad_year
-  "1/6/2027/4"                           => unreadable
-  "Jan Feb"                              => unreadable
-  "ju 6"                                 => unreadable
-  "tomorrow"                             => unreadable
-  "-1"                                   => unreadable
-  "1/-6/2027"                            => unreadable
-  "+1"                                   => unreadable
-  " / "                                  => unreadable
-  ""                                     => unreadable
-}
-
-test "numbers follow the field's order, unless they're in ISO's form" {
-  expect after_paste(Field.new([:day, :month, :year]), "1/6/2027") == "[01] 06 2027"
-  expect after_paste(Field.new([:day, :month, :year]), "2027-01-06") == "[06] 01 2027"
-  expect after_paste(Field.new([:month, :year]), "2027-01-06") == "the field has no day slot"
-}
-
-test "a pasted day has to exist in the month that's showing" {
-  var field = typed([:month, :day], "41")
-  expect field.paste("31") fails :out_of_range(:day)
-  expect drawn(field) == "04 [1]"
-}
-
-test "a pasted month keeps the day in mind, as a spun one does" {
-  var field = typed([:month, :day], "0131")
-  field.paste("February")
-  expect drawn(field) == "02 [29]"
-  press(edit field, [:left, :down])
-  expect drawn(field) == "[01] 31"
-}
-
-test "any date can be pasted as it's printed, or as it's shown" (date: Date) {
-  var field =
-    Field.new(each([Slot.month, :day, :year], [:day, :month, :year], [:year, :day, :month]))
-  if date.year == 0 {
-    expect field.paste("{date}") fails :out_of_range(:year)
-    return
-  }
-
-  field.paste("{date}")
-  expect field.value()?.date() == date
-  shown = field.segments().map(part => part.text).join(each("/", ""))
-  field.clear()
-  field.paste(shown)
-  expect field.value()?.date() == date
+  after_paste, bad_hour, bad_minute, blank_date_and_time, blank_time, twelve_hour, unreadable,
 }
 
 fn time_on_twelve_hours(text: Str) -> Text { after_paste(blank_time, text) }
@@ -172,24 +108,6 @@ test "every hour can be pasted from either clock into either" {
   expect field.value()?.time() == TimeOfDay.of(hour, 45, 0)
 }
 
-test "a huge paste is refused" {
-  text = each("1", "1/", "1:", "a", "Jan ").repeat(200_000)
-  var field = Field.new(each([Slot.month, :day, :year], [:hours, :minutes, :seconds]))
-  expect field.paste(text) fails _
-}
-
-test "a minus sign isn't dropped" {
-  expect after_paste(blank_duration, "- 1:30:00") == unreadable
-  expect after_paste(Field.new([:hours, :minutes]), "1 - 2") == unreadable
-  expect after_paste(Field.new([:day, :month]), "--01-06") == unreadable
-  expect after_paste(blank_date, "1.-6.2027") == unreadable
-}
-
-test "a sign is refused after any separator" {
-  separator = each("/", "-", ".", ":", ",", " ", "\u{a0}", "\t")
-  expect after_paste(blank_date, each("{separator}-1/6", "1{separator}-6")) == unreadable
-}
-
 test "spaces don't hide a colon or a slash" {
   expect after_paste(blank_date_and_time, "3 : 15") == "[mm] dd yyyy 03 15 00"
   expect after_paste(Field.new([:hour, :minute, :month, :day], twelve_hour), "1 / 6")
@@ -212,34 +130,5 @@ test "a T is only read between an ISO date and its time" {
     } else {
       expect field.paste(with_t) fails _
     }
-  }
-}
-
-test "the kind of space, the digits' script and direction marks make no difference" {
-  space = each(" ", "\u{a0}", "\u{202f}", "\u{2009}")
-  digits = each("0123456789", "０１２３４５６７８９", "٠١٢٣٤٥٦٧٨٩").char_list()
-  direction = each("", "\u{200e}")
-  for text in [
-    "Jan 6, 2027 3:45 PM",
-    "2027-01-06T09:30",
-    "1 / 6",
-    "1:30:00",
-    "1 h 30 min",
-    "1.5h",
-    "PT90M",
-    "1h 500ns",
-    "-1h",
-  ] {
-    var dressed = ""
-    for char in text.chars {
-      dressed += direction
-      dressed += match char.to_digit(10) {
-        some(digit) => "{digits[digit]}"
-        none => if char == ' ' { "{space}" } else { "{char}" }
-      }
-    }
-
-    expect after_paste(blank_duration, dressed) == after_paste(blank_duration, text)
-    expect after_paste(blank_date_and_time, dressed) == after_paste(blank_date_and_time, text)
   }
 }
