@@ -138,3 +138,7 @@ test "every date can be typed, in any order, over another date" {
     expect field.value()?.date() == date
   }
 }
+
+test "typing past the last slot starts that slot again" {
+  expect drawn(typed([:hour, :minute], "9:30:15")) == "09 [15]"
+}

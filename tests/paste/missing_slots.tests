@@ -128,3 +128,7 @@ test time_after_month_and_day {
   "Jan 3pm"       => "[01] dd 15 00"
   "1/6 15 30"     => "[01] 06 15 30"
 }
+
+test "a time's seconds are refused by a field that has no slot for them" {
+  expect_refused(holding([:hour, :minute], january_6), "9:30:15")
+}

@@ -3,8 +3,7 @@
 import segmented { Field, Options }
 import time { TimeOfDay }
 import ../helpers {
-  after_paste, bad_hour, bad_minute, blank_time, drawn, expect_refused, holding, january_6,
-  twelve_hour, typed, unreadable,
+  after_paste, bad_hour, bad_minute, blank_time, holding, january_6, twelve_hour, unreadable,
 }
 
 fn time_on_twelve_hours(text: Str) -> Text { after_paste(blank_time, text) }
@@ -53,9 +52,4 @@ test time_in_minute_second {
   "1:12:30"  => "the field has no hour slot"
   ":30"      => unreadable
   "12:"      => unreadable
-}
-
-test "a text that's too long is refused if it's pasted, but starts the last slot again if typed" {
-  expect_refused(holding([:hour, :minute], january_6), "9:30:15")
-  expect drawn(typed([:hour, :minute], "9:30:15")) == "09 [15]"
 }
