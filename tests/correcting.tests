@@ -83,3 +83,12 @@ test "correcting leaves even a waiting digit, if a slot is blank or the value is
   field.correct()
   expect judged(field) == "02 [1] 2027"
 }
+
+test "limits a year apart allow only one day in a field with no year" {
+  var field =
+    limited([:month, :day], Limits { earliest: date(2027, 1, 6), latest: date(2028, 1, 6) })
+  expect field.type_text("0315")
+  expect judged(field) == "03 [15]: too late"
+  field.correct()
+  expect judged(field) == "01 [06]"
+}

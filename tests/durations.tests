@@ -56,3 +56,9 @@ test "a unit on its own holds any number of its width, and no more" {
   expect drawn(field) == "[{"9".repeat(leading_digits)}]"
   expect field.value() == Value { duration: too_long - unit }
 }
+
+test "a full stop that's typed in a duration is a separator" {
+  var field = Field.new([:hours, :minutes])
+  expect field.type_text("1.5")
+  expect field.value() == Value { duration: 1h + 5m }
+}

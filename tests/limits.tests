@@ -119,3 +119,11 @@ test "limits have to fit the field's slots" {
     :out_of_range(:hours)
   )
 }
+
+test "limits are refused for a bad step, then for having no minutes, then for allowing nothing" {
+  var field = Field.new([:month, :day, :year])
+  backward = Limits { earliest: date(2027, 1, 6), latest: date(2026, 1, 6) }
+  expect field.set_limits(Limits { ..backward, minute_step: 7 }) fails :bad_step
+  expect field.set_limits(Limits { ..backward, minute_step: 15 }) fails :no_minutes
+  expect field.set_limits(Limits { ..backward, minute_step: 1 }) fails :nothing_allowed
+}

@@ -135,3 +135,14 @@ test "a year that's partly typed refuses every move, and its digits still wait" 
   expect field.move_date(:months(count)) fails :blank(:year)
   expect drawn(field) == "01 06 [27]"
 }
+
+test "setting the date on show keeps the remembered day, and pasting it chooses a new one" {
+  var set = typed([:month, :day, :year], "01312027")
+  expect after(edit set, :months(1)) == "02 28 [2027]"
+  var pasted = copy set
+
+  set.set(date(2027, 2, 28))
+  expect after(edit set, :months(1)) == "03 31 [2027]"
+  pasted.paste("2/28/2027")
+  expect after(edit pasted, :months(1)) == "03 28 [2027]"
+}

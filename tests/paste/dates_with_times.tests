@@ -2,8 +2,8 @@
 
 import segmented { Field, Slot }
 import ../helpers {
-  after_paste, bad_day, bad_year, blank_date_and_time, drawn, expect_refused, twelve_hour,
-  unreadable,
+  after_paste, bad_day, bad_year, blank_date_and_time, drawn, expect_refused, holding, january_6,
+  twelve_hour, unreadable,
 }
 import ./every_order { Clockface, check, date_slots, dates, orders, time_slots, times }
 
@@ -70,6 +70,12 @@ test field_with_date_before_time {
   "1/6 pm"           => unreadable
   "Jan 6 0310pm"     => unreadable
   "3 10 pm 1 6"      => unreadable
+}
+
+test "a time that could be AM or PM keeps the period, unless it comes with an ISO date" {
+  field = holding([:month, :day, :year, :hour, :minute], january_6, twelve_hour)
+  expect after_paste(field, "2027/03/07 09:30") == "[03] 07 2027 09 30 PM"
+  expect after_paste(field, "2027-03-07 09:30") == "[03] 07 2027 09 30 AM"
 }
 
 test "an ISO time is on the twenty-four-hour clock" {

@@ -108,3 +108,9 @@ test "a fraction of any unit goes in exactly when it makes whole seconds" {
     }
   }
 }
+
+test "a fraction needs its unit" {
+  field = Field.new([:hours, :minutes])
+  expect after_paste(field, "1.5") == unreadable
+  expect after_paste(field, "1.5h") == "[01] 30"
+}

@@ -1,7 +1,9 @@
 // Pastes one number by itself, which is for the active slot (rule 17).
 
 import segmented { Field, Slot }
-import ../helpers { after_paste, drawn, expect_refused, holding, january_6, twelve_hour, typed }
+import ../helpers {
+  after_paste, drawn, expect_refused, holding, january_6, twelve_hour, typed, unreadable,
+}
 import ./every_order { Clockface, before, date_slots, orders, part, pasted, time_slots }
 
 test "a lone number goes in the active slot, in place of what was being typed" {
@@ -64,4 +66,13 @@ test "a whole time, or an hour with its AM or PM, goes in while AM or PM is acti
   expect after_paste(focused([:hour, :minute], :period), "1030") == "10 30 [PM]"
   expect after_paste(focused([:hour, :minute], :period), "10am") == "10 00 [AM]"
   expect after_paste(focused([:hour, :minute], :minute), "10") == "03 [10] PM"
+}
+
+test "one number with a slash is a date's, so it's refused while a time's slot is active" {
+  var field = holding([:month, :day, :year, :hour, :minute], january_6)
+  expect field.focus(:hour)
+  expect after_paste(field, "11/") == unreadable
+  expect after_paste(field, "11") == "01 06 2027 [11] 45"
+  expect field.focus(:day)
+  expect after_paste(field, "11/") == "01 [11] 2027 15 45"
 }

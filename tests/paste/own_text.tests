@@ -123,6 +123,16 @@ test "a field that has its minute first takes its own text, and any other time h
   expect after_paste(holding([:minute, :hour], january_6, twelve_hour), "10.30 PM") == "[30] 10 PM"
 }
 
+test "3.10 PM is hour first, even in a minute, hour field whose minute of 3 is waiting" {
+  var field = holding([:minute, :hour], Value { hour: 22, minute: 45 }, twelve_hour)
+  expect field.type_text("3")
+  expect drawn(field) == "[3] 10 PM"
+
+  (text, hour, minute) = each(("3.10 PM", 15, 10), ("03.10 PM", 22, 3))
+  field.paste(text)
+  expect field.value() == Value { hour, minute }
+}
+
 test "a field takes its own text while its hour is waiting for a second digit" {
   expect after_paste(holding([:hour, :second, :minute], january_6, twelve_hour), "1.08.00 PM")
     == "[01] 08 00 PM"
