@@ -15,7 +15,8 @@ import ./core/layout { Layout, am }
 import ./core/limits { Allowed }
 import ./core/moving { has_moved, has_start, moved, stays_in_range }
 import ./core/names { Spelling, period_name, starts_name }
-import ./core/paste { has_room, has_taken, pasted, read_parts }
+import ./core/paste/fill { has_room, has_taken, pasted }
+import ./core/paste/reader { read_parts }
 import ./core/point { is_before, point_of, show_point }
 import ./core/separators { is_separator }
 import ./core/spinning { is_stop, stops_at_allowed, stops_for, stops_stay }

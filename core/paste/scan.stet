@@ -1,9 +1,9 @@
 // Splits a pasted text into its numbers and its words.
 
 import unicode
-import ./digits { Digit, Digits, no_digits }
-import ./layout { Range }
-import ./separators { is_separator }
+import ../digits { Digit, Digits, no_digits }
+import ../layout { Range }
+import ../separators { is_separator }
 
 // A run of digits, with the characters that touch it. A space stands for either end of the text.
 // Its mark is the last punctuation since the number or word before it, even across spaces, or else

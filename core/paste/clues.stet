@@ -1,9 +1,9 @@
 // What a pasted text says about which of its numbers are a date's, and which are a time's.
 
-import ./layout { Layout, Slot }
-import ./names { Spelling }
+import ../layout { Layout, Slot }
+import ../names { Spelling }
 import ./scan { Numeral, Scanned, Word }
-import ./separators { is_separator }
+import ../separators { is_separator }
 
 // A month needs three letters, which tells it from every other month and from AM and PM.
 pub fn read_word(word: Word) -> (Slot, Int)? {

@@ -4,8 +4,8 @@
 import ./clues {
   Span, find_time, has_slash, is_dotted_time, is_in_clock, names, open_slots, words_are_in_place,
 }
-import ./contents { Contents }
-import ./layout { Layout }
+import ../contents { Contents }
+import ../layout { Layout }
 import ./scan { Scanned, Word }
 
 pub fn is_in_own_order(layout: Layout, scanned: Scanned) -> Bool {

@@ -2,7 +2,7 @@
 // time's, as the 07 of "2027-03-07:09:30" does.
 
 import ./clues { Span, has_word, is_plainly_hour, link, names }
-import ./layout { Layout }
+import ../layout { Layout }
 import ./scan { Scanned }
 
 pub fn has_joined_date(layout: Layout, scanned: Scanned, time: Span) -> Bool {

@@ -4,7 +4,7 @@ import ./clues {
   has_date, has_slash, has_word, is_after_number, is_before_number, is_dotted_time,
   is_on_twelve_hours, is_plainly_hour, link, names, open_slots, words_are_in_place,
 }
-import ./layout { Layout, Slot }
+import ../layout { Layout, Slot }
 import ./own_order { is_as_shown }
 import ./scan { Numeral, Scanned, Word }
 

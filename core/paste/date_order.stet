@@ -2,7 +2,7 @@
 // can read it.
 
 import ./clues { Span, find_time, has_word, joined, names }
-import ./layout { Layout, Slot }
+import ../layout { Layout, Slot }
 import ./scan { Scanned }
 
 // Returns the field as it would be with its date in the text's order. The text, and any time in it,
