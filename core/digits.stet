@@ -51,6 +51,14 @@ pub fn Digits.then(self, digit: Digit, range: Range) -> Digits? {
   Digits { number: @number * 10 + digit, count: @count + 1 }
 }
 
+// Returns none unless all of these could be typed into a slot that has this range.
+pub fn digits_within(digits: [Digit], range: Range) -> Digits? {
+  var taken = no_digits
+  for digit in digits { taken = try taken.then(digit, range) }
+
+  taken
+}
+
 pub fn Digits.without_last(self) -> Digits {
   require @count > 0
 

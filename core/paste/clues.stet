@@ -2,6 +2,7 @@
 
 import ../layout { Layout, Slot }
 import ../names { Spelling }
+import ./gaps { gap_between, join_tightly }
 import ./scan { Numeral, Scanned, Word }
 import ../separators { is_separator }
 
@@ -20,8 +21,7 @@ pub fn has_slash(numeral: Numeral) -> Bool { numeral.before == '/' or numeral.af
 // Whether two numerals are written as an hour and its minutes could be, as in "9.30".
 pub fn is_dotted_time(hour: Numeral, minute: Numeral) -> Bool {
   hour.is_up_to(23)
-    and hour.after == '.'
-    and minute.before == '.'
+    and gap_between(hour, minute).is_edged_by('.')
     and minute.digits.size == 2
     and minute.is_up_to(59)
 }
@@ -35,11 +35,6 @@ pub fn is_on_twelve_hours(numeral: Numeral) -> Bool {
 pub fn is_plainly_hour(numeral: Numeral, earlier: Numeral) -> Bool {
   is_short = numeral.digits.size == 1 and not is_separator(numeral.after)
   is_on_twelve_hours(numeral) and (is_short or not earlier.is_up_to(12))
-}
-
-// What stands between two numerals: a mark, and the character that touches each of them.
-pub fn link(left: Numeral, right: Numeral) -> (Char, Char, Char) {
-  (left.after, right.mark, right.before)
 }
 
 pub fn has_word(scanned: Scanned, slot: Slot) -> Bool {
@@ -70,19 +65,7 @@ pub fn close_up(take scanned: Scanned) -> Scanned {
   })
 
   is_date = mark == '/' and scanned.words.is_empty()
-  if not is_time and not is_date { return scanned }
-  joined(scanned, Span { start: 0, end: scanned.numerals.size }, mark)
-}
-
-// Makes some numerals read as if only this mark stood between them.
-pub fn joined(take scanned: Scanned, span: Span, mark: Char) -> Scanned {
-  proved require span.end <= scanned.numerals.size
-
-  for index in span.start + 1..span.end {
-    scanned.numerals[index - 1].after = mark
-    scanned.numerals[index].before = mark
-  }
-
+  if is_time or is_date { join_tightly(edit scanned.numerals, mark) }
   scanned
 }
 
@@ -90,8 +73,8 @@ pub fn joined(take scanned: Scanned, span: Span, mark: Char) -> Scanned {
 fn spaced_mark(numerals: [Numeral]) -> Char? {
   mark = try numerals.get(1)?.mark
   for index in 1..numerals.size {
-    is_spaced = numerals[index - 1].after == ' ' and numerals[index].before == ' '
-    if not is_spaced or numerals[index].mark != mark { return none }
+    gap = gap_between(numerals[index - 1], numerals[index])
+    if not gap.is_spaced() or gap.mark != mark { return none }
   }
 
   mark
@@ -130,7 +113,7 @@ fn before_period(layout: Layout, scanned: Scanned) -> Span? {
   first = if scanned.words[..index].last() is some(earlier) { earlier.position } else { 0 }
   if not first < end <= numerals.size { return none }
   var start = end - 1
-  while start > first and numerals[start - 1].after == '.' and numerals[start].before == '.' {
+  while start > first and gap_between(numerals[start - 1], numerals[start]).is_edged_by('.') {
     start -= 1
   }
 
@@ -139,8 +122,8 @@ fn before_period(layout: Layout, scanned: Scanned) -> Span? {
 
   // A field may show its day, then PM and then its hour, as in "06 PM 03".
   stands_alone = end == start + 1 and numerals[start].after == ' '
-  is_as_shown = layout.precedes(:period, :hour) and words_are_in_place(layout, scanned)
-  if stands_alone and is_as_shown { return none }
+  leads_to_hour = layout.precedes(:period, :hour) and words_are_in_place(layout, scanned)
+  if stands_alone and leads_to_hour { return none }
 
   // The 3 of "3 10 pm" isn't a month, but the 6 of "Jan 6 10 pm" isn't an hour.
   is_joined_date = numerals[..start].any(numeral => numeral.after is '.' | '-')
@@ -172,13 +155,13 @@ pub fn has_second_time(layout: Layout, scanned: Scanned, time: Span) -> Bool {
     and is_time_like(layout, scanned, time.end, numerals.last()?.mark)
 }
 
-// Whether a numeral has its own AM or PM, or the link between it and a time is that of a range.
-fn is_time_like(layout: Layout, scanned: Scanned, index: Size, link: Char?) -> Bool {
+// Whether a numeral has its own AM or PM, or the mark between it and a time is that of a range.
+fn is_time_like(layout: Layout, scanned: Scanned, index: Size, mark: Char?) -> Bool {
   numeral = scanned.numerals.get(index) else return false
   has_period = scanned.words.any(word => word.position == index + 1 and names(word, :period))
-  is_as_shown = numeral.after == ' ' and words_are_in_place(layout, scanned)
-  (numeral.digits.size <= 4 and link is some('-' | '/'))
-    or (numeral.digits.size <= 2 and has_period and not is_as_shown)
+  is_in_its_slot = numeral.after == ' ' and words_are_in_place(layout, scanned)
+  (numeral.digits.size <= 4 and mark is some('-' | '/'))
+    or (numeral.digits.size <= 2 and has_period and not is_in_its_slot)
 }
 
 // The slots that are left for a text's numbers, in the field's order.

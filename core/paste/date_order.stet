@@ -1,7 +1,8 @@
 // Finds the order of a pasted date that has only one meaning, so that a field with another order
 // can read it.
 
-import ./clues { Span, find_time, has_word, joined, names }
+import ./clues { Span, find_time, has_word, names }
+import ./gaps { join_tightly, joins_among }
 import ../layout { Layout, Slot }
 import ./scan { Scanned }
 
@@ -21,7 +22,9 @@ pub fn reordered(layout: Layout, scanned: Scanned) -> (Layout, Scanned)? {
   order: [Slot; 3] = if is_day_first { [:year, :day, :month] } else { [:year, :month, :day] }
 
   // Full stops don't mark a date by themselves, so its numbers could go to a time that comes first.
-  (try layout.with_date_order(order), joined(scanned, Span { start: year, end: day + 1 }, '/'))
+  var marked = copy scanned
+  join_tightly(edit marked.numerals[year..=day], '/')
+  (try layout.with_date_order(order), marked)
 }
 
 // Returns the indexes of the date's numerals. Those of a time that isn't marked can only be told
@@ -57,11 +60,10 @@ fn find_date(layout: Layout, scanned: Scanned, time: Span) -> List<Size>? {
 // Whether three numerals are joined by slashes or by full stops, and the first has four digits.
 fn starts_with_year(scanned: Scanned, start: Size, time: Span) -> Bool {
   [year, second, third, ..] = scanned.numerals.slice(start, scanned.numerals.size) else return false
-  mark = second.mark
-  links = [year.after, second.before, second.after, third.before]
+  joins = joins_among(year, second, third) else return false
+  mark = joins.mark
   is_joined = mark is '/' | '.'
-    and third.mark == mark
-    and links.all(link => link == mark or link == ' ')
+    and joins.are_only_marks_and_spaces()
     and not scanned.words.any(word => start < word.position <= start + 2)
 
   // The year may end another date, as in "1.6.2027. 3.10".

@@ -2,9 +2,10 @@
 
 import ./clues {
   has_date, has_slash, has_word, is_after_number, is_before_number, is_dotted_time,
-  is_on_twelve_hours, is_plainly_hour, link, names, open_slots, words_are_in_place,
+  is_on_twelve_hours, is_plainly_hour, names, open_slots, words_are_in_place,
 }
 import ../layout { Layout, Slot }
+import ./gaps { gap_between, joins_among }
 import ./own_order { is_as_shown }
 import ./scan { Numeral, Scanned, Word }
 
@@ -98,21 +99,20 @@ fn precedes_hour(scanned: Scanned, index: Size) -> Bool {
 // "7.3. 21" or "7.3.21.03".
 fn ends_date(scanned: Scanned, index: Size) -> Bool {
   [first, second, third] = scanned.numerals.slice(index - 2, index + 1) else return false
-  if third.digits.size != 2 or third.mark != second.mark { return false }
-  is_alike = link(second, third) == link(first, second)
-  if not (third.mark is '/' | '-' or (third.mark == '.' and is_alike)) { return false }
+  joins = joins_among(first, second, third) else return false
+  is_joined = joins.mark is '/' | '-' or (joins.mark == '.' and joins.are_identical())
+  if third.digits.size != 2 or not is_joined { return false }
 
   has_period = has_later_period(scanned, index)
   next = scanned.numerals.get(index + 1) else return not has_period
   is_minute = not (if has_period { is_on_twelve_hours(next) } else { next.is_up_to(23) })
     or is_dotted_time(third, next)
     or next.mark == ':'
-    or link(third, next) == link(second, third)
+    or gap_between(third, next) == joins.second
   if is_minute { return false }
 
   // A mark with spaces around it may part the date from its time, as in "7/3 / 21 03".
-  is_spaced = second.after == ' ' and third.before == ' '
-  is_alike or not is_spaced or has_period or next.after == '.'
+  joins.are_identical() or not joins.second.is_spaced() or has_period or next.after == '.'
 }
 
 fn has_later_period(scanned: Scanned, index: Int) -> Bool {

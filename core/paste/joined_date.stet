@@ -1,7 +1,8 @@
 // Finds a date that a colon joins directly to a time, so that one of its numbers looks like the
 // time's, as the 07 of "2027-03-07:09:30" does.
 
-import ./clues { Span, has_word, is_plainly_hour, link, names }
+import ./clues { Span, has_word, is_plainly_hour, names }
+import ./gaps { joins_among }
 import ../layout { Layout }
 import ./scan { Scanned }
 
@@ -28,8 +29,10 @@ fn is_date_up_to(scanned: Scanned, index: Size) -> Bool {
   month = scanned.words.first_where(word => word.position <= index and names(word, :month))
   date = scanned.numerals.slice(0, index + 1) else return false
   match date {
-    [first, second, third] =>
-      month is none and third.mark is '-' | '/' | '.' and link(first, second) == link(second, third)
+    [first, second, third] => month is none
+      and joins_among(first, second, third) is some(joins)
+      and joins.mark is '-' | '/' | '.'
+      and joins.are_identical()
     [first, third] =>
       month?.position == 1 and first.after is '-' | '/' | '.' and first.after == third.before
     else => false
@@ -41,7 +44,9 @@ fn is_date_up_to(scanned: Scanned, index: Size) -> Bool {
 fn ends_in_date(scanned: Scanned, time: Span) -> Bool {
   [_, _, first, second, third] =
     scanned.numerals.slice(time.start, scanned.numerals.size) else return false
-  [first.after, second.before, second.after, third.before].all(char => char == '/')
+  joins = joins_among(first, second, third) else return false
+  joins.mark == '/'
+    and joins.are_tight()
     and first.before == ':'
     and time.end == time.start + 3
     and first.is_up_to(31)

@@ -1,7 +1,7 @@
 // Gives a paste's numerals to slots, once it's known which slots they're for.
 
 import ../contents { InputError }
-import ../digits { Digit, no_digits }
+import ../digits { Digit, digits_within }
 import ../layout { Layout, Range, Slot }
 import ./fill { Parts }
 import ./scan { Numeral }
@@ -53,11 +53,7 @@ pub fn add_digits(edit parts: Parts, layout: Layout, slot: Slot, digits: [Digit]
 
   // Either clock's hours can be pasted into a field with the other.
   range = if slot == :hour { Range { low: 0, high: 23, width: 2 } } else { layout.range(slot) }
-  var taken = no_digits
-  for digit in digits {
-    taken = taken.then(digit, range) else fail :out_of_range(slot)
-  }
-
+  taken = digits_within(digits, range) else fail :out_of_range(slot)
   add(edit parts, slot, taken.number)
 }
 

@@ -5,6 +5,7 @@ import ./clues {
   Span, find_time, has_slash, is_dotted_time, is_in_clock, names, open_slots, words_are_in_place,
 }
 import ../contents { Contents }
+import ../digits { digits_within }
 import ../layout { Layout }
 import ./scan { Scanned, Word }
 
@@ -31,7 +32,7 @@ pub fn is_as_shown(layout: Layout, scanned: Scanned) -> Bool {
   short = scanned.numerals.find_where(numeral => numeral.digits.size == 1) else return true
   range = layout.range(open_slots(layout, scanned).get(short) else return false)
   scanned.numerals.count(numeral => numeral.digits.size == 1) == 1
-    and scanned.numerals[short].within(range) is some(digits)
+    and digits_within(scanned.numerals[short].digits, range) is some(digits)
     and digits.can_grow(range)
 }
 
@@ -45,7 +46,7 @@ fn fits_slots(layout: Layout, scanned: Scanned) -> Bool {
   for index, numeral in scanned.numerals {
     if is_in_clock(numeral) or numeral.mark is '/' | '-' { return false }
     slot = open.get(index) else return false
-    digits = numeral.within(layout.range(slot)) else return false
+    digits = digits_within(numeral.digits, layout.range(slot)) else return false
     contents.fill(slot, contents.number_for(slot, digits) else return false) catch _ {
       return false
     }

@@ -1,22 +1,13 @@
 // Splits a pasted text into its numbers and its words.
 
 import unicode
-import ../digits { Digit, Digits, no_digits }
-import ../layout { Range }
+import ../digits { Digit }
 import ../separators { is_separator }
 
 // A run of digits, with the characters that touch it. A space stands for either end of the text.
 // Its mark is the last punctuation since the number or word before it, even across spaces, or else
 // a space.
 pub data Numeral { digits: List<Digit>, before: Char, after: Char, mark: Char }
-
-// Returns its digits, if they could all be typed into a slot that has this range.
-pub fn Numeral.within(self, range: Range) -> Digits? {
-  var taken = no_digits
-  for digit in @digits { taken = try taken.then(digit, range) }
-
-  taken
-}
 
 // Whether it has one or two digits, and their number is no higher than this.
 pub fn Numeral.is_up_to(self, high: Int) -> Bool {
