@@ -54,10 +54,6 @@ pub fn add_digits(edit parts: Parts, layout: Layout, slot: Slot, digits: [Digit]
   // Either clock's hours can be pasted into a field with the other.
   range = if slot == :hour { Range { low: 0, high: 23, width: 2 } } else { layout.range(slot) }
   taken = digits_within(digits, range) else fail :out_of_range(slot)
-  add(edit parts, slot, taken.number)
-}
-
-pub fn add(edit parts: Parts, slot: Slot, number: Int) fails InputError {
   if parts.has(slot) { fail :unreadable }
-  parts[slot] = number
+  parts[slot] = taken.number
 }

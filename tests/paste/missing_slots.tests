@@ -17,6 +17,11 @@ test "a time with a colon is refused by a field with no hour, unless that's just
   expect_refused(holding([:day, :minute, :second], january_6), "12:30")
 }
 
+test "if neither of two words has a slot, the error is about the first" {
+  expect after_paste(Field.new([:year]), "Nov pm") == "the field has no month slot"
+  expect after_paste(Field.new([:year]), "pm Nov") == "the field has no period slot"
+}
+
 test "a year is refused by a field that has no slot for it" {
   expect after_paste(Field.new([:month, :day]), each("2027/01/06", "2027.1.6", "2027 Jan 6"))
     == unreadable
