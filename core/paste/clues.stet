@@ -1,10 +1,10 @@
-// What a pasted text says about which of its numbers are a date's, and which are a time's.
+// What a pasted text's words and marks say about its numbers, whatever the field.
 
-import ../layout { Layout, Slot }
+import ../layout { Slot }
 import ../names { Spelling }
+import ../separators { is_separator }
 import ./gaps { gap_between, join_tightly }
 import ./scan { Numeral, Scanned }
-import ../separators { is_separator }
 
 // A text's numerals, and its words once they've been read.
 pub data Clues {
@@ -134,105 +134,4 @@ fn spaced_mark(numerals: [Numeral]) -> Char? {
   }
 
   mark
-}
-
-// The numerals from `start` up to `end`, which are an hour and then perhaps minutes and seconds.
-pub data Span { start: Size, end: Size } where start <= end
-
-pub fn Span.has(self, index: Int) -> Bool { @start <= index < @end }
-
-// Finds a text's time, if colons or AM or PM mark one.
-pub fn find_time(layout: Layout, clues: Clues) -> Span? {
-  claim if result is some(span) { span.end <= clues.numerals.size }
-
-  start = clues.numerals.find_where(numeral => is_in_clock(numeral))
-    else return before_period(layout, clues)
-  last = try clues.numerals[start..].find_last_where(numeral => is_in_clock(numeral))
-  Span { start, end: start + last + 1 }
-}
-
-// Finds a time that has no colons, such as 3pm or 3.45 pm.
-fn before_period(layout: Layout, clues: Clues) -> Span? {
-  claim if result is some(span) { span.end <= clues.numerals.size }
-
-  numerals = clues.numerals
-  period = try clues.period
-  if numerals is [only] {
-    // The number may be the month's, as in "6 Jan pm" or "Jan-6 pm".
-    is_hour = only.digits.size <= 2
-      and (period.is_after_number or period.is_before_number)
-      and only.before is not ('/' | '-')
-    return if is_hour { Span { start: 0, end: 1 } } else { none }
-  }
-
-  end = period.position
-  if not period.is_after_number or not 0 < end <= numerals.size { return none }
-  var start = end - 1
-  while start > 0
-      and not clues.has_word_before(start)
-      and gap_between(numerals[start - 1], numerals[start]).is_edged_by('.') {
-    start -= 1
-  }
-
-  if numerals[start].before is '/' | '-' { return none }
-  if numerals[start..end].any(numeral => numeral.digits.size > 2) { return none }
-
-  // A field may show its day, then PM and then its hour, as in "06 PM 03".
-  stands_alone = end == start + 1 and numerals[start].after == ' '
-  leads_to_hour = layout.precedes(:period, :hour) and words_are_in_place(layout, clues)
-  if stands_alone and leads_to_hour { return none }
-
-  // The 3 of "3 10 pm" isn't a month, but the 6 of "Jan 6 10 pm" isn't an hour.
-  is_joined_date = numerals[..start].any(numeral => numeral.after is '.' | '-')
-  if start > 0 and not is_joined_date and not clues.has_date() { return none }
-  Span { start, end }
-}
-
-// Whether the numeral after a time has a minus sign, as the zone in 9:30pm-05 does. The dash in
-// "9:30 Jan-06" belongs to the date.
-pub fn has_offset(clues: Clues, time: Span) -> Bool {
-  time.start < time.end
-    and clues.numerals.get(time.end)?.before == '-'
-    and clues.month?.position != time.end
-}
-
-// Whether a lone number beside a time is a second time or a zone, as in "9-10:30", "9:30 11am" or
-// "09:30 - 0500", and so can't be a date.
-pub fn has_second_time(layout: Layout, clues: Clues, time: Span) -> Bool {
-  if time.start == time.end { return false }
-  numerals = clues.numerals
-  month = clues.month?.position
-
-  if time.start == 1 and not (month is some(at) and at <= time.start) {
-    if is_time_like(layout, clues, 0, numerals.get(1)?.mark) { return true }
-  }
-
-  time.end == numerals.size - 1
-    and not (month is some(at) and at >= time.end)
-    and is_time_like(layout, clues, time.end, numerals.last()?.mark)
-}
-
-// Whether a numeral has its own AM or PM, or the mark between it and a time is that of a range.
-fn is_time_like(layout: Layout, clues: Clues, index: Size, mark: Char?) -> Bool {
-  numeral = clues.numerals.get(index) else return false
-  has_period = clues.has_period_just_after(index)
-  is_in_its_slot = numeral.after == ' ' and words_are_in_place(layout, clues)
-  (numeral.digits.size <= 4 and mark is some('-' | '/'))
-    or (numeral.digits.size <= 2 and has_period and not is_in_its_slot)
-}
-
-// The slots that are left for a text's numbers, in the field's order.
-pub fn open_slots(layout: Layout, clues: Clues) -> List<Slot> {
-  layout.slots.filter(slot => slot != :period and clues.name_for(slot) is none)
-}
-
-// Whether each word stands just where the field has its slot.
-pub fn words_are_in_place(layout: Layout, clues: Clues) -> Bool {
-  if clues.t_position is not none { return false }
-
-  written = layout.slots.filter(slot => slot != :period or clues.period is not none)
-  [Slot.month, :period].all(slot => {
-    name = clues.name_for(slot) else return true
-    written.get(name.position + name.earlier_words) == slot
-  })
 }

@@ -2,8 +2,9 @@
 // can read it.
 
 import ../layout { Layout, Slot }
-import ./clues { Clues, Span, find_time }
+import ./clues { Clues }
 import ./gaps { join_tightly, joins_among }
+import ./time_of_day { Span, find_time }
 
 // Returns the field as it would be with its date in the text's order. The text, and any time in it,
 // can then be read as one in the field's own order is.

@@ -1,20 +1,18 @@
 // Reads a pasted text into parts.
 
 import ../contents { InputError }
-import ../hours { hour_of_day, on_twelve_hours }
 import ../layout { Layout, Slot }
-import ./clues {
-  Clues, Span, close_up, clues_in, find_time, has_offset, has_second_time, is_in_clock, open_slots,
-}
+import ./clues { Clues, close_up, clues_in, is_in_clock }
 import ./date_order { reordered }
 import ./duration { read_duration }
+import ./field_order { has_period_in_field_order, open_slots }
 import ./fill { Parts }
-import ./in_order { can_fill_in_order }
-import ./joined_date { has_joined_date }
-import ./numerals { add_digits, read_numerals }
-import ./own_order { is_in_own_order, swaps_hour }
-import ./scan { Numeral, plain_text, scan }
-import ./time_range { is_time_range }
+import ./numerals { read_numerals }
+import ./refusals {
+  can_fill_in_order, has_joined_date, has_offset, has_second_time, is_time_range, swaps_hour,
+}
+import ./scan { plain_text, scan }
+import ./time_of_day { Span, complete_time, find_time, fit_hour, read_clock }
 
 // Works out which slots a text mentions. It can't see what they hold now.
 pub fn read_parts(layout: Layout, active: Slot, text: Str) -> Parts fails InputError {
@@ -40,7 +38,7 @@ fn read_in_any_order(layout: Layout, active: Slot, clues: Clues) -> Parts fails 
 
 fn read_date_and_time(layout: Layout, active: Slot, clues: Clues) -> Parts fails InputError {
   // A time is known wherever it is in the text, so that 3:15 is never taken for March 15.
-  is_own = is_in_own_order(layout, clues)
+  is_own = has_period_in_field_order(layout, clues)
   span = (if is_own { none } else { find_time(layout, clues) }) else Span { start: 0, end: 0 }
   clock = clues.numerals[span.start..span.end]
   others = clues.numerals[..span.start] + clues.numerals[span.end..]
@@ -97,54 +95,4 @@ fn named_parts(clues: Clues) -> Parts {
   }
 
   parts
-}
-
-// Reads an hour, and perhaps minutes and seconds, or else both slots of a minute, second field. If
-// colons join any of them, they have to join all.
-fn read_clock(edit parts: Parts, layout: Layout, clock: [Numeral], has_colons: Bool)
-    fails InputError {
-  lacks_hour = layout.slots is [:minute, :second] and clock.size == 2 and parts.is_empty()
-  slots: List<Slot> = if lacks_hour { [:minute, :second] } else { [:hour, :minute, :second] }
-  if clock.size > slots.size { fail :unreadable }
-  for index, numeral in clock {
-    is_joined =
-      (numeral.before == ':') == (index > 0) and (numeral.after == ':') == (index < clock.size - 1)
-    if has_colons and not is_joined { fail :unreadable }
-    add_digits(edit parts, layout, slots[index], numeral.digits)
-  }
-}
-
-// A time such as 3 PM or 15:00 means 15:00:00. So the slots that it leaves out become 0, and it
-// loses nothing if the field has no slot for one of its zeros.
-fn complete_time(edit parts: Parts, layout: Layout) {
-  if not parts.has(:hour) or not (parts.has(:minute) or parts.has(:period)) { return }
-
-  for slot in [Slot.minute, :second] {
-    if layout.has(slot) {
-      if not parts.has(slot) { parts[slot] = 0 }
-    } else if parts.get(slot) == 0 {
-      _ = parts.swap_remove(slot)
-    }
-  }
-}
-
-// Puts the hour on the field's clock. If the text doesn't say which half of the day it means, the
-// period stays as it was.
-fn fit_hour(edit parts: Parts, layout: Layout, is_iso: Bool) fails InputError {
-  written = parts.get(:hour) else return
-  could_be_either = 1 <= written <= 12
-
-  var hour = written
-  if parts.swap_remove(:period) is some(period) {
-    hour = hour_of_day(written, period)
-    if not could_be_either and hour != written { fail :out_of_range(:hour) }
-  } else if could_be_either and not is_iso {
-    return
-  }
-
-  if layout.has(:period) {
-    (parts[:hour], parts[:period]) = on_twelve_hours(hour)
-  } else {
-    parts[:hour] = hour
-  }
 }

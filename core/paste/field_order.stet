@@ -1,15 +1,30 @@
-// Finds the texts that follow the field's order so closely that the numbers just before AM or PM
-// needn't be a time, as in "11.07 PM 03.10".
+// How closely a pasted text follows the field's own order.
 
 import ../contents { Contents }
 import ../digits { digits_within }
-import ../layout { Layout }
-import ./clues {
-  Clues, Name, Span, find_time, has_slash, is_dotted_time, is_in_clock, open_slots,
-  words_are_in_place,
+import ../layout { Layout, Slot }
+import ./clues { Clues, Name, is_dotted_time, is_in_clock }
+import ./time_of_day { find_time }
+
+// The slots that are left for a text's numbers, in the field's order.
+pub fn open_slots(layout: Layout, clues: Clues) -> List<Slot> {
+  layout.slots.filter(slot => slot != :period and clues.name_for(slot) is none)
 }
 
-pub fn is_in_own_order(layout: Layout, clues: Clues) -> Bool {
+// Whether each word stands just where the field has its slot.
+pub fn words_are_in_place(layout: Layout, clues: Clues) -> Bool {
+  if clues.t_position is not none { return false }
+
+  written = layout.slots.filter(slot => slot != :period or clues.period is not none)
+  [Slot.month, :period].all(slot => {
+    name = clues.name_for(slot) else return true
+    written.get(name.position + name.earlier_words) == slot
+  })
+}
+
+// Whether a text follows the field's order so closely that the numbers just before its AM or PM
+// aren't a time, as in "11.07 PM 03.10".
+pub fn has_period_in_field_order(layout: Layout, clues: Clues) -> Bool {
   period = loose_period(clues) else return false
   if layout.precedes(:period, :hour) {
     is_as_shown(layout, clues)
@@ -74,20 +89,9 @@ fn has_short_hour(layout: Layout, clues: Clues) -> Bool {
   not is_hour_slot and clock.first()?.digits.size == 1 and clock.last()?.after == ' '
 }
 
-// Whether a field that has AM or PM before its hour would take a date's number for the time, and
-// the hour for the rest of the date, as with "Nov 7, PM 3".
-pub fn swaps_hour(layout: Layout, clues: Clues, time: Span) -> Bool {
-  if not layout.precedes(:period, :hour) or time.end != time.start + 1 { return false }
-  period = loose_period(clues) else return false
-  next = clues.numerals.get(time.end) else return false
-  follows_date = time.start > 0 or clues.month is not none or words_are_in_place(layout, clues)
-
-  period.position == time.end and follows_date and next.digits.size <= 2 and not has_slash(next)
-}
-
 // Returns AM or PM if the numbers before it needn't be its time. They are if it touches them, as in
 // "3pm 11.07", or if a later month's name marks its own date, as in "3.10 PM 7 Nov".
-fn loose_period(clues: Clues) -> Name? {
+pub fn loose_period(clues: Clues) -> Name? {
   period = try clues.period
   if clues.has_month_after_period() { return none }
   if clues.numerals.get(period.position - 1)?.after is some(' ' | ',' | '.') {

@@ -1,13 +1,123 @@
-// Checks that nothing in a pasted text contradicts reading its numbers in the field's order.
+// Finds the pastes that are refused because they could be misread. Each fails as unreadable.
 
 import ../layout { Layout, Slot }
-import ./clues {
-  Clues, has_slash, is_dotted_time, is_on_twelve_hours, is_plainly_hour, open_slots,
-  words_are_in_place,
-}
+import ./clues { Clues, clues_in, has_slash, is_dotted_time, is_on_twelve_hours, is_plainly_hour }
+import ./field_order { is_as_shown, loose_period, open_slots, words_are_in_place }
 import ./gaps { gap_between, joins_among }
-import ./own_order { is_as_shown }
-import ./scan { Numeral }
+import ./scan { Numeral, scan }
+import ./time_of_day { Span }
+
+// Whether a text from plain_text is only two possible times with a dash between. Such a range has
+// no colons, so either end could pass for a date.
+pub fn is_time_range(text: Str) -> Bool {
+  (start, rest) = text.cut('-')
+  rest is some(end) and is_possible_time(start) and is_possible_time(end)
+}
+
+fn is_possible_time(text: Str) -> Bool {
+  clues = clues_in(scan(text) else return false) else return false
+  if clues.month is not none or clues.t_position is not none { return false }
+
+  has_period = clues.period is not none
+  match clues.numerals {
+    [hour] => has_period and hour.is_up_to(23)
+    // A second full stop makes a date, as in "2.10.".
+    [hour, minute] => is_dotted_time(hour, minute) and (has_period or minute.after != '.')
+    else => false
+  }
+}
+
+// Whether the numeral after a time has a minus sign, as the zone in 9:30pm-05 does. The dash in
+// "9:30 Jan-06" belongs to the date.
+pub fn has_offset(clues: Clues, time: Span) -> Bool {
+  time.start < time.end
+    and clues.numerals.get(time.end)?.before == '-'
+    and clues.month?.position != time.end
+}
+
+// Whether a lone number beside a time is a second time or a zone, as in "9-10:30", "9:30 11am" or
+// "09:30 - 0500", and so can't be a date.
+pub fn has_second_time(layout: Layout, clues: Clues, time: Span) -> Bool {
+  if time.start == time.end { return false }
+  numerals = clues.numerals
+  month = clues.month?.position
+
+  if time.start == 1 and not (month is some(at) and at <= time.start) {
+    if is_time_like(layout, clues, 0, numerals.get(1)?.mark) { return true }
+  }
+
+  time.end == numerals.size - 1
+    and not (month is some(at) and at >= time.end)
+    and is_time_like(layout, clues, time.end, numerals.last()?.mark)
+}
+
+// Whether a numeral has its own AM or PM, or the mark between it and a time is that of a range.
+fn is_time_like(layout: Layout, clues: Clues, index: Size, mark: Char?) -> Bool {
+  numeral = clues.numerals.get(index) else return false
+  has_period = clues.has_period_just_after(index)
+  is_in_its_slot = numeral.after == ' ' and words_are_in_place(layout, clues)
+  (numeral.digits.size <= 4 and mark is some('-' | '/'))
+    or (numeral.digits.size <= 2 and has_period and not is_in_its_slot)
+}
+
+// Whether a colon joins a date directly to the time, so that one of its numbers looks like the
+// time's, as the 07 of "2027-03-07:09:30" does.
+pub fn has_joined_date(layout: Layout, clues: Clues, time: Span) -> Bool {
+  starts_in_date(layout, clues, time) or ends_in_date(clues, time)
+}
+
+fn starts_in_date(layout: Layout, clues: Clues, time: Span) -> Bool {
+  [last, next, ..] = clues.numerals.slice(time.start, time.end) else return false
+  if last.after != ':' or not is_date_up_to(clues, time.start) { return false }
+
+  has_year = clues.numerals.first_items(time.start).any(numeral => numeral.digits.size == 4)
+  if has_year and layout.has(:day) { return true }
+
+  // Otherwise a shorter date may stand before its time, as in "7. 3. 21:09:30" or "7.3.21:09".
+  if last.before == ' ' or not next.is_up_to(23) { return false }
+  is_time_without =
+    time.end > time.start + 2 or (clues.period is not none and is_plainly_hour(next, last))
+  is_time_without and (has_year or last.digits.size == 2)
+}
+
+// Whether the text, up to and including this numeral, is three parts that are all joined alike.
+fn is_date_up_to(clues: Clues, index: Size) -> Bool {
+  date = clues.numerals.slice(0, index + 1) else return false
+  match date {
+    [first, second, third] => not (clues.month is some(month) and month.position <= index)
+      and joins_among(first, second, third) is some(joins)
+      and joins.mark is '-' | '/' | '.'
+      and joins.are_identical()
+    [first, third] =>
+      clues.month?.position == 1 and first.after is '-' | '/' | '.' and first.after == third.before
+    else => false
+  }
+}
+
+// Finds the date of "09:30:7/3/21". One with dashes or full stops is refused as a zone or a
+// fraction.
+fn ends_in_date(clues: Clues, time: Span) -> Bool {
+  [_, _, first, second, third] =
+    clues.numerals.slice(time.start, clues.numerals.size) else return false
+  joins = joins_among(first, second, third) else return false
+  joins.mark == '/'
+    and joins.are_tight()
+    and first.before == ':'
+    and time.end == time.start + 3
+    and first.is_up_to(31)
+    and not first.is_up_to(0)
+}
+
+// Whether a field that has AM or PM before its hour would take a date's number for the time, and
+// the hour for the rest of the date, as with "Nov 7, PM 3".
+pub fn swaps_hour(layout: Layout, clues: Clues, time: Span) -> Bool {
+  if not layout.precedes(:period, :hour) or time.end != time.start + 1 { return false }
+  period = loose_period(clues) else return false
+  next = clues.numerals.get(time.end) else return false
+  follows_date = time.start > 0 or clues.month is not none or words_are_in_place(layout, clues)
+
+  period.position == time.end and follows_date and next.digits.size <= 2 and not has_slash(next)
+}
 
 // Whether a text's numbers can fill the open slots from the first, without a slash or a word that
 // says otherwise.
