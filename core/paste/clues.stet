@@ -65,9 +65,7 @@ pub fn Clues.name_for(self, slot: Slot) -> Name? {
   }
 }
 
-pub fn Clues.has_words(self) -> Bool {
-  @month is not none or @period is not none or @t_position is not none
-}
+pub fn Clues.has_word_besides_period(self) -> Bool { @month is not none or @t_position is not none }
 
 // Whether any word stands between this numeral and the one before it.
 pub fn Clues.has_word_before(self, index: Int) -> Bool {
@@ -118,9 +116,11 @@ pub fn is_plainly_hour(numeral: Numeral, earlier: Numeral) -> Bool {
 // text, such a mark may part a date from its time, as in "1/6 : 9:30", so it's left as it is.
 pub fn close_up(take clues: Clues) -> Clues {
   mark = spaced_mark(clues.numerals) else return clues
-  has_word_inside = clues.period is some(period) and 0 < period.position < clues.numerals.size
-  is_time = mark == ':' and clues.month is none and clues.t_position is none and not has_word_inside
-  is_date = mark == '/' and not clues.has_words()
+  if clues.has_word_besides_period() { return clues }
+
+  has_period_inside = clues.period is some(period) and 0 < period.position < clues.numerals.size
+  is_time = mark == ':' and not has_period_inside
+  is_date = mark == '/' and clues.period is none
   if is_time or is_date { join_tightly(edit clues.numerals, mark) }
   clues
 }

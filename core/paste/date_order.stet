@@ -4,12 +4,12 @@
 import ../layout { Layout, Slot }
 import ./clues { Clues }
 import ./gaps { join_tightly, joins_among }
-import ./time_of_day { Span, find_time }
+import ./time_of_day { Span, find_time, is_in_time }
 
 // Returns the field as it would be with its date in the text's order. The text, and any time in it,
 // can then be read as one in the field's own order is.
 pub fn reordered(layout: Layout, clues: Clues) -> (Layout, Clues)? {
-  time = find_time(layout, clues) else Span { start: 0, end: 0 }
+  time = find_time(layout, clues)
   date = try find_date(layout, clues, time)
   if clues.month is some(month) {
     order = try named_order(clues, date, month.position, time)
@@ -29,13 +29,13 @@ pub fn reordered(layout: Layout, clues: Clues) -> (Layout, Clues)? {
 
 // Returns the indexes of the date's numerals. Those of a time that isn't marked can only be told
 // from them by the field's order, so the date then has to be whole, and in one piece.
-fn find_date(layout: Layout, clues: Clues, time: Span) -> List<Size>? {
+fn find_date(layout: Layout, clues: Clues, time: Span?) -> List<Size>? {
   is_named = clues.month is not none
   size = layout.slots.count(slot => slot.is_date() and not (is_named and slot == :month))
   var indexes = List<Size>()
-  if clues.numerals.size - (time.end - time.start) <= size {
+  if clues.numerals.size - (time?.size() else 0) <= size {
     for index in 0..clues.numerals.size {
-      if not time.has(index) { indexes.push(index) }
+      if not is_in_time(index, time) { indexes.push(index) }
     }
 
     return indexes
@@ -56,7 +56,7 @@ fn find_date(layout: Layout, clues: Clues, time: Span) -> List<Size>? {
 }
 
 // Whether three numerals are joined by slashes or by full stops, and the first has four digits.
-fn starts_with_year(clues: Clues, start: Size, time: Span) -> Bool {
+fn starts_with_year(clues: Clues, start: Size, time: Span?) -> Bool {
   [year, second, third, ..] = clues.numerals.slice(start, clues.numerals.size) else return false
   joins = joins_among(year, second, third) else return false
   mark = joins.mark
@@ -67,19 +67,19 @@ fn starts_with_year(clues: Clues, start: Size, time: Span) -> Bool {
 
   // The year may end another date, as in "1.6.2027. 3.10".
   could_end_date =
-    start > 0 and not time.has(start - 1) and (year.before != ' ' or year.mark == mark)
+    start > 0 and not is_in_time(start - 1, time) and (year.before != ' ' or year.mark == mark)
 
   // A dash may lead to the end of a range, as in "2027/01/06-07" or "2027.1.6 - 1.7".
   next = start + 3
   could_be_range = clues.numerals.get(next)?.mark == '-'
-    and not (time.has(next) or clues.has_period_just_after(next))
+    and not (is_in_time(next, time) or clues.has_period_just_after(next))
     and not (mark == '/' and is_whole_time(clues, next, start + 2, time))
 
   year.digits.size == 4 and is_joined and not could_end_date and not could_be_range
 }
 
 // Beside a month's name, four digits are the year, and one or two are the day.
-fn named_order(clues: Clues, date: [Size], month: Size, time: Span) -> List<Slot>? {
+fn named_order(clues: Clues, date: [Size], month: Size, time: Span?) -> List<Slot>? {
   var order = List<Slot>()
   for index in date {
     if index >= month { order.push_unique(:month) }
@@ -100,7 +100,7 @@ fn named_order(clues: Clues, date: [Size], month: Size, time: Span) -> List<Slot
 
 // Whether what would be the day could be part of a time or of a range instead, as the 3 could in
 // "Jan 2027 3.10", "Jan 2027 3-4pm" and "Jan 3pm - 4:30".
-fn could_be_time(clues: Clues, day: Size, date: [Size], month: Size, time: Span) -> Bool {
+fn could_be_time(clues: Clues, day: Size, date: [Size], month: Size, time: Span?) -> Bool {
   // AM or PM can lead up to its time, as in "Jan 6 PM 3:30".
   if clues.has_period_just_after(day) {
     leads_up = clues.numerals.get(day)?.after is some(' ' | ',')
@@ -118,7 +118,7 @@ fn could_be_time(clues: Clues, day: Size, date: [Size], month: Size, time: Span)
     is_tight = left.after != ' ' and right.before != ' '
     match right.mark {
       '-' => is_tight or not is_beside_month or not is_whole_time(clues, other, day, time)
-      '.' => is_tight and not time.has(other)
+      '.' => is_tight and not is_in_time(other, time)
       ':' => not is_whole_time(clues, other, day, time)
       else => false
     }
@@ -127,6 +127,7 @@ fn could_be_time(clues: Clues, day: Size, date: [Size], month: Size, time: Span)
 
 // Whether the numeral beside the day belongs to a time that's complete without the day, as the 15
 // of "15:30" or "15.30" does.
-fn is_whole_time(clues: Clues, index: Int, day: Size, time: Span) -> Bool {
-  time.has(index) or clues.numerals.get(if index > day { day + 2 } else { index })?.mark == '.'
+fn is_whole_time(clues: Clues, index: Int, day: Size, time: Span?) -> Bool {
+  is_in_time(index, time)
+    or clues.numerals.get(if index > day { day + 2 } else { index })?.mark == '.'
 }

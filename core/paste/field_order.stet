@@ -36,7 +36,7 @@ pub fn has_period_in_field_order(layout: Layout, clues: Clues) -> Bool {
 
 // Whether the filled field could show just this text, apart from what's between its slots.
 pub fn is_as_shown(layout: Layout, clues: Clues) -> Bool {
-  if clues.month is not none or clues.period?.is_spelled_as_shown == false { return false }
+  if clues.has_word_besides_period() or clues.period?.is_spelled_as_shown == false { return false }
   word_count = if clues.period is none { 0 } else { 1 }
   if clues.numerals.size + word_count != layout.slots.size { return false }
   if not fits_slots(layout, clues) { return false }

@@ -1,9 +1,14 @@
 // Finds the pastes that are refused because they could be misread. Each fails as unreadable.
+//
+// The reader asks three times: before it reads a text's words, once it has a plan, and after it has
+// read the numbers.
 
 import ../layout { Layout, Slot }
 import ./clues { Clues, clues_in, has_slash, is_dotted_time, is_on_twelve_hours, is_plainly_hour }
-import ./field_order { is_as_shown, loose_period, open_slots, words_are_in_place }
+import ./field_order { is_as_shown, loose_period, words_are_in_place }
+import ./fill { Parts }
 import ./gaps { gap_between, joins_among }
+import ./plan { Plan }
 import ./scan { Numeral, scan }
 import ./time_of_day { Span }
 
@@ -14,9 +19,25 @@ pub fn is_time_range(text: Str) -> Bool {
   rest is some(end) and is_possible_time(start) and is_possible_time(end)
 }
 
+// Whether anything in a text speaks against reading it by this plan.
+pub fn could_misread(layout: Layout, clues: Clues, plan: Plan) -> Bool {
+  if has_stray_t(clues, plan) { return true }
+  if plan.time is some(time) and runs_into_date(layout, clues, time) { return true }
+
+  match plan.order {
+    :slot_by_slot => contradicts_slots(layout, clues, plan.slots)
+    :date_apart | :iso => plan.time is some(time) and swaps_hour(layout, clues, time)
+  }
+}
+
+// Whether a text was read without an hour, though AM or PM says that one of its numbers is one.
+pub fn lacks_hour(clues: Clues, parts: Parts) -> Bool {
+  clues.period is not none and not clues.numerals.is_empty() and not parts.has(:hour)
+}
+
 fn is_possible_time(text: Str) -> Bool {
   clues = clues_in(scan(text) else return false) else return false
-  if clues.month is not none or clues.t_position is not none { return false }
+  if clues.has_word_besides_period() { return false }
 
   has_period = clues.period is not none
   match clues.numerals {
@@ -27,18 +48,36 @@ fn is_possible_time(text: Str) -> Bool {
   }
 }
 
+// A T belongs only between an ISO date and its time.
+fn has_stray_t(clues: Clues, plan: Plan) -> Bool {
+  position = clues.t_position else return false
+  not (plan.order == :iso and position > 0 and plan.time?.start == position)
+}
+
+// Whether what's beside a time would be taken for part of the date, or a part of the date for the
+// time.
+fn runs_into_date(layout: Layout, clues: Clues, time: Span) -> Bool {
+  has_offset(clues, time)
+    or has_attached_number(clues, time)
+    or has_second_time(layout, clues, time)
+    or has_joined_date(layout, clues, time)
+}
+
 // Whether the numeral after a time has a minus sign, as the zone in 9:30pm-05 does. The dash in
 // "9:30 Jan-06" belongs to the date.
-pub fn has_offset(clues: Clues, time: Span) -> Bool {
-  time.start < time.end
-    and clues.numerals.get(time.end)?.before == '-'
-    and clues.month?.position != time.end
+fn has_offset(clues: Clues, time: Span) -> Bool {
+  clues.numerals.get(time.end)?.before == '-' and clues.month?.position != time.end
+}
+
+// Whether a mark ties the next numeral to the end of a time, as in "09:30:00.5" or "09:30-Jan-06".
+fn has_attached_number(clues: Clues, time: Span) -> Bool {
+  [last, next] = clues.numerals.slice(time.end - 1, time.end + 1) else return false
+  last.after is '.' | ',' | '-' and gap_between(last, next).is_edged_by(last.after)
 }
 
 // Whether a lone number beside a time is a second time or a zone, as in "9-10:30", "9:30 11am" or
 // "09:30 - 0500", and so can't be a date.
-pub fn has_second_time(layout: Layout, clues: Clues, time: Span) -> Bool {
-  if time.start == time.end { return false }
+fn has_second_time(layout: Layout, clues: Clues, time: Span) -> Bool {
   numerals = clues.numerals
   month = clues.month?.position
 
@@ -62,11 +101,11 @@ fn is_time_like(layout: Layout, clues: Clues, index: Size, mark: Char?) -> Bool 
 
 // Whether a colon joins a date directly to the time, so that one of its numbers looks like the
 // time's, as the 07 of "2027-03-07:09:30" does.
-pub fn has_joined_date(layout: Layout, clues: Clues, time: Span) -> Bool {
-  starts_in_date(layout, clues, time) or ends_in_date(clues, time)
+fn has_joined_date(layout: Layout, clues: Clues, time: Span) -> Bool {
+  time_starts_in_date(layout, clues, time) or time_ends_in_date(clues, time)
 }
 
-fn starts_in_date(layout: Layout, clues: Clues, time: Span) -> Bool {
+fn time_starts_in_date(layout: Layout, clues: Clues, time: Span) -> Bool {
   [last, next, ..] = clues.numerals.slice(time.start, time.end) else return false
   if last.after != ':' or not is_date_up_to(clues, time.start) { return false }
 
@@ -75,8 +114,7 @@ fn starts_in_date(layout: Layout, clues: Clues, time: Span) -> Bool {
 
   // Otherwise a shorter date may stand before its time, as in "7. 3. 21:09:30" or "7.3.21:09".
   if last.before == ' ' or not next.is_up_to(23) { return false }
-  is_time_without =
-    time.end > time.start + 2 or (clues.period is not none and is_plainly_hour(next, last))
+  is_time_without = time.size() > 2 or (clues.period is not none and is_plainly_hour(next, last))
   is_time_without and (has_year or last.digits.size == 2)
 }
 
@@ -94,24 +132,23 @@ fn is_date_up_to(clues: Clues, index: Size) -> Bool {
   }
 }
 
-// Finds the date of "09:30:7/3/21". One with dashes or full stops is refused as a zone or a
-// fraction.
-fn ends_in_date(clues: Clues, time: Span) -> Bool {
+// Finds the date of "09:30:7/3/21". One with dashes or full stops is an attached number.
+fn time_ends_in_date(clues: Clues, time: Span) -> Bool {
   [_, _, first, second, third] =
     clues.numerals.slice(time.start, clues.numerals.size) else return false
   joins = joins_among(first, second, third) else return false
   joins.mark == '/'
     and joins.are_tight()
     and first.before == ':'
-    and time.end == time.start + 3
+    and time.size() == 3
     and first.is_up_to(31)
     and not first.is_up_to(0)
 }
 
 // Whether a field that has AM or PM before its hour would take a date's number for the time, and
 // the hour for the rest of the date, as with "Nov 7, PM 3".
-pub fn swaps_hour(layout: Layout, clues: Clues, time: Span) -> Bool {
-  if not layout.precedes(:period, :hour) or time.end != time.start + 1 { return false }
+fn swaps_hour(layout: Layout, clues: Clues, time: Span) -> Bool {
+  if not layout.precedes(:period, :hour) or time.size() != 1 { return false }
   period = loose_period(clues) else return false
   next = clues.numerals.get(time.end) else return false
   follows_date = time.start > 0 or clues.month is not none or words_are_in_place(layout, clues)
@@ -119,24 +156,22 @@ pub fn swaps_hour(layout: Layout, clues: Clues, time: Span) -> Bool {
   period.position == time.end and follows_date and next.digits.size <= 2 and not has_slash(next)
 }
 
-// Whether a text's numbers can fill the open slots from the first, without a slash or a word that
-// says otherwise.
-pub fn can_fill_in_order(layout: Layout, clues: Clues) -> Bool {
-  open = open_slots(layout, clues)
+// Whether a mark or a word says that a text's numbers can't fill the open slots from the first.
+fn contradicts_slots(layout: Layout, clues: Clues, open: [Slot]) -> Bool {
   filled = open.first_items(clues.numerals.size)
   for index, numeral in clues.numerals {
     is_date = filled.get(index)?.is_date()
-    if has_slash(numeral) and is_date != true { return false }
+    if has_slash(numeral) and is_date != true { return true }
 
     // Even with spaces around it, a colon can't be inside a date, nor a slash inside a time.
     is_inside = filled.get(index - 1)?.is_date() == is_date
-    if is_inside and numeral.mark == (if is_date == true { ':' } else { '/' }) { return false }
+    if is_inside and numeral.mark == (if is_date == true { ':' } else { '/' }) { return true }
   }
 
-  if loses_date_part(layout, clues, filled) or splits_range(clues, filled) { return false }
-  clues.numerals.size <= 1
-    or words_are_in_place(layout, clues)
-    or words_are_with_their_numbers(clues, filled)
+  if loses_date_part(layout, clues, filled) or splits_range(clues, filled) { return true }
+  clues.numerals.size > 1
+    and not words_are_in_place(layout, clues)
+    and not words_are_with_their_numbers(clues, filled)
 }
 
 // Whether filling these slots would put what may be a date's day or year into the time, as with
@@ -153,7 +188,9 @@ fn loses_date_part(layout: Layout, clues: Clues, filled: [Slot]) -> Bool {
     if index == 0 or slot.is_date() or not filled[index - 1].is_date() { continue }
     if clues.has_date() and could_be_year(clues, index) { return true }
     follows_two = filled.get(index - 2)?.is_date() == true
-    if precedes_hour(clues, index) or (follows_two and ends_date(clues, index)) { return true }
+    if precedes_hour(clues, index) or (follows_two and is_joined_as_year(clues, index)) {
+      return true
+    }
   }
 
   false
@@ -206,7 +243,7 @@ fn precedes_hour(clues: Clues, index: Size) -> Bool {
 // Whether two digits are joined to a day and a month as those are to each other, and don't run on
 // into their minutes or their AM or PM. That holds for the 21 of "6.1.21 15", but not for that of
 // "7.3. 21" or "7.3.21.03".
-fn ends_date(clues: Clues, index: Size) -> Bool {
+fn is_joined_as_year(clues: Clues, index: Size) -> Bool {
   [first, second, third] = clues.numerals.slice(index - 2, index + 1) else return false
   joins = joins_among(first, second, third) else return false
   is_joined = joins.mark is '/' | '-' or (joins.mark == '.' and joins.are_identical())

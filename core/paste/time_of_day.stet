@@ -8,25 +8,28 @@ import ./field_order { words_are_in_place }
 import ./fill { Parts }
 import ./gaps { gap_between }
 import ./numerals { add_digits }
-import ./scan { Numeral }
 
 // The numerals from `start` up to `end`, which are an hour and then perhaps minutes and seconds.
-pub data Span { start: Size, end: Size } where start <= end
+pub data Span { start: Size, end: Size, has_colons: Bool } where start < end
 
-pub fn Span.has(self, index: Int) -> Bool { @start <= index < @end }
+pub fn Span.size(self) -> Size { @end - @start }
+
+pub fn is_in_time(index: Int, time: Span?) -> Bool {
+  time is some(span) and span.start <= index < span.end
+}
 
 // Finds a text's time, if colons or AM or PM mark one.
 pub fn find_time(layout: Layout, clues: Clues) -> Span? {
   claim if result is some(span) { span.end <= clues.numerals.size }
 
   start = clues.numerals.find_where(numeral => is_in_clock(numeral))
-    else return before_period(layout, clues)
+    else return find_time_by_period(layout, clues)
   last = try clues.numerals[start..].find_last_where(numeral => is_in_clock(numeral))
-  Span { start, end: start + last + 1 }
+  Span { start, end: start + last + 1, has_colons: true }
 }
 
 // Finds a time that has no colons, such as 3pm or 3.45 pm.
-fn before_period(layout: Layout, clues: Clues) -> Span? {
+fn find_time_by_period(layout: Layout, clues: Clues) -> Span? {
   claim if result is some(span) { span.end <= clues.numerals.size }
 
   numerals = clues.numerals
@@ -36,7 +39,7 @@ fn before_period(layout: Layout, clues: Clues) -> Span? {
     is_hour = only.digits.size <= 2
       and (period.is_after_number or period.is_before_number)
       and only.before is not ('/' | '-')
-    return if is_hour { Span { start: 0, end: 1 } } else { none }
+    return if is_hour { Span { start: 0, end: 1, has_colons: false } } else { none }
   }
 
   end = period.position
@@ -59,21 +62,31 @@ fn before_period(layout: Layout, clues: Clues) -> Span? {
   // The 3 of "3 10 pm" isn't a month, but the 6 of "Jan 6 10 pm" isn't an hour.
   is_joined_date = numerals[..start].any(numeral => numeral.after is '.' | '-')
   if start > 0 and not is_joined_date and not clues.has_date() { return none }
-  Span { start, end }
+  Span { start, end, has_colons: false }
 }
 
-// Reads an hour, and perhaps minutes and seconds, or else both slots of a minute, second field. If
-// colons join any of them, they have to join all.
-pub fn read_clock(edit parts: Parts, layout: Layout, clock: [Numeral], has_colons: Bool)
-    fails InputError {
-  lacks_hour = layout.slots is [:minute, :second] and clock.size == 2 and parts.is_empty()
-  slots: List<Slot> = if lacks_hour { [:minute, :second] } else { [:hour, :minute, :second] }
-  if clock.size > slots.size { fail :unreadable }
-  for index, numeral in clock {
-    is_joined =
-      (numeral.before == ':') == (index > 0) and (numeral.after == ':') == (index < clock.size - 1)
-    if has_colons and not is_joined { fail :unreadable }
+// If colons join any of a time's numerals, they have to join all.
+pub fn read_time(edit parts: Parts, layout: Layout, clues: Clues, time: Span) fails InputError {
+  proved require time.end <= clues.numerals.size
+
+  numerals = clues.numerals[time.start..time.end]
+  slots = time_slots(layout, clues, time)
+  if numerals.size > slots.size { fail :unreadable }
+  for index, numeral in numerals {
+    is_joined = (numeral.before == ':') == (index > 0)
+      and (numeral.after == ':') == (index < numerals.size - 1)
+    if time.has_colons and not is_joined { fail :unreadable }
     add_digits(edit parts, layout, slots[index], numeral.digits)
+  }
+}
+
+// A time starts with its hour, unless it's just the two numbers of a minute, second field.
+fn time_slots(layout: Layout, clues: Clues, time: Span) -> List<Slot> {
+  has_name = clues.month is not none or clues.period is not none
+  if layout.slots is [:minute, :second] and time.size() == 2 and not has_name {
+    [:minute, :second]
+  } else {
+    [:hour, :minute, :second]
   }
 }
 

@@ -22,6 +22,11 @@ test "if neither of two words has a slot, the error is about the first" {
   expect after_paste(Field.new([:year]), "pm Nov") == "the field has no period slot"
 }
 
+test "a minute, second field refuses an ISO date and time for its year, with a T or without" {
+  text = "2027-01-06{each("T", " ")}09:30"
+  expect after_paste(Field.new([:minute, :second]), text) == "the field has no year slot"
+}
+
 test "a year is refused by a field that has no slot for it" {
   expect after_paste(Field.new([:month, :day]), each("2027/01/06", "2027.1.6", "2027 Jan 6"))
     == unreadable
