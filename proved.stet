@@ -1,8 +1,12 @@
 // Laws about several calls. This file has no "pub module" line, so users can't import it.
 
 import unicode
+import ./core/grid { spans_contents }
+import ./core/layout { Slot }
 import ./core/separators { is_separator }
-import ./segmented { Field, spins_back }
+import ./core/spinning { stops_at_allowed, stops_for, stops_stay }
+import ./core/stops { away_and_back }
+import ./segmented { Field }
 
 // There's a value exactly when every segment has a number and the limits allow them, and it's made
 // of those numbers. Otherwise there's a reason.
@@ -45,6 +49,33 @@ pub fn press_away_and_back(edit field: Field, is_up_first: Bool) {
   spec away = field
   _ = field.press(if is_up_first { :down } else { :up })
   proof spins_back(old field, away, field, if is_up_first { 1 } else { -1 })
+}
+
+// The reason for both of those.
+proof fn spins_back(start: Field, away: Field, back: Field, steps: i32) {
+  require start.active() is :month | :year and start.value() is not none
+  require is_spun_from(away, start, steps) and is_spun_from(back, away, -Int(steps))
+  claim back.value() == start.value()
+
+  slot = start.active()
+  if start.allowed is some(allowed) { spans_contents(allowed.grid, start.contents) }
+  if start.contents.shown(slot) is some(number) {
+    stops_at_allowed(start.contents, slot, start.allowed, number)
+    stops_stay(start.contents, away.contents, slot, start.allowed)
+    away_and_back(stops_for(start.contents, slot, start.allowed), number, steps)
+  }
+
+  prove every each: Slot { back.keeps(each, start) }
+  prove identical(back.contents, start.contents)
+}
+
+// Whether a field differs from an earlier one just by a spin.
+spec fn is_spun_from(after: Field, before: Field, steps: Int) -> Bool {
+  after.has_spun(steps, before)
+    and after.position == before.position
+    and identical(after.contents.layout, before.contents.layout)
+    and identical(after.allowed, before.allowed)
+    and every other: Slot { other == before.active() or after.keeps(other, before) }
 }
 
 // After any move by days, the move back is accepted, and shows the date that it started from.
