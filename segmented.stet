@@ -1,13 +1,13 @@
 // Edits a date, a time or a duration as a row of small slots, which are typed into or spun.
 //
 // A Field draws nothing and reads no keyboard. Send it keys, draw its `segments`, and read its
-// `value`.
+// `value`. This file has the calls and their claims, whose rules are numbered as in NOTES.md.
 
 pub module
 
 must not panic
 
-part field/terms
+part field/keys, field/terms
 
 import unicode
 import ./core/contents { Contents }
@@ -84,7 +84,35 @@ pub fn Field.new(slots: [Slot], options: Options = Options {}) -> Field fails La
   Field { contents: Contents.blank(Layout.new(slots, options)), position: 0 }
 }
 
+// --- Reading a field
+
 pub fn Field.active(self) -> Slot { @contents.layout.slots[@position] }
+
+pub fn Field.segments(self) -> List<Segment> {
+  claim result.size == @contents.layout.slots.size
+  claim every index, segment in result {
+    segment.slot == @contents.layout.slots[index]
+      and segment.number == @contents.shown(segment.slot)
+      and segment.is_active == (segment.slot == @active())
+      and @is_text_for(segment.slot, segment.text)
+  }
+
+  @contents.layout.slots.map(slot => Segment {
+    slot,
+    text: @text_of(slot),
+    number: @contents.shown(slot),
+    is_active: slot == @active(),
+  })
+}
+
+fn Field.text_of(self, slot: Slot) -> Text {
+  claim @is_text_for(slot, result)
+
+  if slot == @active() and @digits().count > 0 { return @digits().text() }
+  width = @contents.layout.range(slot).width
+  number = @contents.shown(slot) else return slot.filler.repeat(width)
+  if slot == :period { period_name(number) } else { number.zero_pad(width) }
+}
 
 // Returns none while any slot is blank, or what the slots show isn't allowed.
 pub fn Field.value(self) -> Value? {
@@ -118,43 +146,154 @@ pub fn Field.why_no_value(self) -> Reason? {
 // This only means something once every slot is filled.
 fn Field.objection(self) -> Reason? { (try @allowed).objection(point_of(@contents)) }
 
-// Replaces all of the limits, so `Limits {}` removes them.
-pub fn Field.set_limits(edit self, limits: Limits) fails LimitsError {
-  claim if fails { identical(self, old self) }
-  claim identical(@contents, old @contents) and identical(@typing, old @typing)
+// --- Keys, wheels and clicks
 
-  // Allowed.new says which limits are refused, and how the others are read.
-  claim if limits == Limits {} {
-    succeeds and @allowed is none
-  } else if Allowed.new(@contents.layout, limits) returns allowed {
-    succeeds and identical(@allowed, some(allowed))
-  } else {
-    fails
+// Returns false if the field has no use for the key, so that the caller can pass it on. That
+// includes an arrow that points out of either end.
+pub fn Field.press(edit self, key: Key) -> Bool {
+  // --- What a key changes (rules 3 and 5)
+
+  // A key that's no use changes nothing. Nor can passing through the day lose the one that's
+  // remembered, whether by an arrow, a separator or the rest of a month's name.
+  claim if not result { identical(self, old self) }
+  claim if key is :left | :right { identical(@contents, old @contents) }
+  claim if key is :char(char) and unicode.digit_value(char) is none { @keeps(:day, old self) }
+
+  // A key changes only the active slot. A letter that ends a number changes only the next one.
+  claim every other: Slot {
+    @keeps(other, old self)
+      or if key is :char(char) and (old self).is_ended_by(char) {
+        other == @contents.layout.slots[old @position + 1]
+      } else {
+        other == (old self).active()
+      }
   }
 
-  @allowed = if limits == Limits {} { none } else { Allowed.new(@contents.layout, limits) }
+  // --- Focus (rule 1)
+
+  // Where each key leaves focus. The next claim settles it for a digit.
+  claim match key {
+    :char(char) if (old self).is_ended_by(char) => old @position < @position <= old @position + 2
+    :char(_) => old @position <= @position <= old @position + 1
+    :left => @position == max(old @position - 1, 0)
+    :right => @position == min(old @position + 1, @contents.layout.slots.size - 1)
+    :up | :down | :delete => @position == old @position
+    :backspace => @position
+      == if (old self).is_empty_slot() { max(old @position - 1, 0) } else { old @position }
+  }
+
+  // A digit moves focus on by one slot exactly when no further digit could be valid.
+  claim if key is :char(char) and unicode.digit_value(char) is some(digit) {
+    @position == old @position + if (old self).is_finished_by(digit) { 1 } else { 0 }
+  }
+
+  // Typing never moves focus on from a slot that's still blank.
+  claim if key is :char(_) and @position != old @position {
+    @contents.shown((old self).active()) is not none
+      and @contents.shown(@contents.layout.slots[@position - 1]) is not none
+  }
+
+  // --- Erasing
+
+  // Backspace works from what's on show, which for a day may not be what's remembered.
+  claim if key is :backspace and (old self).active() != :period and not (old self).is_empty_slot() {
+    @digits().number == (old self).digits_on_show().number / 10
+      and @digits().count == (old self).digits_on_show().count - 1
+  }
+
+  // Delete blanks the slot, and so does backspace in the period.
+  claim if key is :delete or (key is :backspace and (old self).active() == :period) {
+    @contents.shown((old self).active()) is none and @digits().count == 0
+  }
+
+  // --- Digits (rule 8)
+
+  // The slot takes the number that its digits make, and they wait for as long as another could
+  // follow. A digit that doesn't fit is refused.
+  claim if key is :char(char) and unicode.digit_value(char) is some(digit) {
+    if (old self).joined_by(digit) is some(typed) {
+      result and @has_typed(typed, old self)
+    } else {
+      not result
+    }
+  }
+
+  // A digit never throws away those that are waiting, and always starts a slot that has none.
+  claim if key is :char(char) and unicode.digit_value(char) is some(digit) {
+    if result {
+      @holds_digits((old self).active(), (old self).digits().number * 10 + digit)
+    } else {
+      (old self).digits().count > 0 or (old self).active() == :period
+    }
+  }
+
+  // --- Spinning (rule 12)
+
+  // An arrow goes to the next stop, which without limits is the next number.
+  claim if key is :up { @has_spun(1, old self) and @has_reached_stop(1, old self) }
+  claim if key is :down { @has_spun(-1, old self) and @has_reached_stop(-1, old self) }
+  claim if key is :up and @allowed is none { @has_stepped(1, old self) }
+  claim if key is :down and @allowed is none { @has_stepped(-1, old self) }
+
+  match key {
+    :char(char) => return @type_char(char)
+    :left => return @move_to(@position - 1)
+    :right => return @move_to(@position + 1)
+    :up => @spin(1)
+    :down => @spin(-1)
+    :backspace => return @backspace()
+    :delete => @choose(none)
+  }
+
+  true
 }
 
-// Moves a filled field that isn't allowed to the first allowed value after it, or to the last
-// allowed value if none is later. Otherwise it changes nothing, not even a waiting digit.
-pub fn Field.correct(edit self) {
-  claim if (old self).is_filled() { @value() is not none }
-  claim if (old self).is_filled() and not (old self).is_allowed() {
-    @typing is :nothing
-      and @allowed is some(allowed)
-      and allowed.is_correction(point_of(@contents), point_of(old @contents))
-      and @contents.follows_date(old @contents)
-  } else {
-    identical(self, old self)
+// Presses a key for each character of a text. Returns false if the field had no use for one of
+// them.
+pub fn Field.type_text(edit self, text: Str) -> Bool {
+  // Only the slots that focus passes through can change.
+  claim @position >= old @position
+  claim every slot: Slot {
+    @is_between(slot, old @position, @position) or @keeps(slot, old self)
   }
 
-  if @why_no_value() is none | some(:blank(_)) { return }
-  allowed = @allowed else return
-  proof spans_contents(allowed.grid, @contents)
-  point = allowed.corrected(point_of(@contents))
+  var used_all = true
+  for char in text.chars {
+    if not @press(:char(char)) { used_all = false }
+  }
+
+  used_all
+}
+
+// Spins the active slot by several steps at once, as a wheel or Page Up does. Up is positive.
+pub fn Field.spin(edit self, steps: Int) {
+  claim if steps == 0 { identical(@contents, old @contents) }
+  claim @has_spun(steps, old self)
+  claim if steps == 1 or steps == -1 { @has_reached_stop(steps, old self) }
+  claim if (steps == 1 or steps == -1) and @allowed is none { @has_stepped(steps, old self) }
+
   @finish_typing()
-  show_point(edit @contents, point)
+  @contents.spin(@active(), stops_for(@contents, @active(), @allowed), steps)
 }
+
+// Makes a slot the active one, as a click does. Returns false if the field has no such slot.
+pub fn Field.focus(edit self, slot: Slot) -> Bool {
+  claim result == @contents.layout.has(slot)
+  claim if result { @active() == slot and @typing is :nothing } else { identical(self, old self) }
+  claim identical(@contents, old @contents)
+
+  @move_to(@contents.layout.slots.find(slot) else return false)
+}
+
+// Call this when the field loses focus. A slot's number is then shown in full, and one that was
+// only partly typed, such as a month of 0, is shown as blank.
+pub fn Field.finish_typing(edit self) {
+  claim @typing is :nothing and identical(@contents, old @contents)
+
+  @typing = :nothing
+}
+
+// --- Changing the whole value
 
 // Shows a value, leaving out the parts that the field has no slot for. Giving a field the value
 // that it already shows changes nothing, so a caller can echo each value back while someone is
@@ -239,284 +378,42 @@ pub fn Field.clear(edit self) {
   self = Field { contents: Contents.blank(@contents.layout), position: 0, allowed: @allowed }
 }
 
-fn Field.digits(self) -> Digits {
-  if @typing is :digits(digits) { digits } else { no_digits }
-}
+// --- Limits
 
-pub fn Field.segments(self) -> List<Segment> {
-  claim result.size == @contents.layout.slots.size
-  claim every index, segment in result {
-    segment.slot == @contents.layout.slots[index]
-      and segment.number == @contents.shown(segment.slot)
-      and segment.is_active == (segment.slot == @active())
-      and @is_text_for(segment.slot, segment.text)
-  }
+// Replaces all of the limits, so `Limits {}` removes them.
+pub fn Field.set_limits(edit self, limits: Limits) fails LimitsError {
+  claim if fails { identical(self, old self) }
+  claim identical(@contents, old @contents) and identical(@typing, old @typing)
 
-  @contents.layout.slots.map(slot => Segment {
-    slot,
-    text: @text_of(slot),
-    number: @contents.shown(slot),
-    is_active: slot == @active(),
-  })
-}
-
-fn Field.text_of(self, slot: Slot) -> Text {
-  claim @is_text_for(slot, result)
-
-  if slot == @active() and @digits().count > 0 { return @digits().text() }
-  width = @contents.layout.range(slot).width
-  number = @contents.shown(slot) else return slot.filler.repeat(width)
-  if slot == :period { period_name(number) } else { number.zero_pad(width) }
-}
-
-// Returns false if the field has no use for the key, so that the caller can pass it on. That
-// includes an arrow that points out of either end.
-pub fn Field.press(edit self, key: Key) -> Bool {
-  // A key that's no use changes nothing. Nor can passing through the day lose the one that's
-  // remembered, whether by an arrow, a separator or the rest of a month's name.
-  claim if not result { identical(self, old self) }
-  claim if key is :left | :right { identical(@contents, old @contents) }
-  claim if key is :char(char) and unicode.digit_value(char) is none { @keeps(:day, old self) }
-
-  // A key changes only the active slot. A letter that ends a number changes only the next one.
-  claim every other: Slot {
-    @keeps(other, old self)
-      or if key is :char(char) and (old self).is_ended_by(char) {
-        other == @contents.layout.slots[old @position + 1]
-      } else {
-        other == (old self).active()
-      }
-  }
-
-  // Where each key leaves focus. The next claim settles it for a digit.
-  claim match key {
-    :char(char) if (old self).is_ended_by(char) => old @position < @position <= old @position + 2
-    :char(_) => old @position <= @position <= old @position + 1
-    :left => @position == max(old @position - 1, 0)
-    :right => @position == min(old @position + 1, @contents.layout.slots.size - 1)
-    :up | :down | :delete => @position == old @position
-    :backspace => @position
-      == if (old self).is_empty_slot() { max(old @position - 1, 0) } else { old @position }
-  }
-
-  // A digit moves focus on by one slot exactly when no further digit could be valid.
-  claim if key is :char(char) and unicode.digit_value(char) is some(digit) {
-    @position == old @position + if (old self).is_finished_by(digit) { 1 } else { 0 }
-  }
-
-  // The slot takes the number that its digits make, and they wait for as long as another could
-  // follow. A digit that doesn't fit is refused.
-  claim if key is :char(char) and unicode.digit_value(char) is some(digit) {
-    if (old self).joined_by(digit) is some(typed) {
-      result and @has_typed(typed, old self)
-    } else {
-      not result
-    }
-  }
-
-  // A digit never throws away those that are waiting, and always starts a slot that has none.
-  claim if key is :char(char) and unicode.digit_value(char) is some(digit) {
-    if result {
-      @holds_digits((old self).active(), (old self).digits().number * 10 + digit)
-    } else {
-      (old self).digits().count > 0 or (old self).active() == :period
-    }
-  }
-
-  claim if key is :up { @has_spun(1, old self) and @has_reached_stop(1, old self) }
-  claim if key is :down { @has_spun(-1, old self) and @has_reached_stop(-1, old self) }
-  claim if key is :up and @allowed is none { @has_stepped(1, old self) }
-  claim if key is :down and @allowed is none { @has_stepped(-1, old self) }
-
-  // Backspace works from what's on show, which for a day may not be what's remembered.
-  claim if key is :backspace and (old self).active() != :period and not (old self).is_empty_slot() {
-    @digits().number == (old self).digits_on_show().number / 10
-      and @digits().count == (old self).digits_on_show().count - 1
-  }
-
-  claim if key is :delete or (key is :backspace and (old self).active() == :period) {
-    @contents.shown((old self).active()) is none and @digits().count == 0
-  }
-
-  // Typing never moves focus on from a slot that's still blank.
-  claim if key is :char(_) and @position != old @position {
-    @contents.shown((old self).active()) is not none
-      and @contents.shown(@contents.layout.slots[@position - 1]) is not none
-  }
-
-  match key {
-    :char(char) => return @type_char(char)
-    :left => return @move_to(@position - 1)
-    :right => return @move_to(@position + 1)
-    :up => @spin(1)
-    :down => @spin(-1)
-    :backspace => return @backspace()
-    :delete => @choose(none)
-  }
-
-  true
-}
-
-// Presses a key for each character of a text. Returns false if the field had no use for one of
-// them.
-pub fn Field.type_text(edit self, text: Str) -> Bool {
-  // Only the slots that focus passes through can change.
-  claim @position >= old @position
-  claim every slot: Slot {
-    @is_between(slot, old @position, @position) or @keeps(slot, old self)
-  }
-
-  var used_all = true
-  for char in text.chars {
-    if not @press(:char(char)) { used_all = false }
-  }
-
-  used_all
-}
-
-fn Field.type_char(edit self, char: Char) -> Bool {
-  if unicode.digit_value(char) is some(digit) { return @type_digit(digit) }
-  if is_separator(char) { return @type_separator(char) }
-  if @ends_number(char) { @advance() }
-  @type_letter(char)
-}
-
-// Whether a letter is meant for the next slot, as the J of 1Jan is, and so stands for a separator
-// too.
-fn Field.ends_number(self, letter: Char) -> Bool {
-  next = @contents.layout.slots.get(@position + 1) else return false
-  @digits().count > 0
-    and @contents.shown(@active()) is not none
-    and not starts_name(@active(), letter)
-    and starts_name(next, letter)
-}
-
-fn Field.type_digit(edit self, digit: Digit) -> Bool {
-  slot = @active()
-  if slot == :period { return false }
-
-  range = @contents.typing_range(slot)
-  digits = @digits().then(digit, range) else return false
-  if digits.can_grow(range) {
-    @set_digits(digits)
+  // Allowed.new says which limits are refused, and how the others are read.
+  claim if limits == Limits {} {
+    succeeds and @allowed is none
+  } else if Allowed.new(@contents.layout, limits) returns allowed {
+    succeeds and identical(@allowed, some(allowed))
   } else {
-    @choose(@contents.number_for(slot, digits))
-    @advance()
+    fails
   }
 
-  true
+  @allowed = if limits == Limits {} { none } else { Allowed.new(@contents.layout, limits) }
 }
 
-// Shows digits that are waiting for another.
-fn Field.set_digits(edit self, digits: Digits) {
-  proved require @active() != :period and digits.count < @contents.layout.range(@active()).width
-
-  @choose(@contents.number_for(@active(), digits))
-  @typing = :digits(digits)
-}
-
-// Gives the active slot a number, or blanks it, in place of whatever was being typed.
-fn Field.choose(edit self, number: Int?) {
-  proved require if number is some(n) { @contents.layout.range(@active()).has(n) }
-
-  @finish_typing()
-  @contents.choose(@active(), number)
-}
-
-// Letters choose a month or a period by its name, and advance once only one name is left.
-fn Field.type_letter(edit self, letter: Char) -> Bool {
-  // The rest of a name mustn't reach the next slot, where the m of "pm" could mean March.
-  if @typing is :rest_of(name) and name.then(letter) is some(longer) {
-    @typing = :rest_of(longer)
-    return true
-  }
-
-  slot = @active()
-  so_far = if @typing is :letters(letters) { letters } else { "" }
-  spelling = Spelling { slot, letters: so_far }.then(letter)
-    else Spelling { slot, letters: "" }.then(letter)
-    else return false
-
-  matches = spelling.matches()
-  @choose(matches.first())
-  if matches.size > 1 {
-    @typing = :letters(spelling.letters)
+// Moves a filled field that isn't allowed to the first allowed value after it, or to the last
+// allowed value if none is later. Otherwise it changes nothing, not even a waiting digit.
+pub fn Field.correct(edit self) {
+  claim if (old self).is_filled() { @value() is not none }
+  claim if (old self).is_filled() and not (old self).is_allowed() {
+    @typing is :nothing
+      and @allowed is some(allowed)
+      and allowed.is_correction(point_of(@contents), point_of(old @contents))
+      and @contents.follows_date(old @contents)
   } else {
-    @advance()
-    @typing = :rest_of(spelling)
+    identical(self, old self)
   }
 
-  true
-}
-
-// A separator ends a number or a name that could have gone on. It skips no slot once focus has
-// advanced by itself, so 1/6 and 01/06 come to the same thing.
-fn Field.type_separator(edit self, separator: Char) -> Bool {
-  if @typing is :letters(_) or @digits().count > 0 {
-    if @contents.shown(@active()) is none { return false }
-    @advance()
-  } else if separator != '.' {  // A name goes on after a dot, as in "a.m."
-    @finish_typing()
-  }
-
-  true
-}
-
-// Removes the last digit that the active slot shows, or leaves a blank slot for the one before it.
-fn Field.backspace(edit self) -> Bool {
-  slot = @active()
-  if @digits().count > 0 {
-    @set_digits(@digits().without_last())
-    return true
-  }
-
-  number = @contents.shown(slot) else return @move_to(@position - 1)
-  if slot == :period {
-    @choose(none)
-  } else {
-    @set_digits(Digits { number, count: @contents.layout.range(slot).width }.without_last())
-  }
-
-  true
-}
-
-// In the last slot, focus stays where it is and the next digit starts that slot again.
-fn Field.advance(edit self) {
+  if @why_no_value() is none | some(:blank(_)) { return }
+  allowed = @allowed else return
+  proof spans_contents(allowed.grid, @contents)
+  point = allowed.corrected(point_of(@contents))
   @finish_typing()
-  _ = @move_to(@position + 1)
-}
-
-// Call this when the field loses focus. A slot's number is then shown in full, and one that was
-// only partly typed, such as a month of 0, is shown as blank.
-pub fn Field.finish_typing(edit self) {
-  claim @typing is :nothing and identical(@contents, old @contents)
-
-  @typing = :nothing
-}
-
-// Makes a slot the active one, as a click does. Returns false if the field has no such slot.
-pub fn Field.focus(edit self, slot: Slot) -> Bool {
-  claim result == @contents.layout.has(slot)
-  claim if result { @active() == slot and @typing is :nothing } else { identical(self, old self) }
-  claim identical(@contents, old @contents)
-
-  @move_to(@contents.layout.slots.find(slot) else return false)
-}
-
-fn Field.move_to(edit self, position: Int) -> Bool {
-  if not 0 <= position < @contents.layout.slots.size { return false }
-  @finish_typing()
-  @position = position
-  true
-}
-
-// Spins the active slot by several steps at once, as a wheel or Page Up does. Up is positive.
-pub fn Field.spin(edit self, steps: Int) {
-  claim if steps == 0 { identical(@contents, old @contents) }
-  claim @has_spun(steps, old self)
-  claim if steps == 1 or steps == -1 { @has_reached_stop(steps, old self) }
-  claim if (steps == 1 or steps == -1) and @allowed is none { @has_stepped(steps, old self) }
-
-  @finish_typing()
-  @contents.spin(@active(), stops_for(@contents, @active(), @allowed), steps)
+  show_point(edit @contents, point)
 }
