@@ -1,10 +1,10 @@
 // The points that a field can hold, with its minutes on a step.
 
 import ./contents { Contents }
-import ./layout { Layout }
+import ./layout { Layout, largest_in_any_slot }
 import ./point {
-  Place, Point, by_place, day_place, is_before, minute_place, month_place, place_count, point_of,
-  second_place, slot_at, year_place,
+  Place, Point, by_place, day_place, hour_place, is_before, minute_place, month_place, period_place,
+  place_count, point_of, second_place, slot_at, year_place,
 }
 import ./value { day_exists, last_day }
 
@@ -12,15 +12,18 @@ pub type Step = Int where 1 <= it <= 60
 
 // Each part runs from its low to its high, except that a day ends with its month.
 pub type Grid { pub readonly low: Point, pub readonly high: Point, pub readonly step: Step }
-  claim every place in 0..7 {
-    0 <= @low[place] <= 1 and @low[place] <= @high[place] <= 9_999_999
+  claim every place in 0..place_count {
+    0 <= @low[place] <= 1 and @low[place] <= @high[place] <= largest_in_any_slot
   }
   claim @high[month_place] <= 12 and @low[minute_place] == 0
 
 // The parts that a point has to have. Any will do where there's none.
-pub type Pins = [Int?; 7]
+pub type Pins = [Int?; place_count]
 
-pub const no_pins: Pins = [none; 7]
+pub const no_pins: Pins = [none; place_count]
+
+// A search carries by adding 1 to a part, which may then be just past all that its slot can hold.
+const largest_carried = largest_in_any_slot + 1
 
 pub fn Grid.of(layout: Layout, step: Step) -> Grid {
   claim result.is_for(layout) and result.step == step
@@ -71,18 +74,19 @@ pub fn Grid.first_from(self, start: Point, pins: Pins) -> Point? {
 
   var point = start, place = 0
   while place < place_count {
-    invariant 0 <= place <= 7 and every each in 0..7 { 0 <= point[each] <= 10_000_000 }
+    invariant 0 <= place <= place_count
+      and every each in 0..place_count { 0 <= point[each] <= largest_carried }
     invariant every each in 0..place { @fits(point, each) and is_pinned(point, each, pins) }
     invariant not is_before(point, start)
     decreases (
-      room(point, 0),
-      room(point, 1),
-      room(point, 2),
-      room(point, 3),
-      room(point, 4),
-      room(point, 5),
-      room(point, 6),
-      7 - place,
+      room(point, year_place),
+      room(point, month_place),
+      room(point, day_place),
+      room(point, period_place),
+      room(point, hour_place),
+      room(point, minute_place),
+      room(point, second_place),
+      place_count - place,
     )
     invariant every other: Point {
       if @is_match(other, start, pins) { not is_before(other, point) }
@@ -103,7 +107,7 @@ pub fn Grid.first_from(self, start: Point, pins: Pins) -> Point? {
 
 // Returns the lowest part that can follow the point's larger ones, from the point's own part up.
 fn Grid.first_part(self, point: Point, place: Place, pin: Int?) -> Int? {
-  proved require point[place] <= 10_000_000 and every each in 0..place { @fits(point, each) }
+  proved require point[place] <= largest_carried and every each in 0..place { @fits(point, each) }
 
   low = max(point[place], @low[place])
   part = pin else low.round_up(@step_at(place))
@@ -128,7 +132,7 @@ fn restarted(point: Point, place: Place, part: Int) -> Point {
 }
 
 pub spec fn Grid.is_for(self, layout: Layout) -> Bool {
-  every place in 0..7 { (@low[place], @high[place]) == ends_at(layout, place) }
+  every place in 0..place_count { (@low[place], @high[place]) == ends_at(layout, place) }
 }
 
 // Whatever a filled field shows is in its grid, so a search of the grid misses nothing.
@@ -139,7 +143,8 @@ pub proof fn spans_contents(grid: Grid, contents: Contents) {
 
 // Whether a point is one that the field can hold, on the step or not.
 pub spec fn Grid.spans(self, point: Point) -> Bool {
-  (every place in 0..7 { @low[place] <= point[place] <= @high[place] }) and has_real_day(point)
+  (every place in 0..place_count { @low[place] <= point[place] <= @high[place] })
+    and has_real_day(point)
 }
 
 pub spec fn Grid.has(self, point: Point) -> Bool {
@@ -147,7 +152,7 @@ pub spec fn Grid.has(self, point: Point) -> Bool {
 }
 
 // How much more a part could grow during a search.
-spec fn room(point: Point, place: Place) -> Int { 10_000_000 - point[place] }
+spec fn room(point: Point, place: Place) -> Int { largest_carried - point[place] }
 
 spec fn has_real_day(point: Point) -> Bool {
   point[month_place] == 0
@@ -156,7 +161,7 @@ spec fn has_real_day(point: Point) -> Bool {
 }
 
 pub spec fn has_pins(point: Point, pins: Pins) -> Bool {
-  every place in 0..7 { is_pinned(point, place, pins) }
+  every place in 0..place_count { is_pinned(point, place, pins) }
 }
 
 spec fn is_pinned(point: Point, place: Place, pins: Pins) -> Bool {

@@ -156,6 +156,9 @@ pub fn Layout.fewest_digits(self, slot: Slot) -> Int {
   if slot == :year { @range(slot).width } else { 1 }
 }
 
+// No slot holds more than this, which fills the greatest Width.
+pub const largest_in_any_slot = 9_999_999
+
 pub table largest_number(digits: Int) -> Int {
   0    => 0
   1    => 9
@@ -164,5 +167,5 @@ pub table largest_number(digits: Int) -> Int {
   4    => 9999
   5    => 99_999
   6    => 999_999
-  else => 9_999_999
+  else => largest_in_any_slot
 }

@@ -7,23 +7,42 @@ import ./layout { Layout, Slot }
 import ./value { comes_before }
 
 // An index into a Point, where a smaller place holds a larger part.
-pub type Place = Int where 0 <= it < 7
+pub type Place = Int where 0 <= it < place_count
 
 pub const year_place = 0
 pub const month_place = 1
 pub const day_place = 2
+pub const period_place = 3
+pub const hour_place = 4
 pub const minute_place = 5
 pub const second_place = 6
 pub const place_count = 7
 
 // A part is 0 if the field has no slot for it.
-pub type Point = [Int; 7]
+pub type Point = [Int; place_count]
 
-const date_slots: [Slot; 7] = [:year, :month, :day, :period, :hour, :minute, :second]
-const duration_slots: [Slot; 7] = [:year, :month, :days, :period, :hours, :minutes, :seconds]
+const date_slots: [Slot; place_count] = [:year, :month, :day, :period, :hour, :minute, :second]
 
-pub inline fn by_place<T: Plain>(item: pure fn(Place) -> T) -> [T; 7] {
-  [item(0), item(1), item(2), item(3), item(4), item(5), item(6)]
+const duration_slots: [Slot; place_count] = [
+  :year,
+  :month,
+  :days,
+  :period,
+  :hours,
+  :minutes,
+  :seconds,
+]
+
+pub inline fn by_place<T: Plain>(item: pure fn(Place) -> T) -> [T; place_count] {
+  [
+    item(year_place),
+    item(month_place),
+    item(day_place),
+    item(period_place),
+    item(hour_place),
+    item(minute_place),
+    item(second_place),
+  ]
 }
 
 // Returns the slot that would fill a place, whether or not the field has it.
@@ -32,13 +51,13 @@ pub fn slot_at(layout: Layout, place: Place) -> Slot {
 }
 
 pub table place_of(slot: Slot) -> Place {
-  :year               => 0
-  :month              => 1
-  :day or :days       => 2
-  :period             => 3
-  :hour or :hours     => 4
-  :minute or :minutes => 5
-  :second or :seconds => 6
+  :year               => year_place
+  :month              => month_place
+  :day or :days       => day_place
+  :period             => period_place
+  :hour or :hours     => hour_place
+  :minute or :minutes => minute_place
+  :second or :seconds => second_place
 }
 
 // On a twelve-hour clock 12 comes before 1, so its part is 0. Every other part is its slot's
@@ -87,8 +106,18 @@ pub fn show_point(edit contents: Contents, point: Point) {
   }
 }
 
-pub fn is_before(a: Point, b: Point) -> Bool {
-  (a[0], a[1], a[2], a[3], a[4], a[5], a[6]) < (b[0], b[1], b[2], b[3], b[4], b[5], b[6])
+pub fn is_before(a: Point, b: Point) -> Bool { largest_first(a) < largest_first(b) }
+
+inline fn largest_first(point: Point) -> (Int, Int, Int, Int, Int, Int, Int) {
+  (
+    point[year_place],
+    point[month_place],
+    point[day_place],
+    point[period_place],
+    point[hour_place],
+    point[minute_place],
+    point[second_place],
+  )
 }
 
 // Points are in the same order as the values that they stand for.

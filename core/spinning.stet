@@ -4,25 +4,25 @@ import ./contents { Contents }
 import ./grid { Pins, has_pins, no_pins }
 import ./layout { Layout, Range, Slot }
 import ./limits { Allowed }
-import ./point { by_place, part_of, place_of, point_of, slot_at }
+import ./point { by_place, part_of, place_count, place_of, point_of, slot_at }
 import ./stops { Run, Stops }
 
-pub fn stops_for(contents: Contents, slot: Slot, limits: Allowed?) -> Stops {
+pub fn stops_for(contents: Contents, slot: Slot, allowed: Allowed?) -> Stops {
   proved require contents.layout.has(slot)
-  proved require if limits is some(allowed) { allowed.grid.is_for(contents.layout) }
+  proved require if allowed is some(known) { known.grid.is_for(contents.layout) }
   claim result.is_within(contents.range(slot)) and if slot == :year { result.is_unbroken() }
   claim every number: Int {
-    result.has(number) == is_stop(contents, slot, limits, number)
+    result.has(number) == is_stop(contents, slot, allowed, number)
   }
 
   range = contents.range(slot)
-  allowed = limits else return :run(Run { low: range.low, high: range.high, step: 1 })
-  limited_stops(contents.layout, slot, range, allowed, pins_for(contents, slot))
+  known = allowed else return :run(Run { low: range.low, high: range.high, step: 1 })
+  limited_stops(contents.layout, slot, range, known, pins_for(contents, slot))
 }
 
 // Pins what's shown in the slots that are both larger than this one and to its left.
 fn pins_for(contents: Contents, slot: Slot) -> Pins {
-  claim every place in 0..7 {
+  claim every place in 0..place_count {
     if result[place] is not none {
       contents.layout.has(slot_at(contents.layout, place)) and place < place_of(slot)
     }
@@ -100,23 +100,23 @@ fn limited_stops(layout: Layout, slot: Slot, range: Range, allowed: Allowed, pin
 }
 
 // Each number of an allowed value is a stop.
-pub proof fn stops_at_allowed(contents: Contents, slot: Slot, limits: Allowed?, number: Int) {
+pub proof fn stops_at_allowed(contents: Contents, slot: Slot, allowed: Allowed?, number: Int) {
   require contents.is_filled() and contents.layout.has(slot) and contents.shown(slot) == number
-  require if limits is some(allowed) { allowed.has(point_of(contents)) }
-  claim is_stop(contents, slot, limits, number)
+  require if allowed is some(known) { known.has(point_of(contents)) }
+  claim is_stop(contents, slot, allowed, number)
 
   pins = with_pin(pins_for(contents, slot), contents.layout, slot, number)
   prove has_pins(point_of(contents), pins)
 }
 
 // The month and the year don't move their own stops.
-pub proof fn stops_stay(before: Contents, after: Contents, slot: Slot, limits: Allowed?) {
+pub proof fn stops_stay(before: Contents, after: Contents, slot: Slot, allowed: Allowed?) {
   require slot is :month | :year
     and before.layout.has(slot)
     and identical(before.layout, after.layout)
-  require if limits is some(allowed) { allowed.grid.is_for(before.layout) }
+  require if allowed is some(known) { known.grid.is_for(before.layout) }
   require every other: Slot { other == slot or before.chosen(other) == after.chosen(other) }
-  claim identical(stops_for(before, slot, limits), stops_for(after, slot, limits))
+  claim identical(stops_for(before, slot, allowed), stops_for(after, slot, allowed))
 
   prove identical(pins_for(before, slot), pins_for(after, slot))
 }
@@ -143,10 +143,10 @@ proof fn has_no_gaps(layout: Layout, slot: Slot, allowed: Allowed, number: Int) 
   prove if number == allowed.last()[place] { has_pins(allowed.last(), pins) }
 }
 
-pub spec fn is_stop(contents: Contents, slot: Slot, limits: Allowed?, number: Int) -> Bool {
+pub spec fn is_stop(contents: Contents, slot: Slot, allowed: Allowed?, number: Int) -> Bool {
   range = contents.range(slot)
-  allowed = limits else return range.has(number)
-  is_limited_stop(contents.layout, slot, range, allowed, pins_for(contents, slot), number)
+  known = allowed else return range.has(number)
+  is_limited_stop(contents.layout, slot, range, known, pins_for(contents, slot), number)
 }
 
 // Whether some allowed value has this number and the pinned parts. If none has any of the slot's

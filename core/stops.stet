@@ -1,6 +1,6 @@
 // The numbers that a spin stops at, and where a number of steps among them ends.
 
-import ./layout { Range }
+import ./layout { Range, largest_in_any_slot }
 
 pub data Run { low: Int, high: Int, step: Int }
 
@@ -29,7 +29,8 @@ fn Stops.at(self, index: Int) -> Int {
 }
 
 fn Stops.count_below(self, number: Int) -> Int {
-  proved require @is_sound() and 0 <= number <= 10_000_000
+  // A spin up asks about the number after its start, which may be past any slot's.
+  proved require @is_sound() and 0 <= number <= largest_in_any_slot + 1
   claim 0 <= result <= @size()
   claim every index in 0..@size() { (@at(index) < number) == (index < result) }
 
@@ -61,7 +62,7 @@ pub fn Stops.highest(self) -> Int {
 // Returns where a spin ends, wrapping around. From a number that isn't a stop, the first step goes
 // to the next stop in its direction.
 pub fn Stops.after(self, start: Int, steps: Int) -> Int {
-  proved require @is_sound() and 0 <= start <= 9_999_999
+  proved require @is_sound() and 0 <= start <= largest_in_any_slot
   claim @has(result) and if steps == 0 and @has(start) { result == start }
   claim if steps == 1 or steps == -1 {
     every stop: Int {
@@ -86,8 +87,8 @@ pub proof fn away_and_back(stops: Stops, start: Int, steps: i32) {
   wraps_back(first, steps, size)
 }
 
-proof fn wraps_back(index: Int, steps: i32, size: Int) {
-  require 0 <= index < size <= 1 << 56
+proof fn wraps_back(index: Int, steps: i32, size: Size) {
+  require 0 <= index < size
   claim (
     (index + Int(steps).floor_mod(size)).floor_mod(size) + (-Int(steps)).floor_mod(size)
   ).floor_mod(size) == index
@@ -102,10 +103,11 @@ pub spec fn Stops.has(self, number: Int) -> Bool {
 
 pub spec fn Stops.is_sound(self) -> Bool {
   match self {
-    :run(run) =>
-      0 <= run.low <= run.high <= 9_999_999 and 1 <= run.step <= 60 and run.low % run.step == 0
+    :run(run) => 0 <= run.low <= run.high <= largest_in_any_slot
+      and 1 <= run.step <= 60
+      and run.low % run.step == 0
     :listed(numbers) => numbers.size > 0
-      and (every number in numbers { 0 <= number <= 9_999_999 })
+      and (every number in numbers { 0 <= number <= largest_in_any_slot })
       and every i in 0..numbers.size {
         every j in 0..i { numbers[j] < numbers[i] }
       }
