@@ -178,8 +178,8 @@ limits allow them, and it's made of those numbers. Otherwise you get the first r
 date that doesn't exist is never reported.
 
 **The chosen day isn't lost.** A day that its month doesn't have is shown as the month's last, and
-comes back when there's room. Spinning the month or the year of an allowed value away and back
-restores that value, whatever the limits are.
+comes back when there's room. Spinning the month or the year of an allowed value away and back,
+by as many as two billion steps, restores that value, whatever the limits are.
 
 **Focus moves on at the right time.** A digit moves it to the next slot exactly when no further digit
 could be valid. Typing never moves it past a blank slot, or by more than one slot, except that a
@@ -189,7 +189,7 @@ and then that letter would.
 **A key does only its own job.** It changes what was chosen only in the active slot, or in the next
 one if it's a letter that ends a number. A key that's refused changes nothing. A digit joins those
 that are waiting if it fits, and is otherwise refused. Backspace takes off the last digit on show. An
-arrow goes to the next number that the limits leave for the slot, skips none, and wraps at the ends.
+up or down arrow goes to the next number that the limits leave for the slot, and wraps at the ends.
 
 **A paste or a `set` goes in whole, or changes nothing.** Once a text has been read, its parts go in
 exactly when each fits its slot and any day among them exists, and the other slots keep what was
